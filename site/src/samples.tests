@@ -1,0 +1,20 @@
+// A small dream to work answers out by hand. Each fragment is shown with its spot and vividness.
+//
+//     lighthouse 0 ── fox 1 (3) ── moon 2 (4) ── piano 5 (7), the heart
+//          └───────── owl 3 (1) ── candle 7 (2) ── boat 8 (6)
+import ./dream { Dream, Fragment }
+import ./spots { Link, spot_count }
+
+pub fn small_dream() -> Dream {
+  var fragments = List<Fragment?>.filled(spot_count, none)
+  fragments[0] = Fragment { image: :lighthouse, vividness: 5 }
+  fragments[1] = Fragment { image: :fox, vividness: 3 }
+  fragments[2] = Fragment { image: :moon, vividness: 4 }
+  fragments[5] = Fragment { image: :piano, vividness: 7 }
+  fragments[3] = Fragment { image: :owl, vividness: 1 }
+  fragments[7] = Fragment { image: :candle, vividness: 2 }
+  fragments[8] = Fragment { image: :boat, vividness: 6 }
+  pairs = [(0, 1), (2, 1), (2, 5), (0, 3), (3, 7), (7, 8)]
+  links = pairs.map(((from, to)) => Link { from, to })
+  Dream { number: 1, fragments, links, opening: 0, heart: 5 }
+}

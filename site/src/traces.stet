@@ -1,0 +1,47 @@
+// What the teller remembers at one spot, and how a sentence changes it.
+import ./dream { Fragment, Vividness, max_vividness }
+import ./motifs { Motif, Outline }
+
+pub const refreshment = 2
+
+// A gap keeps only an outline, so there's nothing in it that could be brought back.
+pub type Trace = empty | fading(motif: Motif, vividness: Vividness) | gap(Outline) | told(Motif)
+
+pub fn on_waking(fragment: Fragment?) -> Trace {
+  dreamt = fragment else return :empty
+  :fading(:dreamt(dreamt.image), dreamt.vividness)
+}
+
+pub fn Trace.motif(self) -> Motif? {
+  match self {
+    :fading(motif, _) | :told(motif) => motif
+    :empty | :gap(_) => none
+  }
+}
+
+pub fn Trace.vividness(self) -> Int {
+  if self is :fading(_, vividness) { vividness } else { 0 }
+}
+
+// What's left after a sentence about something else.
+pub fn Trace.after_sentence(self, is_associate: Bool) -> Trace {
+  claim if self is not :fading(_, _) { result == self }
+  claim if self is :fading(motif, vividness) {
+    if is_associate {
+      result.motif() == motif and result.vividness() == min(vividness + 2, 7)
+    } else if vividness > 1 {
+      result.motif() == motif and result.vividness() == vividness - 1
+    } else {
+      result == :gap(motif.outline())
+    }
+  }
+
+  match self {
+    :fading(motif, vividness) if is_associate => {
+      :fading(motif, min(vividness + refreshment, max_vividness))
+    }
+    :fading(motif, 1) => :gap(motif.outline())
+    :fading(motif, vividness) => :fading(motif, vividness - 1)
+    else => self
+  }
+}

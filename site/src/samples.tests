@@ -4,6 +4,7 @@
 //          └───────── owl 3 (1) ── candle 7 (2) ── boat 8 (6)
 import ./dream { Dream, Fragment }
 import ./spots { Link, spot_count }
+import ./telling { Guess, Invention, Telling }
 
 pub fn small_dream() -> Dream {
   var fragments = List<Fragment?>.filled(spot_count, none)
@@ -17,4 +18,17 @@ pub fn small_dream() -> Dream {
   pairs = [(0, 1), (2, 1), (2, 5), (0, 3), (3, 7), (7, 8)]
   links = pairs.map(((from, to)) => Link { from, to })
   Dream { number: 1, fragments, links, opening: 0, heart: 5 }
+}
+
+// The fox and the owl have been told, which was too slow for the candle.
+pub fn telling_with_a_gap() -> Telling {
+  var telling = Telling(small_dream())
+  expect telling.tell(1) and telling.tell(3)
+  telling
+}
+
+// A light bulb in place of the candle, which leads to the piano and to a roofer.
+pub fn bulb_guess() -> Guess {
+  paths: List<Link> = [Link { from: 7, to: 5 }, Link { from: 7, to: 4 }]
+  Guess { gap: 7, notion: :bulb, paths, invention: Invention { spot: 4, notion: :roofer } }
 }

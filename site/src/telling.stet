@@ -1,6 +1,6 @@
 // The rules of telling a dream. Only this file can change a Telling, so its claims always hold.
 import ./dream { Dream }
-import ./motifs { Motif }
+import ./motifs { Image, Motif, Notion }
 import ./spots { Link, Spot, are_linked, spot_count }
 import ./traces { Trace, on_waking }
 
@@ -9,6 +9,14 @@ pub const max_sentences = 12
 
 // `after` is the earlier sentence that led to this one, which only the first is without.
 pub data Sentence { spot: Spot, motif: Motif, after: Int? }
+
+// A fragment that the listener brings with her, at a spot where the dream had nothing.
+pub data Invention { spot: Spot, notion: Notion }
+
+// Accepting a guess fills the gap with the notion, and adds the paths and the invention to the web.
+pub data Guess { gap: Spot, notion: Notion, paths: List<Link>, invention: Invention? }
+
+const invention_vividness = 3
 
 pub type Telling {
   pub readonly dream: Dream,
@@ -24,6 +32,18 @@ pub type Telling {
   claim every later in 0..@sentences.size {
     every earlier in 0..later { @sentences[earlier].spot != @sentences[later].spot }
   }
+  claim every spot: Spot { is_accounted_for(@traces[spot], @dream.image_at(spot)) }
+
+// Anything at a spot is what was dreamt there, or else it's hers. If it's hers and something was
+// dreamt there, it has been told in that image's place, and has the same outline.
+spec fn is_accounted_for(trace: Trace, dreamt: Image?) -> Bool {
+  match trace {
+    :empty | :fading(:hers(_), _) => dreamt is none
+    :fading(:dreamt(image), _) | :told(:dreamt(image)) => dreamt == image
+    :gap(outline) => dreamt is not some(image) or image.outline == outline
+    :told(:hers(notion)) => dreamt is not some(image) or image.outline == notion.outline
+  }
+}
 
 spec fn follows_a_link(sentences: [Sentence], i: Int, links: [Link]) -> Bool {
   sentences[i].after is some(earlier)
@@ -93,6 +113,65 @@ pub fn Telling.tell(edit self, spot: Spot) -> Bool {
   if not @can_tell(spot) { return false }
   :fading(motif, _) = @traces[spot] else return false
   sentence = Sentence { spot, motif, after: @way_to(spot) }
+  @traces = spoken(@traces, @links, sentence)
+  @sentences.push(sentence)
+  true
+}
+
+// A gap in the dream that something told leads to, which the listener can make a guess about.
+pub fn Telling.is_open_gap(self, spot: Spot) -> Bool {
+  @sentences_left() > 0
+    and @traces[spot] is :gap(_)
+    and @dream.image_at(spot) is not none
+    and @way_to(spot) is not none
+}
+
+// A guess has to fit an open gap, and lead out of it by paths that were never in the dream.
+pub fn Telling.can_accept(self, guess: Guess) -> Bool {
+  @is_open_gap(guess.gap)
+    and @traces[guess.gap] == :gap(guess.notion.outline)
+    and guess.paths.any(path => path.from == guess.gap)
+    and guess.paths.all(path => not are_linked(@dream.links, path.from, path.to))
+    and (guess.invention is not some(invention) or @traces[invention.spot] == :empty)
+}
+
+// Agreeing with her takes a sentence. This returns false, and changes nothing, for a bad guess.
+pub fn Telling.accept(edit self, guess: Guess) -> Bool {
+  claim result == old @can_accept(guess)
+  claim if not result { identical(self, old self) }
+  claim @dream == old @dream
+  claim if result {
+    @sentences.size == old @sentences.size + 1
+      and @sentences.starts_with(old @sentences)
+      and @traces[guess.gap] == :told(:hers(guess.notion))
+      and (@dream.image_at(guess.gap) is some(lost) and lost.outline == guess.notion.outline)
+  }
+
+  claim if result {
+    @links == old @links + guess.paths
+      and (any link in @links {
+        link.from == guess.gap and not are_linked(@dream.links, link.from, link.to)
+      })
+  }
+
+  claim every other: Spot {
+    if result and other != guess.gap and (old @traces)[other] != :empty {
+      @traces[other] == (old @traces)[other].after_sentence(are_linked(@links, guess.gap, other))
+    }
+  }
+
+  // She can fill a gap, but never with what was lost from it.
+  claim every other: Spot {
+    if (old @traces)[other] is :gap(_) { @traces[other] is :gap(_) | :told(:hers(_)) }
+  }
+
+  if not @can_accept(guess) { return false }
+  sentence = Sentence { spot: guess.gap, motif: :hers(guess.notion), after: @way_to(guess.gap) }
+  @links.extend(guess.paths)
+  if guess.invention is some(invention) {
+    @traces[invention.spot] = :fading(:hers(invention.notion), invention_vividness)
+  }
+
   @traces = spoken(@traces, @links, sentence)
   @sentences.push(sentence)
   true

@@ -1,5 +1,5 @@
 import ./dream { weave }
-import ./samples { small_dream }
+import ./samples { bulb_guess, small_dream, telling_with_a_gap }
 import ./spots { all_spots, routes_from }
 
 // In order, these are the fox, the moon, the piano, the owl, the candle and the boat.
@@ -36,4 +36,29 @@ test "someone who goes straight for the heart always gets there" (number: Int) {
   for spot in routes_from(dream.links, dream.opening)[dream.heart][1..] {
     expect telling.tell(spot)
   }
+}
+
+test "an accepted guess bridges its gap, and opens paths that were never there" {
+  var telling = telling_with_a_gap()
+  expect all_spots.filter(spot => telling.can_tell(spot)) == [2]
+  expect telling.accept(bulb_guess())
+  expect telling.traces[7] == :told(:hers(:bulb))
+  expect all_spots.filter(spot => telling.can_tell(spot)) == [2, 4, 5, 8]
+  expect vividness(telling) == [0, 3, 6, 0, 0, 5]
+  expect not telling.accept(bulb_guess())
+}
+
+test "a guess is refused unless it fits an open gap and leads somewhere new" {
+  guess = bulb_guess()
+  telling = telling_with_a_gap()
+  expect telling.can_accept(guess)
+  expect not telling.can_accept(Guess { ..guess, notion: :hammer })
+  expect not telling.can_accept(Guess { ..guess, paths: [] })
+  expect not telling.can_accept(Guess { ..guess, paths: [Link { from: 7, to: 8 }] })
+  expect not telling.can_accept(Guess { ..guess, invention: Invention { spot: 2, notion: :mouse } })
+
+  // The candle is still there at first, and then it's gone but nothing told leads to it.
+  var earlier = Telling(small_dream())
+  expect not earlier.can_accept(guess)
+  expect earlier.tell(1) and earlier.traces[7] == :gap(:glowing) and not earlier.can_accept(guess)
 }

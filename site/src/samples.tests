@@ -2,6 +2,7 @@
 //
 //     lighthouse 0 ── fox 1 (3) ── moon 2 (4) ── piano 5 (7), the heart
 //          └───────── owl 3 (1) ── candle 7 (2) ── boat 8 (6)
+import ./conversation { Conversation }
 import ./dream { Dream, Fragment }
 import ./spots { Link, spot_count }
 import ./telling { Guess, Invention, Telling }
@@ -31,4 +32,18 @@ pub fn telling_with_a_gap() -> Telling {
 pub fn bulb_guess() -> Guess {
   paths: List<Link> = [Link { from: 7, to: 5 }, Link { from: 7, to: 4 }]
   Guess { gap: 7, notion: :bulb, paths, invention: Invention { spot: 4, notion: :roofer } }
+}
+
+pub type Move = tell(choice: u8) | accept | refuse
+
+// A move that isn't possible is passed over.
+pub fn play(edit conversation: Conversation, move: Move) {
+  choices = conversation.choices()
+  match move {
+    :tell(choice) => if not choices.is_empty() {
+      expect conversation.tell(choices[Int(choice) % choices.size])
+    }
+    :accept => conversation.accept()
+    :refuse => conversation.refuse()
+  }
 }

@@ -1,0 +1,53 @@
+import ./dream { weave }
+import ./samples { Move, play, small_dream }
+
+// The candle has faded, and she has the roof on her mind before the wedding.
+fn at_the_gap() -> Conversation {
+  listener = Listener { worries: [:roof, :wedding] }
+  var conversation = Conversation { telling: Telling(small_dream()), listener }
+  expect conversation.tell(1) and conversation.guess is none
+  expect conversation.tell(3)
+  conversation
+}
+
+test "she guesses from her first worry, once something told leads to a gap" {
+  expect at_the_gap().guess is some(Guess { gap: 7, notion: :bulb, .. })
+}
+
+test "a guess that's talked over comes back, and one that's refused doesn't" {
+  var patient = at_the_gap(), firm = at_the_gap()
+  expect patient.tell(2) and patient.guess?.notion == :bulb
+  firm.refuse()
+  expect firm.guess is none
+  expect firm.tell(2) and firm.guess?.notion == :lights
+}
+
+test "it isn't over while a guess is waiting for an answer" {
+  var conversation = at_the_gap()
+  expect conversation.tell(2) and conversation.tell(5)
+  expect conversation.choices().is_empty() and not conversation.is_over()
+  conversation.refuse()
+  expect conversation.is_over()
+}
+
+test "every guess can be accepted, and nothing is in the web twice" (
+  number: Int,
+  moves: [Move; 20],
+) {
+  var conversation = Conversation(weave(number))
+  for move in moves {
+    play(edit conversation, move)
+    if conversation.guess is some(guess) { expect conversation.telling.can_accept(guess) }
+    motifs = conversation.telling.traces.filter_map(trace => trace.motif())
+    expect Set.of(motifs).size == motifs.size
+  }
+}
+
+test "someone who always agrees with her runs out of coffee after twelve sentences" {
+  var conversation = Conversation(weave(3))
+  while not conversation.is_over() {
+    play(edit conversation, if conversation.guess is none { :tell(0) } else { :accept })
+  }
+
+  expect conversation.telling.sentences.size == 12
+}

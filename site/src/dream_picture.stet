@@ -1,0 +1,85 @@
+// The dream as it's being told.
+import browser
+import ./conversation { Conversation }
+import ./layout { Layout }
+import ./medallions { gold, mist, paint_fading, paint_gap, paint_heart, paint_told }
+import ./sky { paint_sky }
+import ./spots { Link, Spot, all_spots }
+import ./surface { Pen, Surface, ease, mix }
+import ./telling { Telling, max_sentences }
+import ./traces { Trace }
+import ./web_picture { Thread, at_spot, paint_hint, paint_label, paint_link }
+
+const seconds_to_change = 0.9
+
+// The picture moves from `before` to `now`, and `age` is the seconds since the latest sentence.
+pub data Scene { before: Telling, now: Telling, age: F64 }
+
+fn Scene.progress(self) -> F64 { ease(@age / seconds_to_change) }
+
+pub fn paint_dream(surface: Surface, scene: Scene) {
+  layout = Layout(scene.now.dream.number, surface.width, surface.height)
+  spoken = mix(F64(scene.before.sentences.size), F64(scene.now.sentences.size), scene.progress())
+  paint_sky(surface, dawn: spoken / F64(max_sentences))
+  for link in scene.now.links {
+    paint_link(surface.pen, layout, link, thread_for(scene.now, link))
+  }
+
+  for spot in all_spots { paint_spot(surface, layout, scene, spot) }
+}
+
+fn thread_for(telling: Telling, link: Link) -> Thread {
+  match (telling.traces[link.from], telling.traces[link.to]) {
+    (:told(_), :told(_)) => Thread { color: gold, width: 2.5 }
+    (:gap(_), _) | (_, :gap(_)) => Thread { color: "#7078b8", width: 1.6, dashes: [0.1, 6.0] }
+    (:told(_), _) | (_, :told(_)) => Thread { color: mist, width: 2.2 }
+    else => Thread { color: "#6c74bd", width: 1.3 }
+  }
+}
+
+// A fragment that stays in the web changes smoothly, and anything else dissolves into what follows.
+fn paint_spot(surface: Surface, layout: Layout, scene: Scene, spot: Spot) {
+  (before, now) = (scene.before.traces[spot], scene.now.traces[spot])
+  progress = scene.progress()
+  if before == now or (before is :fading(_, _) and now is :fading(_, _)) {
+    vividness = mix(F64(before.vividness()), F64(now.vividness()), progress)
+    paint_trace(surface.pen, layout, scene.now, spot, vividness, opacity: 1.0)
+    return
+  }
+
+  if progress < 1.0 {
+    paint_trace(surface.pen, layout, scene.before, spot, F64(before.vividness()), 1.0 - progress)
+  }
+
+  paint_trace(surface.pen, layout, scene.now, spot, F64(now.vividness()), opacity: progress)
+}
+
+fn paint_trace(
+  pen: Pen,
+  layout: Layout,
+  telling: Telling,
+  spot: Spot,
+  vividness: F64,
+  opacity: F64,
+) {
+  pen.global_alpha = opacity
+  match telling.traces[spot] {
+    :empty => {}
+    :fading(motif, _) => {
+      is_in_reach = telling.can_tell(spot)
+      at_spot(pen, layout, spot, () => paint_fading(pen, vividness, is_in_reach))
+      paint_label(pen, layout, spot, motif.label(), if is_in_reach { "#ffffff" } else { "#a3aae0" })
+    }
+    :gap(outline) => {
+      at_spot(pen, layout, spot, () => paint_gap(pen))
+      paint_hint(pen, layout, spot, outline.hint)
+    }
+    :told(motif) => {
+      at_spot(pen, layout, spot, () => paint_told(pen))
+      paint_label(pen, layout, spot, motif.label(), gold)
+    }
+  }
+
+  if spot == telling.dream.heart { at_spot(pen, layout, spot, () => paint_heart(pen)) }
+  pen.global_alpha = 1
+}

@@ -1,0 +1,62 @@
+// The dream on its canvas, with an invisible button over each fragment.
+import browser
+import ./breakfast
+import ./dream_picture { Scene, paint_dream }
+import ./layout { share_of }
+import ./spots { Spot, all_spots }
+import ./surface { next_surface }
+import ./telling { Telling }
+
+pub view DreamWeb() {
+  <section class="web" aria-label="The dream">
+    <canvas aria-hidden="true" on.mount={await animate(element)}></canvas>
+    for spot in all_spots {
+      if breakfast.telling.traces[spot] != :empty { <Fragment spot={spot}/> }
+    }
+  </section>
+}
+
+view Fragment(spot: Spot) {
+  live share = share_of(breakfast.telling.dream.number, spot)
+  live can_tell = breakfast.telling.can_tell(spot)
+
+  <button
+    class="fragment"
+    class.in-reach={@can_tell}
+    style.--along="{100.0 * @share.0}%"
+    style.--across="{100.0 * @share.1}%"
+    aria-label={name_of(breakfast.telling, spot)}
+    tabindex={if @can_tell { 0 } else { -1 }}
+    on.click={breakfast.tell(spot)}
+  ></button>
+}
+
+// All that the picture says about a spot, for someone who can't see it.
+fn name_of(telling: Telling, spot: Spot) -> Text {
+  state = match telling.traces[spot] {
+    :empty => ""
+    :gap(outline) => "{outline.description}, faded"
+    :told(motif) => "{motif.label()}, told"
+    :fading(motif, vividness) => {
+      reach = if telling.can_tell(spot) { "" } else { ", out of reach" }
+      "{motif.label()}, vividness {vividness}{reach}"
+    }
+  }
+
+  if spot == telling.dream.heart { "{state}, the heart" } else { state }
+}
+
+fn animate(canvas: HTMLCanvasElement) {
+  var scene = Scene { before: breakfast.telling, now: breakfast.telling, age: 0.0 }
+  var changed_at = 0.0
+  loop {
+    surface = await next_surface(canvas)
+    if breakfast.telling.sentences.size != scene.now.sentences.size {
+      scene.before = replace(edit scene.now, breakfast.telling)
+      changed_at = surface.seconds
+    }
+
+    scene.age = surface.seconds - changed_at
+    paint_dream(surface, scene)
+  }
+}

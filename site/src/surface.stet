@@ -1,0 +1,64 @@
+// A canvas that's ready to be painted, and the few shapes that every picture needs.
+import browser
+import math { tau }
+import vectors { Vec2 }
+
+pub type Point = Vec2<F64>
+pub type Pen = CanvasRenderingContext2D
+
+pub const serif = `"Iowan Old Style", "Palatino Linotype", Palatino, Georgia, serif`
+
+// Sizes are in CSS pixels. `seconds` is the time of the frame. `sway` is the same, except that it
+// stands still for someone who has asked for less motion, so use it for anything that never stops.
+pub data Surface { pen: Pen, width: F64, height: F64, seconds: F64, sway: F64 }
+
+// Waits for the next frame, and gives the canvas wiped and as sharp as the screen allows.
+pub fn next_surface(canvas: HTMLCanvasElement) -> Surface {
+  seconds = (await Window.next_frame()) / 1000.0
+  pen = canvas.get_context("2d") else panic("this browser can't draw on a canvas")
+  (width, height) = (max(1.0, F64(canvas.client_width)), max(1.0, F64(canvas.client_height)))
+  density = min(window.device_pixel_ratio, 2.0)
+  (columns, rows) = ((width * density).to_int_clamped(1), (height * density).to_int_clamped(1))
+  if canvas.width != columns or canvas.height != rows {
+    canvas.width = columns
+    canvas.height = rows
+  }
+
+  pen.set_transform(density, 0, 0, density, 0, 0)
+  pen.clear_rect(0, 0, width, height)
+  pen.line_cap = :round
+  pen.line_join = :round
+  is_calm = Window.matches_media("(prefers-reduced-motion: reduce)")
+  Surface { pen, width, height, seconds, sway: if is_calm { 0.0 } else { seconds } }
+}
+
+pub fn fill_circle(pen: Pen, center: Point, radius: F64, color: Str) {
+  pen.fill_style = color
+  pen.begin_path()
+  pen.arc(center.x, center.y, radius, 0, tau)
+  pen.fill()
+}
+
+pub fn stroke_circle(pen: Pen, center: Point, radius: F64, color: Str, width: F64) {
+  pen.stroke_style = color
+  pen.line_width = width
+  pen.begin_path()
+  pen.arc(center.x, center.y, radius, 0, tau)
+  pen.stroke()
+}
+
+pub fn write(pen: Pen, text: Str, center: Point, font: Str, color: Str) {
+  pen.font = "{font} {serif}"
+  pen.text_align = :center
+  pen.text_baseline = :middle
+  pen.fill_style = color
+  pen.fill_text(text, center.x, center.y)
+}
+
+pub fn mix(from: F64, to: F64, share: F64) -> F64 { from + (to - from) * share }
+
+// Goes smoothly from 0 to 1 as `share` does, and stays there.
+pub fn ease(share: F64) -> F64 {
+  bounded = share.clamp(0.0, 1.0)
+  bounded * bounded * (3.0 - 2.0 * bounded)
+}

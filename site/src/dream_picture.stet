@@ -67,7 +67,7 @@ fn paint_trace(
     :empty => {}
     :fading(motif, _) => {
       is_in_reach = telling.can_tell(spot)
-      at_spot(pen, layout, spot, () => paint_fading(pen, vividness, is_in_reach))
+      at_spot(pen, layout, spot, () => paint_fading(pen, motif, vividness, is_in_reach))
       paint_label(pen, layout, spot, motif.label(), if is_in_reach { "#ffffff" } else { "#a3aae0" })
     }
     :gap(outline) => {
@@ -75,7 +75,7 @@ fn paint_trace(
       paint_hint(pen, layout, spot, outline.hint)
     }
     :told(motif) => {
-      at_spot(pen, layout, spot, () => paint_told(pen))
+      at_spot(pen, layout, spot, () => paint_told(pen, motif))
       paint_label(pen, layout, spot, motif.label(), gold)
     }
   }

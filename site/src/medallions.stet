@@ -3,25 +3,50 @@ import browser
 import math { tau }
 import vectors { vec2 }
 import ./dream { max_vividness }
+import ./image_sketches { sketch_of_image }
+import ./motifs { Motif }
+import ./notion_sketches { sketch_of_notion }
+import ./sketch { Sketch, paint_sketch }
 import ./surface { Pen, fill_circle, mix, stroke_circle, write }
 
 pub const night = "#1d1f4d"
 pub const mist = "#dfe6ff"
 pub const gold = "#f2c46d"
+pub const ink = "#35293a"
 pub const paper = "#fdf4df"
 
 const center = vec2(0.0, 0.0)
 
-pub fn paint_told(pen: Pen) {
+fn sketch_of(motif: Motif) -> Sketch {
+  match motif {
+    :dreamt(image) => sketch_of_image(image)
+    :hers(notion) => sketch_of_notion(notion)
+  }
+}
+
+// Once it's been told, a fragment is fixed in ink on paper.
+pub fn paint_told(pen: Pen, motif: Motif) {
   fill_circle(pen, center, 50.0, paper)
   stroke_circle(pen, center, 50.0, gold, 4.0)
+  paint_sketch(pen, sketch_of(motif), ink, wash: 0.9)
 }
 
 // `vividness` may be between two whole numbers while it changes.
-pub fn paint_fading(pen: Pen, vividness: F64, is_in_reach: Bool) {
+pub fn paint_fading(pen: Pen, motif: Motif, vividness: F64, is_in_reach: Bool) {
   if is_in_reach { paint_halo(pen) }
   fill_circle(pen, center, 50.0, if is_in_reach { "#3b418f" } else { night })
   paint_ring(pen, vividness, if is_in_reach { "#ffffff" } else { "#7f88c9" })
+
+  // The drawing loses its color first, and then its lines break up.
+  strength = vividness / F64(max_vividness)
+  pen.save()
+  pen.global_alpha = pen.global_alpha * min(mix(0.35, 1.2, strength), 1.0)
+  if vividness < 3.0 {
+    pen.set_line_dash([2.0 * vividness * vividness, 5.0 - vividness])
+  }
+
+  paint_sketch(pen, sketch_of(motif), mist, wash: 0.6 * strength)
+  pen.restore()
 }
 
 fn paint_halo(pen: Pen) {

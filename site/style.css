@@ -37,7 +37,14 @@ canvas { display: block }
 .kitchen {
   flex: 1;
   display: grid;
-  grid-template: "web" minmax(24rem, 1fr) "table" 8rem / 1fr;
+  --seat: clamp(15rem, 22vw, 22rem);
+  --table-height: 7.5rem;
+  grid-template:
+    "web listener" minmax(26rem, 1fr)
+    "table listener" var(--table-height) / 1fr var(--seat);
+  padding: 0 1rem;
+  background: linear-gradient(#e8c79c 0 3px, #f0d5b0 3px, #ecca9e) bottom / 100% var(--table-height)
+    no-repeat;
 }
 
 .web { grid-area: web; position: relative; container-type: size }
@@ -68,3 +75,49 @@ canvas { display: block }
 
 .table { grid-area: table }
 .spoken { margin: 0; font-size: 1.3rem; line-height: 1.3 }
+
+.listener { grid-area: listener; display: flex; flex-direction: column; justify-content: end }
+
+/* Her picture reaches past the table's edge, so that her arms rest on it. */
+.listener canvas { width: var(--seat); height: var(--seat); margin-bottom: calc(var(--seat) * -0.12) }
+
+.worries {
+  height: var(--table-height);
+  margin: 0;
+  padding: calc(var(--seat) * 0.12 + 0.4rem) 1rem 0;
+  color: var(--soft-ink);
+  font-size: 0.9rem;
+  font-style: italic;
+  line-height: 1.3;
+  text-align: center;
+}
+
+.bubble {
+  position: relative;
+  margin: 0 0.5rem 0.8rem;
+  padding: 0.9rem 1rem;
+  border: 2px solid var(--edge, #e3cfae);
+  border-radius: 1.1rem;
+  background: var(--paper);
+}
+
+.bubble.guessing { --edge: #dd6a55 }
+.bubble p { margin: 0; font-size: 1.1rem; line-height: 1.3 }
+
+.bubble::after {
+  content: "";
+  position: absolute;
+  bottom: -10px;
+  left: 30%;
+  width: 16px;
+  height: 16px;
+  border: inherit;
+  border-width: 0 2px 2px 0;
+  background: inherit;
+  rotate: 45deg;
+}
+
+.answers { display: flex; gap: 0.5rem; margin-top: 0.7rem }
+.answers button { flex: auto; font-size: 1rem }
+.agree { border-color: var(--hers); background: var(--hers); color: white }
+.agree:hover { background: #9c3324 }

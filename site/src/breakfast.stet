@@ -9,4 +9,20 @@ pub live telling = @conversation.telling
 
 fn number_in_address() -> Int? { (try router.query("dream")).to_int() }
 
-pub fn tell(spot: Spot) { _ = @conversation.tell(spot) }
+// Pressing the gap that she's guessing at is one way to agree with her.
+pub fn choose(spot: Spot) {
+  if @conversation.guess?.gap == spot { accept() } else { _ = @conversation.tell(spot) }
+}
+
+pub fn accept() {
+  @conversation.accept()
+  return_focus()
+}
+
+pub fn refuse() {
+  @conversation.refuse()
+  return_focus()
+}
+
+// An answer's button goes once it's pressed, which would leave the keyboard nowhere.
+fn return_focus() { Window.focus("spot-{@telling.latest().spot}") }

@@ -4,10 +4,13 @@ import ./listener { Listener }
 import ./spots { Spot, all_spots }
 import ./telling { Guess, Telling }
 
+pub type Mood = listening | guessing | pleased | sorry
+
 pub type Conversation {
   pub readonly telling: Telling,
   pub readonly listener: Listener,
   pub readonly guess: Guess? = none,
+  reaction: Mood = :listening,
 }
   // The guess that's on offer always fits its gap, and comes from something on her mind.
   claim if @guess is some(guess) {
@@ -22,6 +25,7 @@ pub fn Conversation.new(dream: Dream) -> Conversation {
 // Talking over a guess doesn't refuse it, so she may bring it up again.
 pub fn Conversation.tell(edit self, spot: Spot) -> Bool {
   if not @telling.tell(spot) { return false }
+  @reaction = :listening
   @guess = @listener.guess(@telling)
   true
 }
@@ -33,6 +37,7 @@ pub fn Conversation.accept(edit self) {
     panic("the listener only makes guesses that can be accepted")
   }
 
+  @reaction = :pleased
   is_stuck = not all_spots.any(spot => @telling.can_tell(spot))
   @guess = if is_stuck { @listener.guess(@telling) } else { none }
 }
@@ -43,6 +48,11 @@ pub fn Conversation.refuse(edit self) {
 
   guess = @guess.take() else return
   @listener.refused.push(guess.notion)
+  @reaction = :sorry
+}
+
+pub fn Conversation.mood(self) -> Mood {
+  if @guess is none { @reaction } else { :guessing }
 }
 
 pub fn Conversation.choices(self) -> List<Spot> {

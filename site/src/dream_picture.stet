@@ -2,18 +2,20 @@
 import browser
 import ./conversation { Conversation }
 import ./layout { Layout }
-import ./medallions { gold, mist, paint_fading, paint_gap, paint_heart, paint_told }
+import ./medallions {
+  coral, gold, mist, paint_fading, paint_gap, paint_guess, paint_heart, paint_told,
+}
 import ./sky { paint_sky }
 import ./spots { Link, Spot, all_spots }
 import ./surface { Pen, Surface, ease, mix }
-import ./telling { Telling, max_sentences }
+import ./telling { Guess, Telling, max_sentences }
 import ./traces { Trace }
 import ./web_picture { Thread, at_spot, paint_hint, paint_label, paint_link }
 
 const seconds_to_change = 0.9
 
 // The picture moves from `before` to `now`, and `age` is the seconds since the latest sentence.
-pub data Scene { before: Telling, now: Telling, age: F64 }
+pub data Scene { before: Telling, now: Telling, age: F64, guess: Guess? = none }
 
 fn Scene.progress(self) -> F64 { ease(@age / seconds_to_change) }
 
@@ -26,6 +28,25 @@ pub fn paint_dream(surface: Surface, scene: Scene) {
   }
 
   for spot in all_spots { paint_spot(surface, layout, scene, spot) }
+  if scene.guess is some(guess) { paint_offer(surface, layout, scene, guess) }
+  at_spot(surface.pen, layout, scene.now.dream.heart, () => paint_heart(surface.pen))
+}
+
+// This shows where her guess would lead, but not the fragment that she'd slip in along with it.
+fn paint_offer(surface: Surface, layout: Layout, scene: Scene, guess: Guess) {
+  pen = surface.pen
+  pen.save()
+  pen.global_alpha = ease((scene.age - 0.4) / seconds_to_change)
+  pen.line_dash_offset = -8.0 * surface.sway
+  for path in guess.paths {
+    if path.from == guess.gap and scene.now.traces[path.to] != :empty {
+      paint_link(pen, layout, path, Thread { color: coral, width: 2.0, dashes: [5.0, 7.0] })
+    }
+  }
+
+  at_spot(pen, layout, guess.gap, () => paint_guess(pen, guess.notion))
+  paint_label(pen, layout, guess.gap, "{guess.notion.label}?", coral)
+  pen.restore()
 }
 
 fn thread_for(telling: Telling, link: Link) -> Thread {
@@ -80,6 +101,5 @@ fn paint_trace(
     }
   }
 
-  if spot == telling.dream.heart { at_spot(pen, layout, spot, () => paint_heart(pen)) }
   pen.global_alpha = 1
 }

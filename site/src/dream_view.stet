@@ -1,11 +1,11 @@
 // The dream on its canvas, with an invisible button over each fragment.
 import browser
 import ./breakfast
+import ./conversation { Conversation }
 import ./dream_picture { Scene, paint_dream }
 import ./layout { share_of }
 import ./spots { Spot, all_spots }
 import ./surface { next_surface }
-import ./telling { Telling }
 
 pub view DreamWeb() {
   <section class="web" aria-label="The dream">
@@ -21,20 +21,25 @@ view Fragment(spot: Spot) {
   live can_tell = breakfast.telling.can_tell(spot)
 
   <button
+    id="spot-{spot}"
     class="fragment"
-    class.in-reach={@can_tell}
+    class.in-reach={@can_tell or breakfast.conversation.guess?.gap == spot}
     style.--along="{100.0 * @share.0}%"
     style.--across="{100.0 * @share.1}%"
-    aria-label={name_of(breakfast.telling, spot)}
+    aria-label={name_of(breakfast.conversation, spot)}
     tabindex={if @can_tell { 0 } else { -1 }}
-    on.click={breakfast.tell(spot)}
+    on.click={breakfast.choose(spot)}
   ></button>
 }
 
 // All that the picture says about a spot, for someone who can't see it.
-fn name_of(telling: Telling, spot: Spot) -> Text {
+fn name_of(conversation: Conversation, spot: Spot) -> Text {
+  telling = conversation.telling
   state = match telling.traces[spot] {
     :empty => ""
+    :gap(_) if conversation.guess is some(guess) and guess.gap == spot => {
+      "{guess.notion.label}, her guess"
+    }
     :gap(outline) => "{outline.description}, faded"
     :told(motif) => "{motif.label()}, told"
     :fading(motif, vividness) => {
@@ -56,6 +61,7 @@ fn animate(canvas: HTMLCanvasElement) {
       changed_at = surface.seconds
     }
 
+    scene.guess = breakfast.conversation.guess
     scene.age = surface.seconds - changed_at
     paint_dream(surface, scene)
   }

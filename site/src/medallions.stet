@@ -4,14 +4,15 @@ import math { tau }
 import vectors { vec2 }
 import ./dream { max_vividness }
 import ./image_sketches { sketch_of_image }
-import ./motifs { Motif }
+import ./motifs { Motif, Notion }
 import ./notion_sketches { sketch_of_notion }
 import ./sketch { Sketch, paint_sketch }
-import ./surface { Pen, fill_circle, mix, stroke_circle, write }
+import ./surface { Pen, fill_circle, fill_path, mix, stroke_circle }
 
 pub const night = "#1d1f4d"
 pub const mist = "#dfe6ff"
 pub const gold = "#f2c46d"
+pub const coral = "#ff9a82"
 pub const ink = "#35293a"
 pub const paper = "#fdf4df"
 
@@ -40,7 +41,7 @@ pub fn paint_fading(pen: Pen, motif: Motif, vividness: F64, is_in_reach: Bool) {
   // The drawing loses its color first, and then its lines break up.
   strength = vividness / F64(max_vividness)
   pen.save()
-  pen.global_alpha = pen.global_alpha * min(mix(0.35, 1.2, strength), 1.0)
+  pen.global_alpha = pen.global_alpha * min(mix(0.5, 1.2, strength), 1.0)
   if vividness < 3.0 {
     pen.set_line_dash([2.0 * vividness * vividness, 5.0 - vividness])
   }
@@ -83,8 +84,15 @@ pub fn paint_gap(pen: Pen) {
   pen.set_line_dash(List<F64>())
 }
 
+pub fn paint_guess(pen: Pen, notion: Notion) {
+  fill_circle(pen, center, 50.0, "#5e2d4c")
+  paint_sketch(pen, sketch_of_notion(notion), "#ffd9cc", wash: 0.35)
+  pen.set_line_dash([7.0, 8.7])
+  stroke_circle(pen, center, 50.0, coral, 4.0)
+  pen.set_line_dash(List<F64>())
+}
+
 pub fn paint_heart(pen: Pen) {
   fill_circle(pen, vec2(38.0, -38.0), 18.0, night)
-  pen.fill_style = gold
-  pen.fill(Path2D("M38-26C16-42 30-56 38-44C46-56 60-42 38-26Z"), :nonzero)
+  fill_path(pen, "M38-26C16-42 30-56 38-44C46-56 60-42 38-26Z", gold)
 }

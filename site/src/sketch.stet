@@ -6,11 +6,11 @@ import ./surface { Pen }
 // and `lines` are only drawn.
 pub data Sketch { color: Str, shape: Str, lines: Str }
 
-// `wash` is the opacity of the color. This draws in a square of 70 around the pen's origin.
+// `wash` is the opacity of the color. This draws in a square of 74 around the pen's origin.
 pub fn paint_sketch(pen: Pen, sketch: Sketch, ink: Str, wash: F64) {
   shape = Path2D(sketch.shape)
   pen.save()
-  pen.scale(1.1, 1.1)
+  pen.scale(1.16, 1.16)
   pen.translate(-32, -32)
 
   pen.save()

@@ -47,6 +47,17 @@ pub fn stroke_circle(pen: Pen, center: Point, radius: F64, color: Str, width: F6
   pen.stroke()
 }
 
+pub fn fill_path(pen: Pen, path: Str, color: Str) {
+  pen.fill_style = color
+  pen.fill(Path2D(path), :nonzero)
+}
+
+pub fn stroke_path(pen: Pen, path: Str, color: Str, width: F64) {
+  pen.stroke_style = color
+  pen.line_width = width
+  pen.stroke(Path2D(path))
+}
+
 pub fn write(pen: Pen, text: Str, center: Point, font: Str, color: Str) {
   pen.font = "{font} {serif}"
   pen.text_align = :center

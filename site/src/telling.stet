@@ -73,6 +73,8 @@ fn spoken(traces: [Trace], links: [Link], sentence: Sentence) -> List<Trace> {
 
 pub fn Telling.sentences_left(self) -> Int { max_sentences - @sentences.size }
 
+pub fn Telling.latest(self) -> Sentence { @sentences[@sentences.size - 1] }
+
 // The latest sentence that has a link to this spot.
 pub fn Telling.way_to(self, spot: Spot) -> Int? {
   @sentences.find_last_where(sentence => are_linked(@links, sentence.spot, spot))

@@ -1,0 +1,44 @@
+// The listener's side of the table: her picture, what she's saying, and the ways to answer.
+import browser
+import ./breakfast
+import ./listener_picture { paint_listener, tilt_for }
+import ./remarks { remark }
+import ./surface { mix, next_surface }
+
+pub view ListenerSeat() {
+  live conversation = breakfast.conversation
+
+  <section class="listener" aria-label="Your listener">
+    <div class="bubble" class.guessing={@conversation.guess is not none}>
+      <p role="status">{remark(@conversation)}</p>
+      if @conversation.guess is not none { <Answers/> }
+    </div>
+    <canvas aria-hidden="true" on.mount={await animate(element)}></canvas>
+    <p class="worries">
+      "On her mind: {@conversation.listener.worries.map(worry => worry.title).join(" and ")}"
+    </p>
+  </section>
+}
+
+// Her next guess can appear at once, so the second half of a double click mustn't answer it.
+view Answers() {
+  <div class="answers">
+    <button class="agree" on.click={if event.click_count < 2 { breakfast.accept() }}>
+      "Yes, that’s it"
+    </button>
+    <button on.click={if event.click_count < 2 { breakfast.refuse() }}>
+      "No"
+    </button>
+  </div>
+}
+
+fn animate(canvas: HTMLCanvasElement) {
+  var tilt = 0.0, last_seconds = 0.0
+  loop {
+    surface = await next_surface(canvas)
+    mood = breakfast.conversation.mood()
+    tilt = mix(tilt, tilt_for(mood), min(1.0, 6.0 * (surface.seconds - last_seconds)))
+    last_seconds = surface.seconds
+    paint_listener(surface, mood, tilt)
+  }
+}

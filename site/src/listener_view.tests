@@ -1,0 +1,46 @@
+import test_tabs { BrowserTab, css, wait }
+import ./visits { color_under, fragment, open_dream, state_of, tell_all }
+
+with test_tabs
+
+fn her_words(tab: BrowserTab) -> Text { tab.texts(css(".bubble p")).join("") }
+
+// The gramophone has faded beside the tortoise, and the heart is still out of reach.
+fn at_her_first_guess() -> BrowserTab {
+  tab = open_dream()
+  tell_all(tab, ["owl", "elephant"])
+  expect not tab.is_visible("Yes, that’s it")
+  tell_all(tab, ["tortoise"])
+  expect tab.is_visible("Yes, that’s it")
+  expect state_of(tab, "bridge").ends_with("out of reach, the heart")
+  tab
+}
+
+test "she guesses at a gap from her own worries, and her guess is drawn there in red" {
+  tab = at_her_first_guess()
+  expect tab.is_visible("On her mind: her driving test and her sister’s wedding")
+  expect her_words(tab) == "And after the tortoise, something loud? Was it a car horn?"
+  wait(2s)
+  color = color_under(tab, "car horn")
+  expect color.r > color.b
+}
+
+test "agreeing tells her guess, and opens a path to the heart" {
+  tab = at_her_first_guess()
+  if each(true, false) { tab.double_click("Yes, that’s it") } else { tell_all(tab, ["car horn"]) }
+  expect tab.has_text(css(".spoken"), "a car horn, right behind me.")
+  expect her_words(tab) == "I knew it! And then what?"
+  expect state_of(tab, "car horn") == "car horn, told"
+  expect tab.count(css(".fragment[aria-label$='told']")) == 5
+  tell_all(tab, ["bridge"])
+  expect state_of(tab, "bridge") == "bridge, told, the heart"
+}
+
+test "saying no takes no time, and leaves the keyboard in the dream" {
+  tab = at_her_first_guess()
+  before = state_of(tab, "bridge")
+  tab.press_in("No", "enter")
+  expect her_words(tab) == "No? Sorry, I’m interrupting. Go on."
+  expect state_of(tab, "bridge") == before and tab.count(fragment("car horn")) == 0
+  expect tab.is_focused(fragment("tortoise"))
+}

@@ -1,0 +1,31 @@
+// What the listener says after each move.
+import ./conversation { Conversation }
+import ./wording { question }
+
+pub fn remark(conversation: Conversation) -> Text {
+  telling = conversation.telling
+  if conversation.guess is some(guess) { return question(telling, guess) }
+  if telling.sentences_left() == 0 { return "What a dream! And now your coffee’s gone cold." }
+  if conversation.is_over() { return "And that’s all there is? It’s funny how they go." }
+
+  latest = telling.latest()
+  if conversation.mood() == :sorry { return "No? Sorry, I’m interrupting. Go on." }
+  if latest.after is none {
+    return "Oh, a dream! Quick, before you lose it. What came next?"
+  }
+
+  if conversation.mood() == :pleased { return "I knew it! And then what?" }
+  if latest.spot == telling.dream.heart { return "Oh. No wonder you woke up looking like that." }
+
+  label = latest.motif.label()
+  if latest.motif is :hers(_) {
+    return "The {label}! How odd, I was just thinking about that."
+  }
+
+  match telling.sentences.size % 4 {
+    0 => "The {label}, right. And then?"
+    1 => "Mm-hm. I’m listening."
+    2 => "Of course, the {label}. Go on."
+    else => "How strange. What else?"
+  }
+}

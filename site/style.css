@@ -9,7 +9,7 @@
   --wall: #f6e9d2;
   --paper: #fffaf0;
   --ink: #35293a;
-  --soft-ink: #6a5a60;
+  --soft-ink: #5f4b4d;
   --dream: #3b418f;
   --hers: #b8402f;
 }
@@ -73,8 +73,34 @@ canvas { display: block }
   .fragment, .fragment:hover, .fragment:active { left: var(--across); top: var(--along) }
 }
 
-.table { grid-area: table }
-.spoken { margin: 0; font-size: 1.3rem; line-height: 1.3 }
+.teller { grid-area: table; display: flex; align-items: center; gap: 1.25rem; min-width: 0 }
+
+/* The cup stands on the table, and its steam rises in front of the dream. */
+.coffee { position: relative; flex: none; align-self: stretch; width: 8.75rem; margin: 0 }
+
+.coffee canvas {
+  position: absolute;
+  bottom: 1.9rem;
+  width: 100%;
+  height: auto;
+  aspect-ratio: 140 / 190;
+  pointer-events: none;
+}
+
+.coffee figcaption {
+  position: absolute;
+  inset: auto 0 0.55rem;
+  color: var(--ink);
+  font-size: 0.95rem;
+  font-weight: 600;
+  text-align: center;
+}
+
+.words { flex: 1; min-width: 0 }
+.spoken { margin: 0; font-size: 1.35rem; line-height: 1.25; animation: arrive 0.6s }
+.hint { min-height: 2.6em; margin: 0.3rem 0 0; color: var(--soft-ink); line-height: 1.3 }
+
+@keyframes arrive { from { opacity: 0 } }
 
 .listener { grid-area: listener; display: flex; flex-direction: column; justify-content: end }
 

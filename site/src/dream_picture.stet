@@ -3,7 +3,8 @@ import browser
 import ./conversation { Conversation }
 import ./layout { Layout }
 import ./medallions {
-  coral, gold, mist, paint_fading, paint_gap, paint_guess, paint_heart, paint_told,
+  coral, gold, mist, paint_chosen, paint_doomed, paint_fading, paint_gain, paint_gap, paint_guess,
+  paint_heart, paint_told,
 }
 import ./sky { paint_sky }
 import ./spots { Link, Spot, all_spots }
@@ -15,7 +16,14 @@ import ./web_picture { Thread, at_spot, paint_hint, paint_label, paint_link }
 const seconds_to_change = 0.9
 
 // The picture moves from `before` to `now`, and `age` is the seconds since the latest sentence.
-pub data Scene { before: Telling, now: Telling, age: F64, guess: Guess? = none }
+// `outlook` is what would follow from the fragment that the teller is thinking of choosing.
+pub data Scene {
+  before: Telling,
+  now: Telling,
+  age: F64,
+  guess: Guess? = none,
+  outlook: Telling? = none,
+}
 
 fn Scene.progress(self) -> F64 { ease(@age / seconds_to_change) }
 
@@ -28,8 +36,20 @@ pub fn paint_dream(surface: Surface, scene: Scene) {
   }
 
   for spot in all_spots { paint_spot(surface, layout, scene, spot) }
+  if scene.outlook is some(after) { paint_outlook(surface.pen, layout, scene.now, after) }
   if scene.guess is some(guess) { paint_offer(surface, layout, scene, guess) }
   at_spot(surface.pen, layout, scene.now.dream.heart, () => paint_heart(surface.pen))
+}
+
+fn paint_outlook(pen: Pen, layout: Layout, now: Telling, after: Telling) {
+  for spot in all_spots {
+    :fading(_, vividness) = now.traces[spot] else continue
+    at_spot(pen, layout, spot, () => match after.traces[spot] {
+      :told(_) => paint_chosen(pen)
+      :fading(_, refreshed) => paint_gain(pen, from: vividness, to: refreshed)
+      else => paint_doomed(pen)
+    })
+  }
 }
 
 // This shows where her guess would lead, but not the fragment that she'd slip in along with it.

@@ -3,6 +3,7 @@ import browser
 import ./breakfast
 import ./conversation { Conversation }
 import ./dream_picture { Scene, paint_dream }
+import ./hints { outlook }
 import ./layout { share_of }
 import ./spots { Spot, all_spots }
 import ./surface { next_surface }
@@ -28,6 +29,10 @@ view Fragment(spot: Spot) {
     style.--across="{100.0 * @share.1}%"
     aria-label={name_of(breakfast.conversation, spot)}
     tabindex={if @can_tell { 0 } else { -1 }}
+    on.pointerenter={breakfast.attend_to(spot)}
+    on.pointerleave={breakfast.look_away_from(spot)}
+    on.focus={breakfast.attend_to(spot)}
+    on.blur={breakfast.look_away_from(spot)}
     on.click={breakfast.choose(spot)}
   ></button>
 }
@@ -62,6 +67,7 @@ fn animate(canvas: HTMLCanvasElement) {
     }
 
     scene.guess = breakfast.conversation.guess
+    scene.outlook = if breakfast.attention is some(spot) { outlook(scene.now, spot) } else { none }
     scene.age = surface.seconds - changed_at
     paint_dream(surface, scene)
   }

@@ -7,7 +7,7 @@ import ./image_sketches { sketch_of_image }
 import ./motifs { Motif, Notion }
 import ./notion_sketches { sketch_of_notion }
 import ./sketch { Sketch, paint_sketch }
-import ./surface { Pen, fill_circle, fill_path, mix, stroke_circle }
+import ./surface { Pen, fill_circle, fill_path, mix, stroke_circle, stroke_path }
 
 pub const night = "#1d1f4d"
 pub const mist = "#dfe6ff"
@@ -75,6 +75,18 @@ fn paint_dash(pen: Pen, dash: Int, share: F64, color: Str) {
   pen.begin_path()
   pen.arc(0, 0, 50, start, start + step * 0.76 * share)
   pen.stroke()
+}
+
+// These three go over a fading fragment, to show what the next sentence would do to it.
+pub fn paint_chosen(pen: Pen) { stroke_circle(pen, center, 55.5, gold, 3.0) }
+
+pub fn paint_gain(pen: Pen, from: Int, to: Int) {
+  for dash in from..to { paint_dash(pen, dash, 1.0, "#6ff0b8") }
+}
+
+pub fn paint_doomed(pen: Pen) {
+  fill_circle(pen, center, 47.0, "rgb(22 23 60 / 0.6)")
+  stroke_path(pen, "M-14-14L14 14M14-14L-14 14", mist, 3.0)
 }
 
 pub fn paint_gap(pen: Pen) {

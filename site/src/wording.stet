@@ -74,3 +74,8 @@ pub fn question(telling: Telling, guess: Guess) -> Text {
   verb = if outline.kind == :place { "Were you" } else { "Was it" }
   "{gap} {verb} {guess.notion.phrase}?"
 }
+
+pub fn list_of(items: [Text]) -> Text {
+  if items.size <= 2 { return items.join(" and ") }
+  "{items[..items.size - 1].join(", ")} and {items[items.size - 1]}"
+}

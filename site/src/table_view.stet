@@ -1,0 +1,35 @@
+// The teller's side of the table: the coffee, the latest sentence and a hint.
+import browser
+import ./breakfast
+import ./cup_picture { paint_cup }
+import ./hints { hint }
+import ./surface { next_surface }
+import ./telling { max_sentences }
+import ./wording { sentence_text }
+
+pub view TellerSeat() {
+  live telling = breakfast.telling
+  live left = @telling.sentences_left()
+
+  <section class="teller" aria-label="Your side of the table">
+    <figure class="coffee">
+      <canvas aria-hidden="true" on.mount={await animate(element)}></canvas>
+      <figcaption>
+        if @left == 0 { "Stone cold" } else { "{@left.with_noun("sentence", "sentences")} left" }
+      </figcaption>
+    </figure>
+    <div class="words">
+      <div role="status">
+        <p class="spoken" key={@left}>"“{sentence_text(@telling, @telling.latest())}”"</p>
+      </div>
+      <p class="hint">{hint(breakfast.conversation, breakfast.attention)}</p>
+    </div>
+  </section>
+}
+
+fn animate(canvas: HTMLCanvasElement) {
+  loop {
+    surface = await next_surface(canvas)
+    paint_cup(surface, warmth: F64(breakfast.telling.sentences_left()) / F64(max_sentences - 1))
+  }
+}

@@ -1,0 +1,41 @@
+import test_tabs { BrowserTab, css }
+import ./visits { fragment, open_dream, tell_all }
+
+with test_tabs
+
+fn hint_at(tab: BrowserTab, label: Str) -> Text {
+  tab.hover(fragment(label))
+  tab.texts(css(".hint")).join("")
+}
+
+test "the coffee counts the sentences that are left" {
+  tab = open_dream()
+  expect tab.is_visible("11 sentences left")
+  tell_all(tab, ["owl", "candle", "elephant"])
+  expect tab.is_visible("9 sentences left")
+}
+
+test "pointing at a fragment says what telling it would refresh and lose" {
+  tab = open_dream()
+  expect tab.has_text(css(".hint"), "Choose a glowing fragment")
+  expect hint_at(tab, "owl")
+    == "This refreshes the lighthouse and the elephant. "
+      + "You’d lose the gramophone, the ball of wool and the island."
+  expect tab.is_visible("11 sentences left")
+}
+
+test "pointing at anything else says why it can't be told" {
+  tab = open_dream()
+  tell_all(tab, ["owl"])
+  expect hint_at(tab, "owl") == "Almost gone: the sailor and the theater."
+  expect hint_at(tab, "candle") == "Nothing that you’ve told leads to the candle yet."
+  expect hint_at(tab, "something round") == "It was something round. It won’t come back."
+  expect hint_at(tab, "orange")
+    == "You said: “There was an orange, with an evening under the peel.”"
+}
+
+test "a finger gets the same explanation" {
+  tab = open_dream()
+  tab.tap(fragment("candle"))
+  expect tab.is_visible("Nothing that you’ve told leads to the candle yet.")
+}

@@ -7,6 +7,8 @@ import ./spots { Spot }
 pub var conversation = Conversation(weave(number_in_address() else 1))
 pub live telling = @conversation.telling
 
+pub var is_comparing = false
+
 // The spot that has the pointer or the focus.
 pub var attention: Spot? = none
 
@@ -36,4 +38,8 @@ pub fn refuse() {
 }
 
 // An answer's button goes once it's pressed, which would leave the keyboard nowhere.
-fn return_focus() { Window.focus("spot-{@telling.latest().spot}") }
+fn return_focus() {
+  if not @conversation.is_over() { Window.focus("spot-{@telling.latest().spot}") }
+}
+
+pub fn compare() { @is_comparing = true }

@@ -12,6 +12,13 @@ pub view ListenerSeat() {
     <div class="bubble" class.guessing={@conversation.guess is not none}>
       <p role="status">{remark(@conversation)}</p>
       if @conversation.guess is not none { <Answers/> }
+      if @conversation.is_over() {
+        <div class="answers">
+          <button class="primary" autofocus on.click={breakfast.compare()}>
+            "See what you really dreamt"
+          </button>
+        </div>
+      }
     </div>
     <canvas aria-hidden="true" on.mount={await animate(element)}></canvas>
     <p class="worries">
@@ -20,15 +27,10 @@ pub view ListenerSeat() {
   </section>
 }
 
-// Her next guess can appear at once, so the second half of a double click mustn't answer it.
 view Answers() {
   <div class="answers">
-    <button class="agree" on.click={if event.click_count < 2 { breakfast.accept() }}>
-      "Yes, that’s it"
-    </button>
-    <button on.click={if event.click_count < 2 { breakfast.refuse() }}>
-      "No"
-    </button>
+    <button class="agree" on.click={breakfast.accept()}>"Yes, that’s it"</button>
+    <button on.click={breakfast.refuse()}>"No"</button>
   </div>
 }
 

@@ -32,6 +32,18 @@ pub fn paint_told(pen: Pen, motif: Motif) {
   paint_sketch(pen, sketch_of(motif), ink, wash: 0.9)
 }
 
+pub fn paint_hers(pen: Pen, motif: Motif) {
+  fill_circle(pen, center, 50.0, coral)
+  stroke_circle(pen, center, 50.0, "#ee7860", 4.0)
+  paint_sketch(pen, sketch_of(motif), ink, wash: 0.75)
+}
+
+pub fn paint_lost(pen: Pen, motif: Motif) {
+  fill_circle(pen, center, 50.0, "#2f3478")
+  stroke_circle(pen, center, 50.0, "#6c74bd", 2.5)
+  paint_sketch(pen, sketch_of(motif), mist, wash: 0.3)
+}
+
 // `vividness` may be between two whole numbers while it changes.
 pub fn paint_fading(pen: Pen, motif: Motif, vividness: F64, is_in_reach: Bool) {
   if is_in_reach { paint_halo(pen) }

@@ -75,6 +75,8 @@ pub fn Telling.sentences_left(self) -> Int { max_sentences - @sentences.size }
 
 pub fn Telling.latest(self) -> Sentence { @sentences[@sentences.size - 1] }
 
+pub fn Telling.led_from(self, sentence: Sentence) -> Motif? { @sentences[try sentence.after].motif }
+
 // The latest sentence that has a link to this spot.
 pub fn Telling.way_to(self, spot: Spot) -> Int? {
   @sentences.find_last_where(sentence => are_linked(@links, sentence.spot, spot))

@@ -8,6 +8,8 @@
 //         |                                      |                   /
 //       sailor ── bright door ── telephone    balloon ── bridge (the heart)
 import test_tabs { BrowserTab, css, open_tab }
+import ./layout { Layout }
+import ./spots { Spot }
 
 pub fn open_dream(number: Int = 7) -> BrowserTab {
   tab = open_tab("/?dream={number}")
@@ -25,6 +27,13 @@ pub fn state_of(tab: BrowserTab, label: Str) -> Text {
   tab.attribute(fragment(label), "aria-label") else panic("a fragment has a label")
 }
 
+// The color of a canvas just inside the left rim of the fragment at a spot of dream 7.
+pub fn color_at_spot(tab: BrowserTab, canvas: Str, spot: Spot) -> test_tabs.TestColor {
+  box = tab.bounding_box(css(canvas))
+  layout = Layout(7, box.width, box.height)
+  tab.color_at(css(canvas), layout.centers[spot].x - 0.88 * layout.radius, layout.centers[spot].y)
+}
+
 // The color of the canvas under a fragment's button, by default just inside its left rim.
 pub fn color_under(
   tab: BrowserTab,
@@ -36,4 +45,12 @@ pub fn color_under(
   x = button.x - canvas.x + button.width * (0.5 + right)
   y = button.y - canvas.y + button.height * (0.5 + down)
   tab.color_at(css(".web canvas"), x, y)
+}
+
+// This takes one guess, tells the waiting room that slips in with it, and refuses the last guess.
+pub fn tell_with_her_help(tab: BrowserTab) {
+  tell_all(tab, ["owl", "elephant", "tortoise", "car horn", "bridge", "waiting room"])
+  tell_all(tab, ["greenhouse", "lighthouse", "snowman", "candle"])
+  tab.click("No")
+  tab.click("See what you really dreamt")
 }

@@ -9,7 +9,8 @@ import ./surface { Pen, write }
 pub data Thread { color: Str, width: F64, dashes: List<F64> = [] }
 
 pub fn paint_link(pen: Pen, layout: Layout, link: Link, thread: Thread) {
-  (from, to) = (layout.centers[link.from], layout.centers[link.to])
+  // A link is drawn the same whichever way it was followed.
+  (from, to) = (layout.centers[min(link.from, link.to)], layout.centers[max(link.from, link.to)])
   sideways = (to - from).perpendicular().normalize_or_zero()
   bend = (from + to) / 2.0 + sideways * (layout.radius * bow_of(layout, link))
 

@@ -30,8 +30,7 @@ table lead_ins(from: Kind, to: Kind) -> (Str, Str) {
 }
 
 pub fn sentence_text(telling: Telling, sentence: Sentence) -> Text {
-  from = sentence.after.map(earlier => telling.sentences[earlier].motif)
-  describe(telling.dream, sentence.spot, sentence.motif, from)
+  describe(telling.dream, sentence.spot, sentence.motif, from: telling.led_from(sentence))
 }
 
 // The whole dream as it went, outward from its opening.

@@ -1,0 +1,47 @@
+.ending {
+  display: grid;
+  grid-template-columns: 1fr 1fr;
+  gap: 0 1rem;
+  width: 100%;
+  max-width: 90rem;
+  margin: 0 auto;
+  padding: 0.75rem 1rem 3rem;
+}
+
+header { grid-column: 1 / -1; display: grid; justify-items: center; gap: 0.5rem; text-align: center }
+header p { margin: 0 }
+h2 { margin: 0; font-size: clamp(1.7rem, 4vw, 2.5rem); font-weight: 500; outline: none }
+h3 { margin: 1rem 0 0.25rem; font-size: 1.3rem; font-style: italic; font-weight: 500; text-align: center }
+.heart { font-size: 1.15rem }
+
+section { min-width: 0 }
+canvas { width: 100%; height: auto; aspect-ratio: 10 / 7 }
+
+/* The same three colors mark the tally, the sentences and the pictures. */
+.saved { --mark: #e2a93b; --mark-text: #7a5410 }
+.lost { --mark: #3b418f; --mark-text: #3b418f }
+.hers { --mark: #ee7860; --mark-text: var(--hers) }
+
+.tally { display: flex; gap: 1.5rem; margin: 0; padding: 0; list-style: none; font-size: 1.15rem }
+.tally li { display: flex; align-items: center; gap: 0.4rem; margin: 0; font-weight: 600 }
+.tally li::before { content: ""; width: 0.9em; height: 0.9em; border-radius: 50%; background: var(--mark) }
+
+ol { display: grid; gap: 0.4rem; margin: 1rem 1rem 0; padding: 0; list-style: none }
+ol li { margin: 0; padding: 0.45rem 0.8rem; border-radius: 0.5rem; background: var(--paper) }
+ol li.lost { background: rgb(59 65 143 / 0.08); color: #514b6b }
+ol li.hers { background: #ffddd0 }
+ol p { margin: 0; font-size: 1.05rem; line-height: 1.3 }
+ol small { color: var(--mark-text); font-size: 0.85rem; font-style: italic }
+
+@media (max-width: 56rem) {
+  .ending { grid-template-columns: 1fr; padding-inline: 0 }
+  header { padding: 0 1rem }
+
+  /* The two pictures stay together, ahead of the two texts. */
+  section { display: contents }
+  ol { order: 1; margin-top: 1.5rem }
+}
+
+@media (max-width: 34rem) {
+  canvas { aspect-ratio: 3 / 4 }
+}

@@ -1,0 +1,60 @@
+import test_tabs { BrowserTab, css, wait }
+import ./spots { Spot }
+import ./visits { color_at_spot, open_dream, tell_all, tell_with_her_help }
+
+with test_tabs
+
+test "the comparison credits every sentence, and accounts for every fragment" {
+  tab = open_dream()
+  tell_with_her_help(tab)
+  expect tab.texts(css("h2")) == ["It was very nearly your dream."]
+  expect tab.is_visible("You reached the bridge, which was the heart of it.")
+  expect tab.texts(css(".tally li")) == ["9 saved", "9 lost", "2 hers"]
+  expect tab.texts(css(".told small")) == [
+    "The dream’s",
+    "The dream’s",
+    "The dream’s",
+    "The dream’s",
+    "Hers, in place of the gramophone. It came from her driving test",
+    "The dream’s, by a path of hers",
+    "Hers, and never there at all. It came from her driving test",
+    "The dream’s",
+    "The dream’s",
+    "The dream’s, by a path of hers",
+    "The dream’s, by way of her car horn",
+  ]
+  expect tab.texts(css(".told li.hers p")).map(text => text.contains("a car horn")) == [true, false]
+  expect tab.count(css(".had li.saved")) == 9 and tab.count(css(".had li.lost")) == 9
+  expect tab.texts(css(".had li", showing: "a gramophone"))
+    .join("")
+    .ends_with("Lost, and replaced by her car horn")
+}
+
+fn shade(tab: BrowserTab, canvas: Str, spot: Spot) -> Str {
+  color = color_at_spot(tab, canvas, spot)
+  if color.r < 150 { "dark" } else if color.g < 190 { "red" } else { "paper" }
+}
+
+test "the pictures mark what was saved, and then reveal what was hers" {
+  tab = open_dream()
+  tell_with_her_help(tab)
+
+  // These are the owl, the bat, the gramophone that became a car horn, and the waiting room.
+  spots: List<Spot> = [8, 1, 18, 19]
+  wait(500ms)
+  expect spots.map(spot => shade(tab, ".told canvas", spot)) == ["paper", "dark", "paper", "paper"]
+  wait(2s)
+  expect spots.map(spot => shade(tab, ".told canvas", spot)) == ["paper", "dark", "red", "red"]
+  expect spots.map(spot => shade(tab, ".had canvas", spot)) == ["paper", "dark", "dark", "dark"]
+}
+
+test "someone who wanders off and refuses her help ends with nothing of hers, and no heart" {
+  tab = open_dream()
+  tell_all(tab, ["bat", "sailor", "bright door", "telephone", "greenhouse", "owl"])
+  tab.double_click("No")
+  expect tab.is_visible("And that’s all there is? It’s funny how they go.")
+  expect tab.is_focused("See what you really dreamt")
+  tab.press("enter")
+  expect tab.texts(css("h2")) == ["Every word of it was yours."]
+  expect tab.is_visible("The heart of it was the bridge, and you never got there.")
+}

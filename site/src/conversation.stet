@@ -30,16 +30,14 @@ pub fn Conversation.tell(edit self, spot: Spot) -> Bool {
   true
 }
 
-// She then lets the teller go on, unless there's nothing to go on with.
+// Her guess has opened new paths, so she lets the teller take one before she guesses again.
 pub fn Conversation.accept(edit self) {
-  guess = @guess else return
+  guess = @guess.take() else return
   if not @telling.accept(guess) {
     panic("the listener only makes guesses that can be accepted")
   }
 
   @reaction = :pleased
-  is_stuck = not all_spots.any(spot => @telling.can_tell(spot))
-  @guess = if is_stuck { @listener.guess(@telling) } else { none }
 }
 
 // Saying no takes no time, and she then keeps quiet until the next sentence.

@@ -51,3 +51,17 @@ test "someone who always agrees with her runs out of coffee after twelve sentenc
 
   expect conversation.telling.sentences.size == 12
 }
+
+test "agreeing puts the end of each path from the gap in reach" (number: Int, moves: [Move; 12]) {
+  var conversation = Conversation(weave(number))
+  for move in moves {
+    if conversation.guess is some(guess) and conversation.telling.sentences_left() > 1 {
+      var agreed = copy conversation
+      agreed.accept()
+      expect guess.paths.all(path => path.from != guess.gap or agreed.telling.can_tell(path.to))
+      expect not agreed.is_over()
+    }
+
+    play(edit conversation, move)
+  }
+}

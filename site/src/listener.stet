@@ -89,10 +89,11 @@ fn Listener.invention_beside(self, gap: Spot, guessed: Notion, telling: Telling)
   Invention { spot, notion: try rng.choice(related) }
 }
 
-// She's trying to help, so her paths go to what's out of reach, and toward the heart.
+// She's trying to help, so her paths go to true fragments that are out of reach, and toward the
+// heart.
 fn shortcuts_from(from: Spot, count: Size, telling: Telling) -> List<Link> {
   var ends = nearby(from).filter(spot => {
-    telling.traces[spot] is :fading(_, _) and not are_linked(telling.links, from, spot)
+    telling.traces[spot] is :fading(:dreamt(_), _) and not are_linked(telling.links, from, spot)
   })
 
   ends.sort_by(spot => (telling.can_tell(spot), distance(spot, telling.dream.heart)))

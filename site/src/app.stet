@@ -1,4 +1,6 @@
 // Before the Coffee Cools: tell a fading dream at breakfast.
+import icons { Icon }
+import widgets/toasts
 import ./breakfast
 import ./dream_view { DreamWeb }
 import ./ending_view { Ending }
@@ -9,8 +11,16 @@ view Page() {
   <div class="page light">
     <header>
       <h1>"Before the Coffee Cools"</h1>
+      <button class="ghost" on.click={breakfast.dream_again()}>
+        <Icon name={icons.moon}/><span>"New dream"</span>
+      </button>
     </header>
-    if breakfast.is_comparing { <Ending telling={breakfast.telling}/> } else { <Kitchen/> }
+    if breakfast.is_comparing {
+      <Ending telling={breakfast.telling}/>
+    } else {
+      <Kitchen key={breakfast.telling.dream.number}/>
+    }
+    <toasts.ToastList/>
   </div>
 }
 

@@ -1,4 +1,4 @@
-import test_tabs { css, wait }
+import test_tabs { css, open_tab, wait }
 import ./visits { color_under, fragment, open_dream, state_of, tell_all }
 
 with test_tabs
@@ -42,4 +42,24 @@ test "each fragment is drawn under its button, on a wide screen and a tall one" 
   tell_all(tab, ["owl"])
   wait(2s)
   expect color_under(tab, "owl").r > 200
+}
+
+test "an address without a dream gets one, which is still there after a reload" {
+  tab = open_tab(each("/", "/?dream=", "/?dream=soon", "/?dream=99999999999999999999"))
+  number = (tab.address().strip_prefix("/?dream=") else "").to_int()
+  expect number is some(1..=99_999)
+  opening = tab.texts(css(".spoken"))
+  tab.reload()
+  expect tab.texts(css(".spoken")) == opening
+}
+
+test "a new dream can begin in the middle of a guess, and Back returns to the old one" {
+  tab = open_dream()
+  opening = tab.texts(css(".spoken"))
+  tell_all(tab, ["owl", "elephant", "tortoise"])
+  tab.click("New dream")
+  expect tab.texts(css(".spoken")) != opening and tab.is_visible("11 sentences left")
+  expect tab.count(css(".agree")) == 0
+  tab.back()
+  expect tab.texts(css(".spoken")) == opening
 }

@@ -3,7 +3,6 @@ import browser
 import ./breakfast
 import ./conversation { Conversation }
 import ./dream_picture { Scene, paint_dream }
-import ./hints { outlook }
 import ./layout { share_of }
 import ./spots { Spot, all_spots }
 import ./surface { next_surface }
@@ -67,7 +66,7 @@ fn animate(canvas: HTMLCanvasElement) {
     }
 
     scene.guess = breakfast.conversation.guess
-    scene.outlook = if breakfast.attention is some(spot) { outlook(scene.now, spot) } else { none }
+    scene.outlook = if breakfast.attention is some(spot) { scene.now.after(spot) } else { none }
     scene.age = surface.seconds - changed_at
     paint_dream(surface, scene)
   }

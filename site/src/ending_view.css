@@ -14,6 +14,9 @@ h2 { margin: 0; font-size: clamp(1.7rem, 4vw, 2.5rem); font-weight: 500; outline
 h3 { margin: 1rem 0 0.25rem; font-size: 1.3rem; font-style: italic; font-weight: 500; text-align: center }
 .heart { font-size: 1.15rem }
 
+.again { display: flex; flex-wrap: wrap; align-items: center; justify-content: center; gap: 0.5rem }
+.again p { margin-right: 0.5rem; color: var(--soft-ink); font-style: italic }
+
 section { min-width: 0 }
 canvas { width: 100%; height: auto; aspect-ratio: 10 / 7 }
 

@@ -1,14 +1,18 @@
 // The final comparison: the dream that was told, beside the dream that was had.
 import browser
+import widgets/toasts
+import ./best_telling { best_telling }
+import ./breakfast
 import ./comparison { details, fate_of, tally }
 import ./ending_pictures { paint_dream_had, paint_dream_told }
 import ./surface { next_surface }
 import ./telling { Telling }
-import ./verdict { credit_text, fate_text, headline, heart_text }
+import ./verdict { challenge, credit_text, fate_text, headline, heart_text }
 import ./wording { dream_text, sentence_text }
 
 pub view Ending(telling: Telling) {
   live counted = tally(telling)
+  live unaided = best_telling(telling.dream).sentences.size
 
   <main class="ending">
     <header>
@@ -19,10 +23,26 @@ pub view Ending(telling: Telling) {
         <li class="lost">"{@counted.lost} lost"</li>
         <li class="hers">"{@counted.hers} hers"</li>
       </ul>
+      <div class="again">
+        <p>{challenge(@counted, @unaided)}</p>
+        <button on.click={breakfast.tell_again()}>"Tell it again"</button>
+        <button on.click={copy_link()}>"Copy a link to it"</button>
+        <button class="primary" on.click={breakfast.dream_again()}>"Go back to sleep"</button>
+      </div>
     </header>
     <DreamHad telling={telling}/>
     <DreamTold telling={telling}/>
   </main>
+}
+
+action copy_link() {
+  skip if running
+
+  if await Clipboard.write(window.location.href) {
+    toasts.show("Copied. Whoever opens the link wakes from the same dream.")
+  } else {
+    toasts.show("That couldn’t be copied, but the address bar has the same link.", kind: :warning)
+  }
 }
 
 view DreamHad(telling: Telling) {

@@ -58,3 +58,32 @@ test "someone who wanders off and refuses her help ends with nothing of hers, an
   expect tab.texts(css("h2")) == ["Every word of it was yours."]
   expect tab.is_visible("The heart of it was the bridge, and you never got there.")
 }
+
+test "the same dream can be told again from the start" {
+  tab = open_dream()
+  tell_with_her_help(tab)
+  expect tab.is_visible("There’s a way to save 10 without her help.")
+  tab.click("Tell it again")
+  expect tab.is_visible("11 sentences left") and tab.count(css(".fragment")) == 18
+  tell_with_her_help(tab)
+  expect tab.texts(css(".tally li")) == ["9 saved", "9 lost", "2 hers"]
+}
+
+test "the link can be copied, and going back to sleep brings another dream" {
+  tab = open_dream()
+  tell_with_her_help(tab)
+  tab.click("Copy a link to it")
+  expect (tab.copied() else "").ends_with("/?dream=7")
+  tab.click("Go back to sleep")
+  expect tab.is_visible("11 sentences left") and tab.address() != "/?dream=7"
+}
+
+test "the challenge can be met on the page" {
+  tab = open_dream()
+  tell_all(tab, ["bat", "sailor", "bright door", "lighthouse", "elephant", "telephone"])
+  tell_all(tab, ["greenhouse", "candle", "owl"])
+  tab.click("No")
+  tab.click("See what you really dreamt")
+  expect tab.texts(css(".tally li")) == ["10 saved", "8 lost", "0 hers"]
+  expect tab.is_visible("That’s hard to beat.")
+}

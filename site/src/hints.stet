@@ -4,12 +4,6 @@ import ./spots { Spot, all_spots, are_linked }
 import ./telling { Telling }
 import ./wording { list_of, sentence_text }
 
-// How things would stand after telling this fragment, if it can be told.
-pub fn outlook(telling: Telling, spot: Spot) -> Telling? {
-  var after = copy telling
-  if after.tell(spot) { after } else { none }
-}
-
 // `attention` is the spot that has the pointer or the focus.
 pub fn hint(conversation: Conversation, attention: Spot?) -> Text {
   if conversation.is_over() { return "That’s as much as you can tell." }
@@ -21,8 +15,8 @@ pub fn hint(conversation: Conversation, attention: Spot?) -> Text {
 
   match telling.traces[spot] {
     :fading(motif, _) => {
-      after = outlook(telling, spot)
-        else return "Nothing that you’ve told leads to the {motif.label()} yet."
+      after =
+        telling.after(spot) else return "Nothing that you’ve told leads to the {motif.label()} yet."
       consequences(telling, after)
     }
     :gap(outline) => "It was {outline.description}. It won’t come back."

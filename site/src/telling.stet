@@ -122,6 +122,14 @@ pub fn Telling.tell(edit self, spot: Spot) -> Bool {
   true
 }
 
+// How things would stand after telling this fragment, if it can be told.
+pub fn Telling.after(self, spot: Spot) -> Telling? {
+  if not @can_tell(spot) { return none }
+  var next = copy self
+  _ = next.tell(spot)
+  next
+}
+
 // A gap in the dream that something told leads to, which the listener can make a guess about.
 pub fn Telling.is_open_gap(self, spot: Spot) -> Bool {
   @sentences_left() > 0

@@ -22,6 +22,15 @@ pub fn heart_text(telling: Telling) -> Text {
   }
 }
 
+// `unaided` is the most that a search could save without her, which may not be the most possible.
+pub fn challenge(tally: Tally, unaided: Int) -> Text {
+  if unaided > tally.saved or (unaided == tally.saved and tally.hers > 0) {
+    return "There’s a way to save {unaided} without her help."
+  }
+
+  if tally.hers == 0 { "That’s hard to beat." } else { "It’s hard to save that many without her." }
+}
+
 pub fn credit_text(telling: Telling, detail: Detail) -> Text {
   match detail.credit {
     :dream if came_by_her_path(telling, detail.sentence) => "The dream’s, by a path of hers"
@@ -54,4 +63,11 @@ test "the headline goes by how much of the telling was hers" {
     "You dreamt it between you.",
     "It’s really her dream now.",
   ]
+}
+
+test "a challenge is only set if the telling can be bettered" {
+  expect challenge(Tally { saved: 10, hers: 0, lost: 8 }, 10) == "That’s hard to beat."
+  expect challenge(Tally { saved: 10, hers: 1, lost: 8 }, 10)
+    .starts_with("There’s a way to save 10")
+  expect challenge(Tally { saved: 11, hers: 1, lost: 7 }, 10).starts_with("It’s hard to save")
 }

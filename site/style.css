@@ -33,6 +33,9 @@ h1 { margin: 0 auto 0 0; font-size: 1.5rem; font-style: italic; font-weight: 500
 
 canvas { display: block }
 
+button:where(:not(.primary, .ghost, .agree, .fragment)) { border: 1px solid #d9c39e; background: var(--paper) }
+button:where(:not(.primary, .ghost, .agree, .fragment)):hover { background: white }
+
 /* The kitchen fills the window, with the dream above the table. */
 .kitchen {
   flex: 1;
@@ -102,10 +105,53 @@ canvas { display: block }
 
 @keyframes arrive { from { opacity: 0 } }
 
-.listener { grid-area: listener; display: flex; flex-direction: column; justify-content: end }
+.listener {
+  grid-area: listener;
+  position: relative;
+  display: flex;
+  flex-direction: column;
+  justify-content: end;
+}
+
+/* The sun climbs a little with each sentence. */
+.window {
+  position: absolute;
+  inset: 1.5rem 16% auto;
+  aspect-ratio: 4 / 5;
+  overflow: hidden;
+  border: 8px solid var(--paper);
+  border-radius: 50% 50% 4px 4px / 40% 40% 4px 4px;
+  background: linear-gradient(#b5d4e6, #f6dfc4 65%, #f9c8a0);
+  box-shadow: 0 0 0 2px #e3cfae;
+}
+
+.window::before {
+  content: "";
+  position: absolute;
+  top: calc(66% - var(--sentences) * 4.5%);
+  left: 56%;
+  width: 28%;
+  aspect-ratio: 1;
+  border-radius: 50%;
+  background: #fff6d0;
+  box-shadow: 0 0 2rem 1rem #ffe9a8;
+  transition: top 1.5s;
+}
+
+/* These are the two bars, and then the hills. */
+.window::after {
+  content: "";
+  position: absolute;
+  inset: 0;
+  background:
+    linear-gradient(var(--paper) 0 0) 50% 0 / 5px 100% no-repeat,
+    linear-gradient(var(--paper) 0 0) 0 42% / 100% 5px no-repeat,
+    radial-gradient(70% 22% at 15% 100%, #9dba94 99%, transparent),
+    radial-gradient(80% 24% at 85% 100%, #bccba3 99%, transparent);
+}
 
 /* Her picture reaches past the table's edge, so that her arms rest on it. */
-.listener canvas { width: var(--seat); height: var(--seat); margin-bottom: calc(var(--seat) * -0.12) }
+.listener canvas { position: relative; width: var(--seat); height: var(--seat); margin-bottom: calc(var(--seat) * -0.12) }
 
 .worries {
   height: var(--table-height);
@@ -147,3 +193,49 @@ canvas { display: block }
 .answers button { flex: auto; font-size: 1rem }
 .agree { border-color: var(--hers); background: var(--hers); color: white }
 .agree:hover { background: #9c3324 }
+
+.help { width: 36rem; background: var(--paper); color: var(--ink) }
+.help h2 { margin-top: 0; font-style: italic; font-weight: 500 }
+.help ul { display: grid; gap: 0.7rem; padding: 0; list-style: none; line-height: 1.35 }
+
+@media (max-height: 44rem) {
+  .window { display: none }
+}
+
+/* On a narrow screen she moves below the dream. The rows have fixed heights, so that the web
+   doesn't shift when somebody says something longer. */
+@media (max-width: 52rem) {
+  .page > header { gap: 0; padding: 0.3rem 0.3rem 0 0.8rem }
+  h1 { font-size: 1.2rem }
+
+  .kitchen {
+    --seat: 7.5rem;
+    --table-height: 9rem;
+    grid-template: "web" minmax(25.5rem, 1fr) "listener" 7.25rem "table" var(--table-height) / 100%;
+    padding: 0;
+  }
+
+  .listener { flex-direction: row; align-items: end }
+  .listener canvas { flex: none; margin-left: -0.6rem }
+  .window { display: none }
+
+  .worries {
+    position: absolute;
+    inset: auto 0 calc(0.2rem - var(--table-height));
+    height: auto;
+    padding: 0;
+    font-size: 0.8rem;
+  }
+
+  .bubble { flex: 1; max-width: 26rem; margin: 0 0.3rem 0.5rem 0.6rem; padding: 0.5rem 0.7rem }
+  .bubble p { font-size: 0.95rem; line-height: 1.2 }
+  .bubble::after { inset: auto -10px 1.6rem auto; rotate: -45deg }
+  .answers { margin-top: 0.35rem }
+
+  .teller { gap: 0.6rem; padding: 0.5rem 0.6rem 1.2rem }
+  .coffee { width: 4.5rem }
+  .coffee canvas { bottom: 2.9rem }
+  .coffee figcaption { font-size: 0.8rem; line-height: 1.1 }
+  .spoken { font-size: 1.02rem; line-height: 1.2 }
+  .hint { font-size: 0.85rem; line-height: 1.2 }
+}

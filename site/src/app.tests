@@ -1,5 +1,5 @@
 import test_tabs { css, open_tab, wait }
-import ./visits { color_under, fragment, open_dream, state_of, tell_all }
+import ./visits { color_under, fragment, open_dream, state_of, tell_all, tell_with_her_help }
 
 with test_tabs
 
@@ -62,4 +62,24 @@ test "a new dream can begin in the middle of a guess, and Back returns to the ol
   expect tab.count(css(".agree")) == 0
   tab.back()
   expect tab.texts(css(".spoken")) == opening
+}
+
+test "the help opens and closes without costing a sentence" {
+  tab = open_dream()
+  tab.click("How to play")
+  expect tab.is_visible("How to tell a dream")
+  if each(true, false) { tab.press("escape") } else { tab.click("Back to breakfast") }
+  expect not tab.is_visible("How to tell a dream") and tab.is_visible("11 sentences left")
+}
+
+test "a whole telling fits a small phone, and the web holds still while she talks" {
+  tab = open_dream()
+  tab.resize(340, 700)
+  web = tab.bounding_box(css(".web"))
+  tell_all(tab, ["owl", "elephant", "tortoise"])
+  expect tab.bounding_box(css(".web")).height == web.height
+  expect not tab.overflows_horizontally(css("html"))
+  tab.reload()
+  tell_with_her_help(tab)
+  expect not tab.overflows_horizontally(css("html"))
 }

@@ -12,7 +12,7 @@ header { grid-column: 1 / -1; display: grid; justify-items: center; gap: 0.5rem;
 header p { margin: 0 }
 h2 { margin: 0; font-size: clamp(1.7rem, 4vw, 2.5rem); font-weight: 500; outline: none }
 h3 { margin: 1rem 0 0.25rem; font-size: 1.3rem; font-style: italic; font-weight: 500; text-align: center }
-.heart { font-size: 1.15rem }
+.heart { font-size: 1.15rem; text-wrap: balance }
 
 .again { display: flex; flex-wrap: wrap; align-items: center; justify-content: center; gap: 0.5rem }
 .again p { margin-right: 0.5rem; color: var(--soft-ink); font-style: italic }
@@ -47,4 +47,5 @@ ol small { color: var(--mark-text); font-size: 0.85rem; font-style: italic }
 
 @media (max-width: 34rem) {
   canvas { aspect-ratio: 3 / 4 }
+  .again p { width: 100%; margin: 0 }
 }

@@ -31,7 +31,7 @@ pub fn hint(conversation: Conversation, attention: Spot?) -> Text {
 fn general_hint(conversation: Conversation) -> Text {
   telling = conversation.telling
   if telling.sentences.size == 1 {
-    return "Choose a glowing fragment to say next. Save what you can, and try to reach the heart."
+    return "Choose a lit fragment to say next. Save what you can, and try to reach the heart."
   }
 
   if conversation.choices().is_empty() { return "Nothing is in reach, unless you take her guess." }

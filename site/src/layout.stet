@@ -9,7 +9,7 @@ import ./surface { Point }
 pub fn share_of(dream_number: Int, spot: Spot) -> (F64, F64) {
   (column, row) = cell_of(spot)
   var rng = random.stream(dream_number, 200 + spot)
-  along = 0.11 + 0.78 * F64(column) / 6.0 + 0.024 * (rng.float() - 0.5)
+  along = 0.11 + 0.76 * F64(column) / 6.0 + 0.024 * (rng.float() - 0.5)
   across = 0.165 + 0.64 * F64(row) / 6.0 + 0.024 * (rng.float() - 0.5)
   (along, across)
 }

@@ -9,6 +9,7 @@ pub view ListenerSeat() {
   live conversation = breakfast.conversation
 
   <section class="listener" aria-label="Your listener">
+    <div class="window" style.--sentences="{@conversation.telling.sentences.size}"></div>
     <div class="bubble" class.guessing={@conversation.guess is not none}>
       <p role="status">{remark(@conversation)}</p>
       if @conversation.guess is not none { <Answers/> }

@@ -50,10 +50,10 @@ fn fill_cloud(surface: Surface, swell: F64, seed: Int) {
   pen.fill()
 }
 
-// The rim is halfway between an ellipse and a rectangle.
+// The rim is a rectangle with very round corners.
 fn point_on_rim(surface: Surface, angle: F64, inset: F64) -> Point {
   (across, down) = (angle.cos(), angle.sin())
-  stretch = (across.powi(4) + down.powi(4)).pow(-0.25)
+  stretch = (across.powi(6) + down.powi(6)).pow(-1.0 / 6.0)
   middle = vec2(surface.width, surface.height) / 2.0
   middle + vec2(across * (middle.x - inset), down * (middle.y - inset)) * stretch
 }

@@ -17,7 +17,7 @@ test "the coffee counts the sentences that are left" {
 
 test "pointing at a fragment says what telling it would refresh and lose" {
   tab = open_dream()
-  expect tab.has_text(css(".hint"), "Choose a glowing fragment")
+  expect tab.has_text(css(".hint"), "Choose a lit fragment")
   expect hint_at(tab, "owl")
     == "This refreshes the lighthouse and the elephant. "
       + "You’d lose the gramophone, the ball of wool and the island."

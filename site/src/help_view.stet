@@ -1,0 +1,30 @@
+// How to play, in a dialog.
+import widgets/dialog
+
+pub view Help(on.close) {
+  <dialog.Dialog class="help" aria-label="How to play" on.close={on.close()}>
+    <h2>"How to tell a dream"</h2>
+    <ul>
+      <li>
+        <strong>"Say one thing at a time. "</strong>
+        "You can choose any fragment that has a thread to something you’ve told. Those are lit up."
+      </li>
+      <li>
+        <strong>"The rest is fading. "</strong>
+        "A sentence saves its fragment, and gives up to two dashes to the ring of each one that it "
+        "has a thread to. Every other ring loses a dash. When a ring is empty, that fragment is "
+        "gone for good."
+      </li>
+      <li>
+        <strong>"She wants to help. "</strong>
+        "When you come to a gap, she guesses what was in it. Agreeing takes a sentence, bridges the "
+        "gap and opens new paths. Not everything that you find along them is yours."
+      </li>
+      <li>
+        <strong>"The coffee lasts twelve sentences. "</strong>
+        "Save what you can, and try to reach the heart, which is the part that mattered."
+      </li>
+    </ul>
+    <button class="primary" on.click={on.close()}>"Back to breakfast"</button>
+  </dialog.Dialog>
+}

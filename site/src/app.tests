@@ -1,4 +1,4 @@
-import test_tabs { css, open_tab, wait }
+import test_tabs { BrowserTab, TestColor, css, open_tab, wait }
 import ./visits { color_under, fragment, open_dream, state_of, tell_all, tell_with_her_help }
 
 with test_tabs
@@ -82,4 +82,21 @@ test "a whole telling fits a small phone, and the web holds still while she talk
   tab.reload()
   tell_with_her_help(tab)
   expect not tab.overflows_horizontally(css("html"))
+}
+
+test "a fragment scatters as it's lost, unless the teller has asked for less motion" {
+  tab = open_dream()
+  is_calm = each(false, true)
+  tab.set_reduced_motion(is_calm)
+  tell_all(tab, ["owl"])
+
+  // By now the island's drawing has dissolved, so only its dust can still be moving.
+  wait(1250ms)
+  colors = strip_above(tab, "somewhere with water")
+  wait(500ms)
+  expect (strip_above(tab, "somewhere with water") == colors) == is_calm
+}
+
+fn strip_above(tab: BrowserTab, label: Str) -> List<TestColor> {
+  List.filled_by(30, i => color_under(tab, label, right: 0.012 * F64(i - 10), down: -0.3))
 }

@@ -7,7 +7,8 @@ const glaze = "#3b418f"
 
 // `warmth` goes from 1 down to 0.
 pub fn paint_cup(surface: Surface, warmth: F64) {
-  Surface { pen, width, sway, .. } = surface
+  Surface { pen, width, .. } = surface
+  sway = surface.sway()
   pen.scale(width / 140.0, width / 140.0)
   fill_path(pen, "M6 174a64 14 0 1 0 128 0a64 14 0 1 0-128 0z", "rgb(120 70 30 / 0.2)")
   fill_path(pen, "M4 168a62 14 0 1 0 124 0a62 14 0 1 0-124 0z", china)

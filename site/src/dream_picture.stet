@@ -1,13 +1,14 @@
 // The dream as it's being told.
 import browser
 import ./conversation { Conversation }
+import ./flourishes { paint_ripple, paint_scattering }
 import ./layout { Layout }
 import ./medallions {
-  coral, gold, mist, paint_chosen, paint_doomed, paint_fading, paint_gain, paint_gap, paint_guess,
+  coral, gold, mint, mist, paint_chosen, paint_doomed, paint_fading, paint_gain, paint_gap, paint_guess,
   paint_heart, paint_told,
 }
 import ./sky { paint_sky }
-import ./spots { Link, Spot, all_spots }
+import ./spots { Link, Spot, all_spots, are_linked }
 import ./surface { Pen, Surface, ease, mix }
 import ./telling { Guess, Telling, max_sentences }
 import ./traces { Trace }
@@ -27,18 +28,35 @@ pub data Scene {
 
 fn Scene.progress(self) -> F64 { ease(@age / seconds_to_change) }
 
-pub fn paint_dream(surface: Surface, scene: Scene) {
-  layout = Layout(scene.now.dream.number, surface.width, surface.height)
-  spoken = mix(F64(scene.before.sentences.size), F64(scene.now.sentences.size), scene.progress())
-  paint_sky(surface, dawn: spoken / F64(max_sentences))
-  for link in scene.now.links {
-    paint_link(surface.pen, layout, link, thread_for(scene.now, link))
-  }
+// Her guess appears a moment after the sentence that prompted it.
+fn Scene.guess_opacity(self) -> F64 { ease((@age - 0.4) / seconds_to_change) }
 
-  for spot in all_spots { paint_spot(surface, layout, scene, spot) }
-  if scene.outlook is some(after) { paint_outlook(surface.pen, layout, scene.now, after) }
-  if scene.guess is some(guess) { paint_offer(surface, layout, scene, guess) }
-  at_spot(surface.pen, layout, scene.now.dream.heart, () => paint_heart(surface.pen))
+pub fn paint_dream(surface: Surface, scene: Scene) {
+  (pen, now) = (surface.pen, scene.now)
+  layout = Layout(now.dream.number, surface.width, surface.height)
+  spoken = mix(F64(scene.before.sentences.size), F64(now.sentences.size), scene.progress())
+  paint_sky(surface, dawn: spoken / F64(max_sentences))
+  for link in now.links { paint_link(pen, layout, link, thread_for(now, link)) }
+  if scene.guess is some(guess) { paint_guessed_paths(surface, layout, scene, guess) }
+  for spot in all_spots { paint_spot(pen, layout, scene, spot) }
+  if scene.outlook is some(after) { paint_outlook(pen, layout, now, after) }
+  if scene.guess is some(guess) { paint_guessed_fragment(pen, layout, scene, guess) }
+  at_spot(pen, layout, now.dream.heart, () => paint_heart(pen))
+  if not surface.is_calm { paint_flourishes(pen, layout, scene) }
+}
+
+fn paint_flourishes(pen: Pen, layout: Layout, scene: Scene) {
+  told = scene.now.latest().spot
+  for spot in all_spots {
+    at_spot(pen, layout, spot, () => match (scene.before.traces[spot], scene.now.traces[spot]) {
+      (:fading(_, _), :gap(_)) => paint_scattering(pen, seed: spot, age: scene.age)
+      (_, :told(_)) if spot == told => paint_ripple(pen, gold, scene.age)
+      (_, :fading(_, _)) if are_linked(scene.now.links, told, spot) => {
+        paint_ripple(pen, mint, scene.age - 0.3)
+      }
+      else => {}
+    })
+  }
 }
 
 fn paint_outlook(pen: Pen, layout: Layout, now: Telling, after: Telling) {
@@ -53,17 +71,23 @@ fn paint_outlook(pen: Pen, layout: Layout, now: Telling, after: Telling) {
 }
 
 // This shows where her guess would lead, but not the fragment that she'd slip in along with it.
-fn paint_offer(surface: Surface, layout: Layout, scene: Scene, guess: Guess) {
+fn paint_guessed_paths(surface: Surface, layout: Layout, scene: Scene, guess: Guess) {
   pen = surface.pen
   pen.save()
-  pen.global_alpha = ease((scene.age - 0.4) / seconds_to_change)
-  pen.line_dash_offset = -8.0 * surface.sway
+  pen.global_alpha = scene.guess_opacity()
+  pen.line_dash_offset = -8.0 * surface.sway()
   for path in guess.paths {
     if path.from == guess.gap and scene.now.traces[path.to] != :empty {
       paint_link(pen, layout, path, Thread { color: coral, width: 2.0, dashes: [5.0, 7.0] })
     }
   }
 
+  pen.restore()
+}
+
+fn paint_guessed_fragment(pen: Pen, layout: Layout, scene: Scene, guess: Guess) {
+  pen.save()
+  pen.global_alpha = scene.guess_opacity()
   at_spot(pen, layout, guess.gap, () => paint_guess(pen, guess.notion))
   paint_label(pen, layout, guess.gap, "{guess.notion.label}?", coral)
   pen.restore()
@@ -79,20 +103,20 @@ fn thread_for(telling: Telling, link: Link) -> Thread {
 }
 
 // A fragment that stays in the web changes smoothly, and anything else dissolves into what follows.
-fn paint_spot(surface: Surface, layout: Layout, scene: Scene, spot: Spot) {
+fn paint_spot(pen: Pen, layout: Layout, scene: Scene, spot: Spot) {
   (before, now) = (scene.before.traces[spot], scene.now.traces[spot])
   progress = scene.progress()
   if before == now or (before is :fading(_, _) and now is :fading(_, _)) {
     vividness = mix(F64(before.vividness()), F64(now.vividness()), progress)
-    paint_trace(surface.pen, layout, scene.now, spot, vividness, opacity: 1.0)
+    paint_trace(pen, layout, scene.now, spot, vividness, opacity: 1.0)
     return
   }
 
   if progress < 1.0 {
-    paint_trace(surface.pen, layout, scene.before, spot, F64(before.vividness()), 1.0 - progress)
+    paint_trace(pen, layout, scene.before, spot, F64(before.vividness()), 1.0 - progress)
   }
 
-  paint_trace(surface.pen, layout, scene.now, spot, F64(now.vividness()), opacity: progress)
+  paint_trace(pen, layout, scene.now, spot, F64(now.vividness()), opacity: progress)
 }
 
 fn paint_trace(

@@ -10,7 +10,8 @@ const cardigan = "#dd6a55"
 
 // `tilt` is the angle of her head, which the caller eases toward `tilt_for`.
 pub fn paint_listener(surface: Surface, mood: Mood, tilt: F64) {
-  Surface { pen, width, sway, .. } = surface
+  Surface { pen, width, .. } = surface
+  sway = surface.sway()
   breath = 1.2 * (sway * 1.3).sin()
   pen.scale(width / 300.0, width / 300.0)
   paint_body(pen)

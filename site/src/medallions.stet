@@ -13,6 +13,7 @@ pub const night = "#1d1f4d"
 pub const mist = "#dfe6ff"
 pub const gold = "#f2c46d"
 pub const coral = "#ff9a82"
+pub const mint = "#6ff0b8"
 pub const ink = "#35293a"
 pub const paper = "#fdf4df"
 
@@ -93,7 +94,7 @@ fn paint_dash(pen: Pen, dash: Int, share: F64, color: Str) {
 pub fn paint_chosen(pen: Pen) { stroke_circle(pen, center, 55.5, gold, 3.0) }
 
 pub fn paint_gain(pen: Pen, from: Int, to: Int) {
-  for dash in from..to { paint_dash(pen, dash, 1.0, "#6ff0b8") }
+  for dash in from..to { paint_dash(pen, dash, 1.0, mint) }
 }
 
 pub fn paint_doomed(pen: Pen) {

@@ -31,7 +31,8 @@ pub fn paint_sky(surface: Surface, dawn: F64) {
 }
 
 fn fill_cloud(surface: Surface, swell: F64, seed: Int) {
-  Surface { pen, width, height, sway, .. } = surface
+  Surface { pen, width, height, .. } = surface
+  sway = surface.sway()
   largest = 0.14 * min(width, height)
   rim = List.filled_by(
     puff_count,
@@ -59,7 +60,8 @@ fn point_on_rim(surface: Surface, angle: F64, inset: F64) -> Point {
 }
 
 fn paint_stars(surface: Surface, brightness: F64) {
-  Surface { pen, width, height, sway, .. } = surface
+  Surface { pen, width, height, .. } = surface
+  sway = surface.sway()
   var rng = random.new(3)
   for i in 0..star_count {
     at = vec2(width * mix(0.1, 0.9, rng.float()), height * mix(0.1, 0.9, rng.float()))

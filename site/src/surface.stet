@@ -8,9 +8,12 @@ pub type Pen = CanvasRenderingContext2D
 
 pub const serif = `"Iowan Old Style", "Palatino Linotype", Palatino, Georgia, serif`
 
-// Sizes are in CSS pixels. `seconds` is the time of the frame. `sway` is the same, except that it
-// stands still for someone who has asked for less motion, so use it for anything that never stops.
-pub data Surface { pen: Pen, width: F64, height: F64, seconds: F64, sway: F64 }
+// Sizes are in CSS pixels, and `seconds` is the time of the frame. `is_calm` is true for someone who
+// has asked for less motion.
+pub data Surface { pen: Pen, width: F64, height: F64, seconds: F64, is_calm: Bool }
+
+// The time to use for anything that never stops moving.
+pub fn Surface.sway(self) -> F64 { if @is_calm { 0.0 } else { @seconds } }
 
 // Waits for the next frame, and gives the canvas wiped and as sharp as the screen allows.
 pub fn next_surface(canvas: HTMLCanvasElement) -> Surface {
@@ -29,7 +32,7 @@ pub fn next_surface(canvas: HTMLCanvasElement) -> Surface {
   pen.line_cap = :round
   pen.line_join = :round
   is_calm = Window.matches_media("(prefers-reduced-motion: reduce)")
-  Surface { pen, width, height, seconds, sway: if is_calm { 0.0 } else { seconds } }
+  Surface { pen, width, height, seconds, is_calm }
 }
 
 pub fn fill_circle(pen: Pen, center: Point, radius: F64, color: Str) {

@@ -1,4 +1,5 @@
 import ./dream { weave }
+import ./motifs { Motif }
 import ./samples { Move, play, small_dream }
 
 // The candle has faded, and she has the roof on her mind before the wedding.
@@ -8,6 +9,10 @@ fn at_the_gap() -> Conversation {
   expect conversation.tell(1) and conversation.guess is none
   expect conversation.tell(3)
   conversation
+}
+
+fn motifs_in(conversation: Conversation) -> List<Motif> {
+  conversation.telling.traces.filter_map(trace => trace.motif())
 }
 
 test "she guesses from her first worry, once something told leads to a gap" {
@@ -38,7 +43,7 @@ test "every guess can be accepted, and nothing is in the web twice" (
   for move in moves {
     play(edit conversation, move)
     if conversation.guess is some(guess) { expect conversation.telling.can_accept(guess) }
-    motifs = conversation.telling.traces.filter_map(trace => trace.motif())
+    motifs = motifs_in(conversation)
     expect Set.of(motifs).size == motifs.size
   }
 }
@@ -63,5 +68,18 @@ test "agreeing puts the end of each path from the gap in reach" (number: Int, mo
     }
 
     play(edit conversation, move)
+  }
+}
+
+test "nothing that has faded comes back at any spot, even if it was hers" {
+  for number in 0..200 {
+    var conversation = Conversation(weave(number)), faded = List<Motif>()
+    while not conversation.is_over() {
+      before = motifs_in(conversation)
+      play(edit conversation, if conversation.guess is none { :tell(0) } else { :accept })
+      after = motifs_in(conversation)
+      expect not after.any(motif => faded.has(motif))
+      faded.append(before.filter(motif => not after.has(motif)))
+    }
   }
 }

@@ -4,8 +4,8 @@ import ./conversation { Conversation }
 import ./flourishes { paint_ripple, paint_scattering }
 import ./layout { Layout }
 import ./medallions {
-  coral, gold, mint, mist, paint_chosen, paint_doomed, paint_fading, paint_gain, paint_gap, paint_guess,
-  paint_heart, paint_told,
+  coral, gold, mint, mist, paint_chosen, paint_doomed, paint_fading, paint_gain, paint_gap,
+  paint_guess, paint_heart, paint_told,
 }
 import ./sky { paint_sky }
 import ./spots { Link, Spot, all_spots, are_linked }

@@ -18,7 +18,12 @@ pub fn paint_scattering(pen: Pen, seed: Int, age: F64) {
     start = vec2(angle.cos(), angle.sin()) * (38.0 * rng.float())
     drift = start + vec2(25.0, -40.0 - 70.0 * rng.float())
     opacity = ease(6.0 * progress) * (1.0 - progress)
-    fill_circle(pen, start + drift * progress, 1.0 + 1.6 * rng.float(), "rgb(223 230 255 / {opacity})")
+    fill_circle(
+      pen,
+      start + drift * progress,
+      1.0 + 1.6 * rng.float(),
+      "rgb(223 230 255 / {opacity})",
+    )
   }
 }
 

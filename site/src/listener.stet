@@ -72,7 +72,7 @@ fn Listener.notion_for(self, outline: Outline, telling: Telling) -> Notion? {
 }
 
 fn Listener.is_unused(self, notion: Notion, telling: Telling) -> Bool {
-  @could_suggest(notion) and not telling.traces.any(trace => trace.motif() == :hers(notion))
+  @could_suggest(notion) and not telling.used.has(notion)
 }
 
 // One thought leads her to another about the same worry, if there's room for it nearby.

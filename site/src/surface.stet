@@ -8,12 +8,14 @@ pub type Pen = CanvasRenderingContext2D
 
 pub const serif = `"Iowan Old Style", "Palatino Linotype", Palatino, Georgia, serif`
 
-// Sizes are in CSS pixels, and `seconds` is the time of the frame. `is_calm` is true for someone who
-// has asked for less motion.
+// Sizes are in CSS pixels, and `seconds` is the time of the frame. `is_calm` is true for someone
+// who has asked for less motion.
 pub data Surface { pen: Pen, width: F64, height: F64, seconds: F64, is_calm: Bool }
 
 // The time to use for anything that never stops moving.
-pub fn Surface.sway(self) -> F64 { if @is_calm { 0.0 } else { @seconds } }
+pub fn Surface.sway(self) -> F64 {
+  if @is_calm { 0.0 } else { @seconds }
+}
 
 // Waits for the next frame, and gives the canvas wiped and as sharp as the screen allows.
 pub fn next_surface(canvas: HTMLCanvasElement) -> Surface {

@@ -18,11 +18,13 @@ pub data Guess { gap: Spot, notion: Notion, paths: List<Link>, invention: Invent
 
 const invention_vividness = 3
 
+// `used` has each notion of hers that has ever been in the web, including any that have faded.
 pub type Telling {
   pub readonly dream: Dream,
   pub readonly traces: List<Trace>,
   pub readonly links: List<Link>,
   pub readonly sentences: List<Sentence>,
+  pub readonly used: List<Notion> = [],
 } where traces.size == spot_count and 1 <= sentences.size <= max_sentences
   // A fragment is only ever reached through a link from something that was told before it.
   claim @sentences[0].spot == @dream.opening and @sentences[0].after is none
@@ -33,6 +35,9 @@ pub type Telling {
     every earlier in 0..later { @sentences[earlier].spot != @sentences[later].spot }
   }
   claim every spot: Spot { is_accounted_for(@traces[spot], @dream.image_at(spot)) }
+  claim every trace in @traces {
+    trace.motif() is not some(:hers(notion)) or @used.has(notion)
+  }
 
 // Anything at a spot is what was dreamt there, or else it's hers. If it's hers and something was
 // dreamt there, it has been told in that image's place, and has the same outline.
@@ -49,6 +54,19 @@ spec fn follows_a_link(sentences: [Sentence], i: Int, links: [Link]) -> Bool {
   sentences[i].after is some(earlier)
     and 0 <= earlier < i < sentences.size
     and are_linked(links, sentences[earlier].spot, sentences[i].spot)
+}
+
+// A fully faded fragment never returns. A gap can only be filled with something of hers, and
+// anything of hers is either where it already was or has never been in the web before.
+spec fn nothing_returns(before: Telling, after: Telling) -> Bool {
+  after.used.starts_with(before.used)
+    and (every spot: Spot {
+      (was, now) = (before.traces[spot], after.traces[spot])
+      (was is not :gap(_) or now is :gap(_) | :told(:hers(_)))
+        and (now.motif() is not some(:hers(notion))
+          or was.motif() == now.motif()
+          or not before.used.has(notion))
+    })
 }
 
 // A telling begins with the dream's opening already spoken.
@@ -109,10 +127,7 @@ pub fn Telling.tell(edit self, spot: Spot) -> Bool {
     }
   }
 
-  // A fully faded fragment never returns.
-  claim every other: Spot {
-    if (old @traces)[other] is :gap(_) { @traces[other] == (old @traces)[other] }
-  }
+  claim nothing_returns(old self, self)
 
   if not @can_tell(spot) { return false }
   :fading(motif, _) = @traces[spot] else return false
@@ -138,13 +153,18 @@ pub fn Telling.is_open_gap(self, spot: Spot) -> Bool {
     and @way_to(spot) is not none
 }
 
-// A guess has to fit an open gap, and lead out of it by paths that were never in the dream.
+// A guess has to be new, fit an open gap, and lead out of it by paths that were never in the dream.
 pub fn Telling.can_accept(self, guess: Guess) -> Bool {
   @is_open_gap(guess.gap)
     and @traces[guess.gap] == :gap(guess.notion.outline)
     and guess.paths.any(path => path.from == guess.gap)
     and guess.paths.all(path => not are_linked(@dream.links, path.from, path.to))
-    and (guess.invention is not some(invention) or @traces[invention.spot] == :empty)
+    and not @used.has(guess.notion)
+    and (guess.invention is not some(invention) or @has_room_for(invention))
+}
+
+fn Telling.has_room_for(self, invention: Invention) -> Bool {
+  @traces[invention.spot] == :empty and not @used.has(invention.notion)
 }
 
 // Agreeing with her takes a sentence. This returns false, and changes nothing, for a bad guess.
@@ -172,15 +192,14 @@ pub fn Telling.accept(edit self, guess: Guess) -> Bool {
     }
   }
 
-  // She can fill a gap, but never with what was lost from it.
-  claim every other: Spot {
-    if (old @traces)[other] is :gap(_) { @traces[other] is :gap(_) | :told(:hers(_)) }
-  }
+  claim nothing_returns(old self, self)
 
   if not @can_accept(guess) { return false }
   sentence = Sentence { spot: guess.gap, motif: :hers(guess.notion), after: @way_to(guess.gap) }
   @links.extend(guess.paths)
+  @used.push(guess.notion)
   if guess.invention is some(invention) {
+    @used.push(invention.notion)
     @traces[invention.spot] = :fading(:hers(invention.notion), invention_vividness)
   }
 

@@ -1,4 +1,4 @@
-import ./dream { weave }
+import ./dream { Fragment, weave }
 import ./samples { bulb_guess, small_dream, telling_with_a_gap }
 import ./spots { all_spots, routes_from }
 
@@ -61,4 +61,19 @@ test "a guess is refused unless it fits an open gap and leads somewhere new" {
   var earlier = Telling(small_dream())
   expect not earlier.can_accept(guess)
   expect earlier.tell(1) and earlier.traces[7] == :gap(:glowing) and not earlier.can_accept(guess)
+}
+
+test "a fragment of hers that has faded can't come back with a later guess" {
+  var dream = small_dream()
+  dream.fragments[2] = Fragment { image: :moon, vividness: 2 }
+  var telling = Telling(dream)
+  expect telling.tell(1) and telling.tell(3)
+  dove = Invention { spot: 4, notion: :dove }
+  expect telling.accept(Guess { ..bulb_guess(), paths: [Link { from: 7, to: 5 }], invention: dove })
+  expect telling.tell(8) and telling.tell(5) and telling.traces[4] == :gap(:winged)
+
+  // The moon has faded too, and a guess at it can't bring the dove along.
+  ring = Guess { gap: 2, notion: :ring, paths: [Link { from: 2, to: 6 }], invention: none }
+  expect telling.can_accept(ring)
+  expect not telling.can_accept(Guess { ..ring, invention: Invention { spot: 6, notion: :dove } })
 }

@@ -100,3 +100,9 @@ test "a fragment scatters as it's lost, unless the teller has asked for less mot
 fn strip_above(tab: BrowserTab, label: Str) -> List<TestColor> {
   List.filled_by(30, i => color_under(tab, label, right: 0.012 * F64(i - 10), down: -0.3))
 }
+
+test "pressing things at random never breaks the page" {
+  set_time_limit(2m)
+  tab = open_dream()
+  tab.run_random_steps(60)
+}

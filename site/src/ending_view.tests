@@ -87,3 +87,18 @@ test "the challenge can be met on the page" {
   expect tab.texts(css(".tally li")) == ["10 saved", "8 lost", "0 hers"]
   expect tab.is_visible("That’s hard to beat.")
 }
+
+test "agreeing with everything goes on until the coffee is cold" {
+  tab = open_dream()
+  for _ in 0..11 {
+    expect not tab.is_visible("Stone cold")
+    tab.click(
+      if tab.count(css(".agree")) > 0 { css(".agree") } else { css(".in-reach:not(.in-reach ~ *)") }
+    )
+  }
+
+  expect tab.is_visible("Stone cold") and tab.count(css(".in-reach, .agree")) == 0
+  tab.click("See what you really dreamt")
+  expect tab.count(css(".told li")) == 12
+  expect tab.texts(css(".tally .hers")) == ["{tab.count(css(".told li.hers"))} hers"]
+}

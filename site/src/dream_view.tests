@@ -1,0 +1,65 @@
+// These read the canvas back. In dream 7 the orange is at spot 4, the lighthouse at 7, the owl at
+// 8, the elephant at 11, the tortoise at 14, the gramophone at 18 and the bridge at 20.
+import math { tau }
+import test_tabs { BrowserTab, TestColor, css, wait }
+import vectors { vec2 }
+import ./layout { Layout }
+import ./surface { Point }
+import ./visits { fragment, open_dream, tell_all }
+
+with test_tabs
+
+fn layout_in(tab: BrowserTab) -> Layout {
+  box = tab.bounding_box(css(".web canvas"))
+  Layout(7, box.width, box.height)
+}
+
+fn color_at(tab: BrowserTab, at: Point) -> TestColor {
+  tab.color_at(css(".web canvas"), at.x, at.y)
+}
+
+// The ring's seven dashes, clockwise from the top: # is lit, + would be gained, and . is dark.
+fn ring(tab: BrowserTab, spot: Spot) -> Text {
+  layout = layout_in(tab)
+  dashes = List.filled_by(7, dash => {
+    angle = tau * (F64(dash) + 0.3) / 7.0
+    color = color_at(tab, layout.centers[spot] + vec2(angle.sin(), -angle.cos()) * layout.radius)
+    if color.g > color.b + 20 { "+" } else if color.g > 125 { "#" } else { "." }
+  })
+
+  dashes.join("")
+}
+
+test "a ring has a dash for each point of vividness, and shows what a choice would add" {
+  tab = open_dream()
+  wait(2s)
+  expect [ring(tab, 11), ring(tab, 14), ring(tab, 18)] == ["####...", "####...", "#......"]
+  tab.hover(fragment("owl"))
+  wait(500ms)
+  expect [ring(tab, 11), ring(tab, 14)] == ["####++.", "####..."]
+  tell_all(tab, ["owl"])
+  wait(3s)
+  expect [ring(tab, 11), ring(tab, 14)] == ["######.", "###...."]
+}
+
+// The reddest that the canvas gets on a short line across the middle of the way between two spots.
+fn thread_between(tab: BrowserTab, one: Spot, other: Spot) -> TestColor {
+  layout = layout_in(tab)
+  (from, to) = (layout.centers[one], layout.centers[other])
+  across = (to - from).perpendicular().normalize_or_zero()
+  colors = List.filled_by(17, i => color_at(tab, (from + to) / 2.0 + across * F64(i - 8)))
+  colors.max_by(color => color.r) else panic("there are seventeen colors")
+}
+
+test "a thread is drawn just where there's a link, and turns gold once both ends are told" {
+  tab = open_dream()
+  tell_all(tab, ["owl"])
+  wait(3s)
+  (told, in_reach) = (thread_between(tab, 4, 8), thread_between(tab, 8, 11))
+  expect told.r > 200 and told.b < 140
+  expect in_reach.r > 200 and in_reach.b > 200
+  expect thread_between(tab, 11, 14).r > 70
+
+  // The balloon at 16 is the candle's associate, but isn't linked to the telephone at 9.
+  expect thread_between(tab, 9, 16).r < 70
+}

@@ -1,0 +1,32 @@
+import ./dream { Dream }
+import ./samples { bulb_guess, small_dream }
+
+test "the headline goes by how much of the telling was hers" {
+  lines = [(8, 0), (8, 2), (8, 3), (6, 6), (5, 6)].map(((saved, hers)) => {
+    headline(Tally { saved, hers, lost: 18 - saved })
+  })
+
+  expect lines == [
+    "Every word of it was yours.",
+    "It was very nearly your dream.",
+    "It’s a better story than it was.",
+    "You dreamt it between you.",
+    "It’s really her dream now.",
+  ]
+}
+
+test "a challenge is only set if the telling can be bettered" {
+  expect challenge(Tally { saved: 10, hers: 0, lost: 8 }, 10) == "That’s hard to beat."
+  expect challenge(Tally { saved: 10, hers: 1, lost: 8 }, 10)
+    .starts_with("There’s a way to save 10")
+  expect challenge(Tally { saved: 11, hers: 1, lost: 7 }, 10).starts_with("It’s hard to save")
+}
+
+test "a heart that she replaces is lost, and the verdict names what took its place" {
+  var telling = Telling(Dream { ..small_dream(), heart: 7 })
+  expect telling.tell(1) and telling.tell(3)
+  expect heart_text(telling) == "The heart of it was the candle, and you never got there."
+  expect telling.accept(bulb_guess())
+  expect heart_text(telling)
+    == "The heart of it was the candle, but you’ll remember her light bulb."
+}

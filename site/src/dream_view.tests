@@ -5,7 +5,7 @@ import test_tabs { BrowserTab, TestColor, css, wait }
 import vectors { vec2 }
 import ./layout { Layout }
 import ./surface { Point }
-import ./visits { fragment, open_dream, tell_all }
+import ./visits { color_at_spot, fragment, open_dream, tell_all }
 
 with test_tabs
 
@@ -62,4 +62,19 @@ test "a thread is drawn just where there's a link, and turns gold once both ends
 
   // The balloon at 16 is the candle's associate, but isn't linked to the telephone at 9.
   expect thread_between(tab, 9, 16).r < 70
+}
+
+test "what's in reach is lit, and the heart is marked on the bridge" {
+  tab = open_dream()
+  wait(2s)
+  spots: List<Spot> = [7, 8, 11, 14, 20]
+  expect spots.filter(spot => color_at_spot(tab, ".web canvas", spot).b > 120) == [7, 8]
+
+  layout = layout_in(tab)
+  marked = spots.filter(spot => {
+    color = color_at(tab, layout.centers[spot] + vec2(0.76, -0.76) * layout.radius)
+    color.r > color.b + 100
+  })
+
+  expect marked == [20]
 }

@@ -1,6 +1,8 @@
 import test_tabs { BrowserTab, css, wait }
 import ./spots { Spot }
-import ./visits { color_at_spot, open_dream, tell_all, tell_with_her_help }
+import ./visits {
+  color_at_spot, has_her_path_to_the_bridge, open_dream, tell_all, tell_with_her_help,
+}
 
 with test_tabs
 
@@ -43,8 +45,10 @@ test "the pictures mark what was saved, and then reveal what was hers" {
   spots: List<Spot> = [8, 1, 18, 19]
   wait(500ms)
   expect spots.map(spot => shade(tab, ".told canvas", spot)) == ["paper", "dark", "paper", "paper"]
+  expect not has_her_path_to_the_bridge(tab, ".told canvas")
   wait(2s)
   expect spots.map(spot => shade(tab, ".told canvas", spot)) == ["paper", "dark", "red", "red"]
+  expect has_her_path_to_the_bridge(tab, ".told canvas")
   expect spots.map(spot => shade(tab, ".had canvas", spot)) == ["paper", "dark", "dark", "dark"]
 }
 
@@ -88,8 +92,16 @@ test "the challenge can be met on the page" {
   expect tab.is_visible("That’s hard to beat.")
 }
 
+fn is_steaming(tab: BrowserTab) -> Bool {
+  wait(500ms)
+  List
+    .filled_by(20, i => tab.color_at(css(".coffee canvas"), 40.0 + 3.0 * F64(i), 50.0))
+    .any(color => color.a > 0)
+}
+
 test "agreeing with everything goes on until the coffee is cold" {
   tab = open_dream()
+  expect is_steaming(tab)
   for _ in 0..11 {
     expect not tab.is_visible("Stone cold")
     tab.click(
@@ -97,6 +109,7 @@ test "agreeing with everything goes on until the coffee is cold" {
     )
   }
 
+  expect not is_steaming(tab)
   expect tab.is_visible("Stone cold") and tab.count(css(".in-reach, .agree")) == 0
   tab.click("See what you really dreamt")
   expect tab.count(css(".told li")) == 12

@@ -1,5 +1,7 @@
 import test_tabs { BrowserTab, css, wait }
-import ./visits { color_under, fragment, open_dream, state_of, tell_all }
+import ./visits {
+  color_under, fragment, has_her_path_to_the_bridge, open_dream, state_of, tell_all,
+}
 
 with test_tabs
 
@@ -22,7 +24,10 @@ test "she guesses at a gap from her own worries, and her guess is drawn there in
   expect her_words(tab) == "And after the tortoise, something loud? Was it a car horn?"
   wait(2s)
   color = color_under(tab, "car horn")
-  expect color.r > color.b
+  expect color.r > color.b and has_her_path_to_the_bridge(tab, ".web canvas")
+  tab.click("No")
+  wait(500ms)
+  expect not has_her_path_to_the_bridge(tab, ".web canvas")
 }
 
 test "agreeing tells her guess, and opens a path to the heart" {
@@ -34,6 +39,9 @@ test "agreeing tells her guess, and opens a path to the heart" {
   expect tab.count(css(".fragment[aria-label$='told']")) == 5
   tell_all(tab, ["bridge"])
   expect state_of(tab, "bridge") == "bridge, told, the heart"
+
+  // The bat's gap is open too, but she asks about the one beside the latest sentence.
+  expect her_words(tab).starts_with("And after the bridge, somewhere with water?")
 }
 
 test "saying no takes no time, and leaves the keyboard in the dream" {

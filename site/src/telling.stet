@@ -72,6 +72,11 @@ spec fn nothing_returns(before: Telling, after: Telling) -> Bool {
 // A telling begins with the dream's opening already spoken.
 pub fn Telling.new(dream: Dream) -> Telling {
   claim result.dream == dream and result.links == dream.links and result.sentences.size == 1
+  claim every spot: Spot {
+    is_associate = are_linked(dream.links, dream.opening, spot)
+    spot == dream.opening
+      or result.traces[spot] == on_waking(dream.fragments[spot]).after_sentence(is_associate)
+  }
 
   motif = Motif.dreamt(dream.image_at(dream.opening) else panic("a dream has an opening"))
   first = Sentence { spot: dream.opening, motif, after: none }

@@ -8,6 +8,8 @@ pub const refreshment = 2
 pub type Trace = empty | fading(motif: Motif, vividness: Vividness) | gap(Outline) | told(Motif)
 
 pub fn on_waking(fragment: Fragment?) -> Trace {
+  claim result.vividness() == (fragment?.vividness else 0)
+
   dreamt = fragment else return :empty
   :fading(:dreamt(dreamt.image), dreamt.vividness)
 }

@@ -54,3 +54,18 @@ pub fn tell_with_her_help(tab: BrowserTab) {
   tab.click("No")
   tab.click("See what you really dreamt")
 }
+
+// Whether a red thread swings out to the left of spot 19, as her path to the bridge does.
+pub fn has_her_path_to_the_bridge(tab: BrowserTab, canvas: Str) -> Bool {
+  box = tab.bounding_box(css(canvas))
+  Layout { centers, radius } = Layout(7, box.width, box.height)
+  for down in [0.0, 4.0, 8.0] {
+    for step in 0..40 {
+      x = centers[19].x - radius * (1.2 + F64(step) / 40.0)
+      color = tab.color_at(css(canvas), x, centers[19].y + down)
+      if color.r > 200 and color.g < 165 { return true }
+    }
+  }
+
+  false
+}

@@ -100,8 +100,15 @@ button:where(:not(.primary, .ghost, .agree, .fragment)):hover { background: whit
 }
 
 .words { flex: 1; min-width: 0 }
-.spoken { margin: 0; font-size: 1.35rem; line-height: 1.25; animation: arrive 0.6s }
-.hint { min-height: 2.6em; margin: 0.3rem 0 0; color: var(--soft-ink); line-height: 1.3 }
+.spoken { margin: 0; font-size: clamp(1rem, 1.7vw, 1.35rem); line-height: 1.25; animation: arrive 0.6s }
+
+.hint {
+  min-height: 2.6em;
+  margin: 0.3rem 0 0;
+  color: var(--soft-ink);
+  font-size: clamp(0.85rem, 1.35vw, 1.05rem);
+  line-height: 1.3;
+}
 
 @keyframes arrive { from { opacity: 0 } }
 

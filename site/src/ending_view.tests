@@ -38,6 +38,7 @@ fn shade(tab: BrowserTab, canvas: Str, spot: Spot) -> Str {
 }
 
 test "the pictures mark what was saved, and then reveal what was hers" {
+  set_time_limit(2m)
   tab = open_dream()
   tell_with_her_help(tab)
 

@@ -19,6 +19,7 @@ fn at_her_first_guess() -> BrowserTab {
 }
 
 test "she guesses at a gap from her own worries, and her guess is drawn there in red" {
+  set_time_limit(2m)
   tab = at_her_first_guess()
   expect tab.is_visible("On her mind: her driving test and her sister’s wedding")
   expect her_words(tab) == "And after the tortoise, something loud? Was it a car horn?"

@@ -25,6 +25,11 @@ pub fn distance(from: Spot, to: Spot) -> Int {
 pub data Link { from: Spot, to: Spot }
 
 pub fn are_linked(links: [Link], one: Spot, other: Spot) -> Bool {
+  claim result
+    == (any link in links {
+      (link.from == one and link.to == other) or (link.from == other and link.to == one)
+    })
+
   links.has(Link { from: one, to: other }) or links.has(Link { from: other, to: one })
 }
 

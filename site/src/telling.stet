@@ -34,6 +34,8 @@ pub type Telling {
   claim every later in 0..@sentences.size {
     every earlier in 0..later { @sentences[earlier].spot != @sentences[later].spot }
   }
+  // The dream's own links are never cut, and hers come after them.
+  claim @links.starts_with(@dream.links)
   claim every spot: Spot { is_accounted_for(@traces[spot], @dream.image_at(spot)) }
   claim every trace in @traces {
     trace.motif() is not some(:hers(notion)) or @used.has(notion)
@@ -158,14 +160,23 @@ pub fn Telling.is_open_gap(self, spot: Spot) -> Bool {
     and @way_to(spot) is not none
 }
 
-// A guess has to be new, fit an open gap, and lead out of it by paths that were never in the dream.
+// A guess has to be new, fit an open gap, and lead out of it by paths that were never there.
 pub fn Telling.can_accept(self, guess: Guess) -> Bool {
   @is_open_gap(guess.gap)
     and @traces[guess.gap] == :gap(guess.notion.outline)
     and guess.paths.any(path => path.from == guess.gap)
-    and guess.paths.all(path => not are_linked(@dream.links, path.from, path.to))
+    and guess.paths.all(path => @is_new_way_on(path, guess))
     and not @used.has(guess.notion)
     and (guess.invention is not some(invention) or @has_room_for(invention))
+}
+
+// A path starts at something that the guess brings, and ends at a fragment that's still to be told.
+fn Telling.is_new_way_on(self, path: Link, guess: Guess) -> Bool {
+  invented = guess.invention?.spot
+  (path.from == guess.gap or path.from == invented)
+    and (@traces[path.to] is :fading(_, _) or path.to == invented)
+    and path.from != path.to
+    and not are_linked(@links, path.from, path.to)
 }
 
 fn Telling.has_room_for(self, invention: Invention) -> Bool {
@@ -189,6 +200,20 @@ pub fn Telling.accept(edit self, guess: Guess) -> Bool {
       and (any link in @links {
         link.from == guess.gap and not are_linked(@dream.links, link.from, link.to)
       })
+  }
+
+  // Agreeing is never a dead end. Each path from the gap is new, and leads to a fragment that can
+  // be told next if there's coffee left.
+  claim every path in guess.paths {
+    if result and path.from == guess.gap {
+      not are_linked(old @links, path.from, path.to)
+        and @traces[path.to] is :fading(_, _)
+        and (@sentences.size == 12 or @can_tell(path.to))
+    }
+  }
+
+  claim if result {
+    any path in guess.paths { path.from == guess.gap }
   }
 
   claim every other: Spot {

@@ -63,17 +63,45 @@ test "a guess is refused unless it fits an open gap and leads somewhere new" {
   expect earlier.tell(1) and earlier.traces[7] == :gap(:glowing) and not earlier.can_accept(guess)
 }
 
+test "a guess is refused if one of its paths leads nowhere" {
+  telling = telling_with_a_gap()
+  plain = Guess { ..bulb_guess(), paths: [Link { from: 7, to: 5 }], invention: none }
+  expect telling.can_accept(plain)
+
+  // These go to the gap itself, to an empty spot and to the fox, which has been told.
+  dead_end = Link { from: 7, to: each(7, 20, 1) }
+  expect not telling.can_accept(Guess { ..plain, paths: [dead_end] })
+  expect not telling.can_accept(Guess { ..plain, paths: plain.paths + [dead_end] })
+}
+
+test "a guess can't join two fragments that have nothing to do with it" {
+  guess = bulb_guess()
+  telling = telling_with_a_gap()
+  expect telling.can_accept(Guess { ..guess, paths: guess.paths + [Link { from: 4, to: 8 }] })
+  expect not telling.can_accept(Guess { ..guess, paths: guess.paths + [Link { from: 0, to: 8 }] })
+  expect not telling.can_accept(Guess { ..guess, paths: guess.paths + [Link { from: 4, to: 4 }] })
+}
+
 test "a fragment of hers that has faded can't come back with a later guess" {
+  // Five more fragments hang from the boat, so there's enough to tell while hers fades.
   var dream = small_dream()
-  dream.fragments[2] = Fragment { image: :moon, vividness: 2 }
+  for i, image in [Image.moth, :swan, :bat, :stag, :king] {
+    dream.fragments[9 + i] = Fragment { image, vividness: 7 }
+    dream.links.push(Link { from: 8, to: 9 + i })
+  }
+
   var telling = Telling(dream)
   expect telling.tell(1) and telling.tell(3)
-  dove = Invention { spot: 4, notion: :dove }
-  expect telling.accept(Guess { ..bulb_guess(), paths: [Link { from: 7, to: 5 }], invention: dove })
-  expect telling.tell(8) and telling.tell(5) and telling.traces[4] == :gap(:winged)
+  expect telling.accept(Guess { ..bulb_guess(), invention: Invention { spot: 4, notion: :dove } })
+  for spot in 8..=12 { expect telling.tell(spot) }
+  expect telling.traces[4] == :gap(:winged)
 
   // The moon has faded too, and a guess at it can't bring the dove along.
-  ring = Guess { gap: 2, notion: :ring, paths: [Link { from: 2, to: 6 }], invention: none }
+  paths: List<Link> = [Link { from: 2, to: 6 }]
+  ring = Guess { gap: 2, notion: :ring, paths, invention: Invention { spot: 6, notion: :horse } }
   expect telling.can_accept(ring)
   expect not telling.can_accept(Guess { ..ring, invention: Invention { spot: 6, notion: :dove } })
+
+  // Nor can a path lead to where it was.
+  expect not telling.can_accept(Guess { ..ring, paths: paths + [Link { from: 2, to: 4 }] })
 }

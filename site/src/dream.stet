@@ -10,16 +10,32 @@ pub type Vividness = Int where 1 <= it <= max_vividness
 
 pub data Fragment { image: Image, vividness: Vividness }
 
-// The opening is what the dreamer woke up with, and the heart is the part that mattered.
+// The opening is what the dreamer woke up with, and the heart is the part that mattered. Links
+// only join fragments, and no image is there twice.
 pub data Dream {
   number: Int,
   fragments: List<Fragment?>,
   links: List<Link>,
   opening: Spot,
   heart: Spot,
-} where fragments.size == spot_count and fragments[opening] is not none
+}
+  where fragments.size == spot_count
+    and fragments[opening] is not none
+    and fragments[heart] is not none
+    and (every link in links {
+      fragments[link.from] is not none and fragments[link.to] is not none
+    })
+    and (every later in 0..spot_count {
+      every earlier in 0..later {
+        fragments[later] is none or fragments[later]?.image != fragments[earlier]?.image
+      }
+    })
 
-pub fn Dream.image_at(self, spot: Spot) -> Image? { @fragments[spot]?.image }
+pub fn Dream.image_at(self, spot: Spot) -> Image? {
+  claim if @fragments[spot] is some(fragment) { result == fragment.image } else { result is none }
+
+  @fragments[spot]?.image
+}
 
 const images_per_outline = 2
 const fragment_count = images_per_outline * Outline.all.size

@@ -40,6 +40,12 @@ pub type Telling {
   claim every trace in @traces {
     trace.motif() is not some(:hers(notion)) or @used.has(notion)
   }
+  // Nothing is in the web twice, whether it's the dream's or hers.
+  claim every one: Spot {
+    every other: Spot {
+      one == other or @traces[one].motif() is none or @traces[one].motif() != @traces[other].motif()
+    }
+  }
 
 // Anything at a spot is what was dreamt there, or else it's hers. If it's hers and something was
 // dreamt there, it has been told in that image's place, and has the same outline.
@@ -167,7 +173,7 @@ pub fn Telling.can_accept(self, guess: Guess) -> Bool {
     and guess.paths.any(path => path.from == guess.gap)
     and guess.paths.all(path => @is_new_way_on(path, guess))
     and not @used.has(guess.notion)
-    and (guess.invention is not some(invention) or @has_room_for(invention))
+    and (guess.invention is not some(invention) or @can_slip_in(invention, guess))
 }
 
 // A path starts at something that the guess brings, and ends at a fragment that's still to be told.
@@ -179,8 +185,11 @@ fn Telling.is_new_way_on(self, path: Link, guess: Guess) -> Bool {
     and not are_linked(@links, path.from, path.to)
 }
 
-fn Telling.has_room_for(self, invention: Invention) -> Bool {
-  @traces[invention.spot] == :empty and not @used.has(invention.notion)
+fn Telling.can_slip_in(self, invention: Invention, guess: Guess) -> Bool {
+  @traces[invention.spot] == :empty
+    and not @used.has(invention.notion)
+    and invention.notion != guess.notion
+    and guess.paths.has(Link { from: guess.gap, to: invention.spot })
 }
 
 // Agreeing with her takes a sentence. This returns false, and changes nothing, for a bad guess.
@@ -220,6 +229,22 @@ pub fn Telling.accept(edit self, guess: Guess) -> Bool {
     if result and other != guess.gap and (old @traces)[other] != :empty {
       @traces[other] == (old @traces)[other].after_sentence(are_linked(@links, guess.gap, other))
     }
+  }
+
+  // Her second fragment arrives where nothing was, with a path from the gap. Nothing else appears.
+  claim if result and guess.invention is some(invention) {
+    (old @traces)[invention.spot] == :empty
+      and @traces[invention.spot] == :fading(:hers(invention.notion), 5)
+      and guess.paths.has(Link { from: guess.gap, to: invention.spot })
+  }
+
+  claim every spot: Spot {
+    if (old @traces)[spot] == :empty and spot != guess.invention?.spot { @traces[spot] == :empty }
+  }
+
+  claim every notion: Notion {
+    is_brought = notion == guess.notion or notion == guess.invention?.notion
+    @used.has(notion) == (old @used.has(notion) or (result and is_brought))
   }
 
   claim nothing_returns(old self, self)

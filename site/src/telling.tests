@@ -82,6 +82,22 @@ test "a guess can't join two fragments that have nothing to do with it" {
   expect not telling.can_accept(Guess { ..guess, paths: guess.paths + [Link { from: 4, to: 4 }] })
 }
 
+test "the fragment that slips in arrives in reach, and nothing else appears" {
+  before = telling_with_a_gap()
+  var after = copy before
+  expect after.accept(bulb_guess())
+  expect after.traces[4] == :fading(:hers(:roofer), 5) and after.can_tell(4)
+  expect all_spots.filter(spot => before.traces[spot] == :empty and after.traces[spot] != :empty)
+    == [4]
+}
+
+test "the fragment that slips in can't be the guess over again, or be left without a path" {
+  guess = bulb_guess()
+  telling = telling_with_a_gap()
+  expect not telling.can_accept(Guess { ..guess, invention: Invention { spot: 4, notion: :bulb } })
+  expect not telling.can_accept(Guess { ..guess, paths: [Link { from: 7, to: 5 }] })
+}
+
 test "a fragment of hers that has faded can't come back with a later guess" {
   // Five more fragments hang from the boat, so there's enough to tell while hers fades.
   var dream = small_dream()

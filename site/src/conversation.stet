@@ -12,11 +12,10 @@ pub type Conversation {
   pub readonly guess: Guess? = none,
   reaction: Mood = :listening,
 }
-  // The guess that's on offer always fits its gap, and comes from something on her mind.
-  claim if @guess is some(guess) {
-    @telling.traces[guess.gap] == :gap(guess.notion.outline)
-      and @listener.worries.has(guess.notion.worry)
-  }
+  // The guess that's on offer always fits its gap, can be accepted, and hasn't been refused.
+  claim if @guess is some(guess) { @listener.could_offer(guess, @telling) }
+  // All that she has brought into the web came from something on her mind.
+  claim every notion in @telling.used { @listener.worries.has(notion.worry) }
 
 pub fn Conversation.new(dream: Dream) -> Conversation {
   Conversation { telling: Telling(dream), listener: Listener(dream.number) }
@@ -33,10 +32,8 @@ pub fn Conversation.tell(edit self, spot: Spot) -> Bool {
 // Her guess has opened new paths, so she lets the teller take one before she guesses again.
 pub fn Conversation.accept(edit self) {
   guess = @guess.take() else return
-  if not @telling.accept(guess) {
-    panic("the listener only makes guesses that can be accepted")
-  }
-
+  is_accepted = @telling.accept(guess)
+  prove is_accepted
   @reaction = :pleased
 }
 

@@ -20,20 +20,55 @@ pub fn Listener.new(dream_number: Int) -> Listener {
 // She asks about the gap that's closest to what has just been said.
 pub fn Listener.guess(self, telling: Telling) -> Guess? {
   claim if result is some(guess) { @could_offer(guess, telling) }
+  claim every gap: Spot {
+    if @has_idea_for(gap, telling) { result is not none }
+  }
 
   gaps = all_spots.filter(spot => telling.is_open_gap(spot))
-  for gap in reverse gaps.sorted_by(spot => telling.way_to(spot) else 0) {
+  ordered = gaps.sorted_by(spot => telling.way_to(spot) else 0)
+  prove every gap: Spot {
+    if telling.is_open_gap(gap) { ordered.has(gap) }
+  }
+
+  for at, gap in reverse ordered {
+    invariant every tried in ordered[at..] { not @has_idea_for(tried, telling) }
+
     if @guess_at(gap, telling) is some(guess) { return guess }
   }
 
   none
 }
 
-// A guess fits its gap, comes from one of her worries, and hasn't been refused before.
-spec fn Listener.could_offer(self, guess: Guess, telling: Telling) -> Bool {
+// A guess fits its gap and can be accepted. Both it and the fragment that slips in with it come
+// from one of her worries, and neither has been refused before.
+pub spec fn Listener.could_offer(self, guess: Guess, telling: Telling) -> Bool {
   telling.traces[guess.gap] == :gap(guess.notion.outline)
+    and telling.can_accept(guess)
     and @worries.has(guess.notion.worry)
     and not @refused.has(guess.notion)
+    and (guess.invention is not some(invention)
+      or (invention.notion.worry == guess.notion.worry and not @refused.has(invention.notion)))
+}
+
+// She's sure to speak up if she has a fresh notion that fits an open gap, and there's a true
+// fragment within two moves of it for a new path to lead to.
+pub spec fn Listener.has_idea_for(self, gap: Spot, telling: Telling) -> Bool {
+  telling.is_open_gap(gap)
+    and (any notion: Notion {
+      telling.traces[gap] == :gap(notion.outline)
+        and @worries.has(notion.worry)
+        and not @refused.has(notion)
+        and not telling.used.has(notion)
+    })
+    and has_somewhere_to_lead(gap, telling)
+}
+
+spec fn has_somewhere_to_lead(from: Spot, telling: Telling) -> Bool {
+  any spot: Spot {
+    1 <= distance(from, spot) <= 2
+      and telling.traces[spot] is :fading(:dreamt(_), _)
+      and not are_linked(telling.links, from, spot)
+  }
 }
 
 fn Listener.could_suggest(self, notion: Notion) -> Bool {
@@ -41,7 +76,9 @@ fn Listener.could_suggest(self, notion: Notion) -> Bool {
 }
 
 fn Listener.guess_at(self, gap: Spot, telling: Telling) -> Guess? {
+  proved require telling.is_open_gap(gap)
   claim if result is some(guess) { @could_offer(guess, telling) }
+  claim if @has_idea_for(gap, telling) { result is not none }
 
   :gap(outline) = telling.traces[gap] else return none
   notion = try @notion_for(outline, telling)
@@ -54,11 +91,15 @@ fn Listener.guess_at(self, gap: Spot, telling: Telling) -> Guess? {
   }
 
   if paths.is_empty() { return none }
+  prove paths[0].from == gap
   Guess { gap, notion, paths, invention }
 }
 
 fn Listener.notion_for(self, outline: Outline, telling: Telling) -> Notion? {
-  claim if result is some(notion) { notion.outline == outline and @could_suggest(notion) }
+  claim if result is some(notion) { notion.outline == outline and @is_unused(notion, telling) }
+  claim every notion: Notion {
+    if notion.outline == outline and @is_unused(notion, telling) { result is not none }
+  }
 
   for worry in @worries {
     for notion in Notion.all {
@@ -77,6 +118,13 @@ fn Listener.is_unused(self, notion: Notion, telling: Telling) -> Bool {
 
 // One thought leads her to another about the same worry, if there's room for it nearby.
 fn Listener.invention_beside(self, gap: Spot, guessed: Notion, telling: Telling) -> Invention? {
+  claim if result is some(invention) {
+    telling.traces[invention.spot] == :empty
+      and invention.notion != guessed
+      and invention.notion.worry == guessed.worry
+      and @is_unused(invention.notion, telling)
+  }
+
   room = nearby(gap).filter(spot => telling.traces[spot] == :empty)
   spot = try room.min_by(spot => distance(gap, spot))
   related = Notion.all.filter(notion => {
@@ -92,6 +140,14 @@ fn Listener.invention_beside(self, gap: Spot, guessed: Notion, telling: Telling)
 // She's trying to help, so her paths go to true fragments that are out of reach, and toward the
 // heart.
 fn shortcuts_from(from: Spot, count: Size, telling: Telling) -> List<Link> {
+  claim every path in result {
+    path.from == from
+      and telling.traces[path.to] is :fading(:dreamt(_), _)
+      and not are_linked(telling.links, from, path.to)
+  }
+
+  claim if count > 0 and has_somewhere_to_lead(from, telling) { not result.is_empty() }
+
   var ends = nearby(from).filter(spot => {
     telling.traces[spot] is :fading(:dreamt(_), _) and not are_linked(telling.links, from, spot)
   })
@@ -102,5 +158,7 @@ fn shortcuts_from(from: Spot, count: Size, telling: Telling) -> List<Link> {
 }
 
 fn nearby(spot: Spot) -> List<Spot> {
+  claim every other: Spot { result.has(other) == (1 <= distance(spot, other) <= 2) }
+
   all_spots.filter(other => 1 <= distance(spot, other) <= longest_path)
 }

@@ -7,6 +7,8 @@ pub type Spot = Int where 0 <= it < spot_count
 
 pub const all_spots: List<Spot> = List.filled_by(spot_count, spot => spot)
 
+claim every spot: Spot { all_spots[spot] == spot and all_spots.has(spot) }
+
 // Columns and rows both run from 0 to 6. A column has a spot in every other row.
 pub fn cell_of(spot: Spot) -> (Int, Int) {
   square = 2 * spot + 1
@@ -25,10 +27,9 @@ pub fn distance(from: Spot, to: Spot) -> Int {
 pub data Link { from: Spot, to: Spot }
 
 pub fn are_linked(links: [Link], one: Spot, other: Spot) -> Bool {
-  claim result
-    == (any link in links {
-      (link.from == one and link.to == other) or (link.from == other and link.to == one)
-    })
+  claim result == (any link in links {
+    (link.from == one and link.to == other) or (link.from == other and link.to == one)
+  })
 
   links.has(Link { from: one, to: other }) or links.has(Link { from: other, to: one })
 }

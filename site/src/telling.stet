@@ -36,6 +36,7 @@ pub type Telling {
   }
   // The dream's own links are never cut, and hers come after them.
   claim @links.starts_with(@dream.links)
+  claim every link in @links { @traces[link.from] != :empty and @traces[link.to] != :empty }
   claim every spot: Spot { is_accounted_for(@traces[spot], @dream.image_at(spot)) }
   claim every trace in @traces {
     trace.motif() is not some(:hers(notion)) or @used.has(notion)
@@ -160,6 +161,12 @@ pub fn Telling.after(self, spot: Spot) -> Telling? {
 
 // A gap in the dream that something told leads to, which the listener can make a guess about.
 pub fn Telling.is_open_gap(self, spot: Spot) -> Bool {
+  claim result
+    == (@sentences.size < 12
+      and @traces[spot] is :gap(_)
+      and @dream.image_at(spot) is not none
+      and (any sentence in @sentences { are_linked(@links, sentence.spot, spot) }))
+
   @sentences_left() > 0
     and @traces[spot] is :gap(_)
     and @dream.image_at(spot) is not none

@@ -31,6 +31,9 @@ pub type Telling {
   claim every i in 1..@sentences.size { follows_a_link(@sentences, i, @links) }
   // What's been told stays as it was told, and nothing is told twice.
   claim every sentence in @sentences { @traces[sentence.spot] == :told(sentence.motif) }
+  claim every spot: Spot {
+    @traces[spot] is not :told(_) or (any sentence in @sentences { sentence.spot == spot })
+  }
   claim every later in 0..@sentences.size {
     every earlier in 0..later { @sentences[earlier].spot != @sentences[later].spot }
   }
@@ -47,6 +50,7 @@ pub type Telling {
       one == other or @traces[one].motif() is none or @traces[one].motif() != @traces[other].motif()
     }
   }
+  claim every method { is_one_move_on(old self, self) }
 
 // Anything at a spot is what was dreamt there, or else it's hers. If it's hers and something was
 // dreamt there, it has been told in that image's place, and has the same outline.
@@ -78,9 +82,43 @@ spec fn nothing_returns(before: Telling, after: Telling) -> Bool {
     })
 }
 
+// It's the same telling of the same dream, and nothing has been unsaid, cut or brought back.
+pub spec fn carries_on(before: Telling, after: Telling) -> Bool {
+  after.dream == before.dream
+    and after.sentences.starts_with(before.sentences)
+    and after.links.starts_with(before.links)
+    and nothing_returns(before, after)
+}
+
+// A move carries the telling on by one sentence, or else leaves it just as it was.
+pub spec fn is_one_move_on(before: Telling, after: Telling) -> Bool {
+  carries_on(before, after)
+    and (after.sentences.size == before.sentences.size + 1 or after == before)
+}
+
+// So what holds across one move holds across any number of them.
+pub proof fn moves_add_up(first: Telling, second: Telling, third: Telling) {
+  require carries_on(first, second), carries_on(second, third)
+
+  claim carries_on(first, third)
+}
+
+spec fn is_in_web(motif: Motif, telling: Telling) -> Bool {
+  any spot: Spot { telling.traces[spot].motif() == motif }
+}
+
+// Whatever was in the web and has gone from it is never seen again, at any spot.
+pub proof fn what_faded_stays_gone(motif: Motif, once: Telling, now: Telling, later: Telling) {
+  require carries_on(once, now), carries_on(now, later)
+  require is_in_web(motif, once), not is_in_web(motif, now)
+
+  claim not is_in_web(motif, later)
+}
+
 // A telling begins with the dream's opening already spoken.
 pub fn Telling.new(dream: Dream) -> Telling {
   claim result.dream == dream and result.links == dream.links and result.sentences.size == 1
+  claim result.used.is_empty()
   claim every spot: Spot {
     is_associate = are_linked(dream.links, dream.opening, spot)
     spot == dream.opening
@@ -127,10 +165,11 @@ pub fn Telling.can_tell(self, spot: Spot) -> Bool {
 pub fn Telling.tell(edit self, spot: Spot) -> Bool {
   claim result == old @can_tell(spot)
   claim if not result { identical(self, old self) }
-  claim @dream == old @dream and @links == old @links
+  claim @dream == old @dream and @links == old @links and @used == old @used
   claim if result {
     @sentences.size == old @sentences.size + 1
       and @sentences.starts_with(old @sentences)
+      and @latest().spot == spot
       and @traces[spot] is :told(motif)
       and (old @traces)[spot].motif() == motif
   }
@@ -140,8 +179,6 @@ pub fn Telling.tell(edit self, spot: Spot) -> Bool {
       @traces[other] == (old @traces)[other].after_sentence(are_linked(@links, spot, other))
     }
   }
-
-  claim nothing_returns(old self, self)
 
   if not @can_tell(spot) { return false }
   :fading(motif, _) = @traces[spot] else return false
@@ -207,6 +244,7 @@ pub fn Telling.accept(edit self, guess: Guess) -> Bool {
   claim if result {
     @sentences.size == old @sentences.size + 1
       and @sentences.starts_with(old @sentences)
+      and @latest().spot == guess.gap
       and @traces[guess.gap] == :told(:hers(guess.notion))
       and (@dream.image_at(guess.gap) is some(lost) and lost.outline == guess.notion.outline)
   }
@@ -253,8 +291,6 @@ pub fn Telling.accept(edit self, guess: Guess) -> Bool {
     is_brought = notion == guess.notion or notion == guess.invention?.notion
     @used.has(notion) == (old @used.has(notion) or (result and is_brought))
   }
-
-  claim nothing_returns(old self, self)
 
   if not @can_accept(guess) { return false }
   sentence = Sentence { spot: guess.gap, motif: :hers(guess.notion), after: @way_to(guess.gap) }

@@ -8,13 +8,22 @@ pub const refreshment = 2
 pub type Trace = empty | fading(motif: Motif, vividness: Vividness) | gap(Outline) | told(Motif)
 
 pub fn on_waking(fragment: Fragment?) -> Trace {
-  claim result.vividness() == (fragment?.vividness else 0)
+  claim result
+    == if fragment is some(dreamt) {
+      :fading(:dreamt(dreamt.image), dreamt.vividness)
+    } else {
+      :empty
+    }
 
   dreamt = fragment else return :empty
   :fading(:dreamt(dreamt.image), dreamt.vividness)
 }
 
 pub fn Trace.motif(self) -> Motif? {
+  claim every motif: Motif {
+    (result == motif) == (self == :told(motif) or (self is :fading(held, _) and held == motif))
+  }
+
   match self {
     :fading(motif, _) | :told(motif) => motif
     :empty | :gap(_) => none
@@ -30,9 +39,9 @@ pub fn Trace.after_sentence(self, is_associate: Bool) -> Trace {
   claim if self is not :fading(_, _) { result == self }
   claim if self is :fading(motif, vividness) {
     if is_associate {
-      result.motif() == motif and result.vividness() == min(vividness + 2, 7)
+      result == :fading(motif, min(vividness + 2, 7))
     } else if vividness > 1 {
-      result.motif() == motif and result.vividness() == vividness - 1
+      result == :fading(motif, vividness - 1)
     } else {
       result == :gap(motif.outline())
     }

@@ -2,7 +2,7 @@
 import ./dream { Dream }
 import ./listener { Listener }
 import ./spots { Spot, all_spots }
-import ./telling { Guess, Telling }
+import ./telling { Guess, Telling, is_one_move_on, on_accepting, on_telling }
 
 pub type Mood = listening | guessing | pleased | sorry
 
@@ -16,13 +16,28 @@ pub type Conversation {
   claim if @guess is some(guess) { @listener.could_offer(guess, @telling) }
   // All that she has brought into the web came from something on her mind.
   claim every notion in @telling.used { @listener.worries.has(notion.worry) }
+  // No move says more than one sentence, starts the telling over or changes what's on her mind.
+  claim every method {
+    is_one_move_on(old @telling, @telling)
+      and @listener.worries == old @listener.worries
+      and @listener.refused.starts_with(old @listener.refused)
+  }
 
 pub fn Conversation.new(dream: Dream) -> Conversation {
+  claim result.telling == Telling(dream) and result.guess is none and result.listener.refused == []
+
   Conversation { telling: Telling(dream), listener: Listener(dream.number) }
 }
 
 // Talking over a guess doesn't refuse it, so she may bring it up again.
 pub fn Conversation.tell(edit self, spot: Spot) -> Bool {
+  claim result == old @telling.can_tell(spot)
+  claim if result { @telling == on_telling(old @telling, spot) } else { self == old self }
+  claim @listener == old @listener
+  claim every gap: Spot {
+    if result and @listener.has_idea_for(gap, @telling) { @guess is not none }
+  }
+
   if not @telling.tell(spot) { return false }
   @reaction = :listening
   @guess = @listener.guess(@telling)
@@ -31,15 +46,31 @@ pub fn Conversation.tell(edit self, spot: Spot) -> Bool {
 
 // Her guess has opened new paths, so she lets the teller take one before she guesses again.
 pub fn Conversation.accept(edit self) {
+  claim if old @guess is some(shown) {
+    @telling == on_accepting(old @telling, shown)
+      and @telling.sentences.size == old @telling.sentences.size + 1
+      and @telling.latest().spot == shown.gap
+      and @telling.latest().motif == :hers(shown.notion)
+  } else {
+    self == old self
+  }
+
+  claim @guess is none and @listener == old @listener
+  claim if old @guess is not none and @telling.sentences.size < 12 { not @is_over() }
+
   guess = @guess.take() else return
-  is_accepted = @telling.accept(guess)
-  prove is_accepted
+  _ = @telling.accept(guess)
   @reaction = :pleased
 }
 
 // Saying no takes no time, and she then keeps quiet until the next sentence.
 pub fn Conversation.refuse(edit self) {
   claim identical(@telling, old @telling) and @guess is none
+  claim if old @guess is some(shown) {
+    @listener.refused == old @listener.refused + [shown.notion]
+  } else {
+    self == old self
+  }
 
   guess = @guess.take() else return
   @listener.refused.push(guess.notion)
@@ -51,7 +82,14 @@ pub fn Conversation.mood(self) -> Mood {
 }
 
 pub fn Conversation.choices(self) -> List<Spot> {
+  claim every spot: Spot { result.has(spot) == @telling.can_tell(spot) }
+
   all_spots.filter(spot => @telling.can_tell(spot))
 }
 
-pub fn Conversation.is_over(self) -> Bool { @guess is none and @choices().is_empty() }
+pub fn Conversation.is_over(self) -> Bool {
+  claim result == (@guess is none and (every spot: Spot { not @telling.can_tell(spot) }))
+  claim if @telling.sentences.size == 12 { result }
+
+  @guess is none and @choices().is_empty()
+}

@@ -35,6 +35,17 @@ test "it isn't over while a guess is waiting for an answer" {
   expect conversation.is_over()
 }
 
+test "an answer with no guess waiting, or a fragment that's out of reach, changes nothing" {
+  var waiting = at_the_gap(), answered = at_the_gap()
+  expect not waiting.tell(8) and not waiting.tell(7) and waiting == at_the_gap()
+
+  if each(true, false) { answered.accept() } else { answered.refuse() }
+  before = answered
+  answered.accept()
+  answered.refuse()
+  expect answered == before
+}
+
 test "every guess can be accepted, and nothing is in the web twice" (
   number: Int,
   moves: [Move; 20],

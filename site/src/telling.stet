@@ -188,8 +188,23 @@ pub fn Telling.tell(edit self, spot: Spot) -> Bool {
   true
 }
 
+// A claim can't call a method that edits, so these two name what `tell` and `accept` leave.
+pub spec fn on_telling(before: Telling, spot: Spot) -> Telling {
+  var after = before
+  _ = after.tell(spot)
+  after
+}
+
+pub spec fn on_accepting(before: Telling, guess: Guess) -> Telling {
+  var after = before
+  _ = after.accept(guess)
+  after
+}
+
 // How things would stand after telling this fragment, if it can be told.
 pub fn Telling.after(self, spot: Spot) -> Telling? {
+  claim if @can_tell(spot) { result == on_telling(self, spot) } else { result is none }
+
   if not @can_tell(spot) { return none }
   var next = copy self
   _ = next.tell(spot)

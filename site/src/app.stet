@@ -2,11 +2,17 @@
 import icons { Icon }
 import widgets/toasts
 import ./breakfast
+import ./conversation { Conversation }
 import ./dream_view { DreamWeb }
 import ./ending_view { Ending }
 import ./help_view { Help }
 import ./listener_view { ListenerSeat }
 import ./table_view { TellerSeat }
+
+// Whichever handler it is, it makes a move through these, whose claims say just what the move does.
+claim never uses Conversation.tell except [breakfast.choose]
+claim never uses Conversation.accept except [breakfast.accept]
+claim never uses Conversation.refuse except [breakfast.refuse]
 
 view Page() {
   <div class="page light">
@@ -36,6 +42,9 @@ view TopBar() {
 }
 
 view Kitchen() {
+  // Nothing at the table starts the telling over, which would bring back what had faded.
+  claim never uses Conversation.new except [breakfast.first_conversation]
+
   <main class="kitchen">
     <DreamWeb/>
     <ListenerSeat/>

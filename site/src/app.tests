@@ -23,6 +23,7 @@ test "pressing what's out of reach, already told or faded costs nothing" {
   tab.double_click(fragment("owl"))
   tell_all(tab, ["candle", "orange", "somewhere with water"])
   expect state_of(tab, "candle") == "candle, vividness 4, out of reach"
+  expect tab.is_visible("10 sentences left")
 }
 
 test "the keyboard goes through just the fragments that are in reach" {

@@ -1,12 +1,13 @@
 // What the page knows: the conversation so far, and what the teller is looking at.
 import router
 import ./conversation { Conversation }
-import ./dream { Dream, weave }
-import ./spots { Spot }
+import ./dream { Dream, Fragment, weave }
+import ./spots { Spot, spot_count }
+import ./telling { Telling, is_one_move_on, on_accepting }
 
 const dream_count = 99_999
 
-pub var conversation = Conversation(weave(number_in_address() else random_number()))
+pub var conversation = first_conversation()
 pub live telling = @conversation.telling
 
 pub var is_comparing = false
@@ -19,6 +20,10 @@ pub fn attend_to(spot: Spot) { @attention = spot }
 // The pointer can leave one spot after the focus has moved on to another.
 pub fn look_away_from(spot: Spot) {
   if @attention == spot { @attention = none }
+}
+
+fn first_conversation() -> Conversation {
+  Conversation(weave(number_in_address() else random_number()))
 }
 
 fn number_in_address() -> Int? { (try router.query("dream")).to_int() }
@@ -35,7 +40,11 @@ task follow_address {
 
 pub fn dream_again() { router.push("?dream={random_number()}") }
 
-pub fn tell_again() { wake_from(@telling.dream) }
+pub fn tell_again() {
+  claim @conversation.telling == Telling(old @conversation.telling.dream)
+
+  wake_from(@telling.dream)
+}
 
 fn wake_from(dream: Dream) {
   @conversation = Conversation(dream)
@@ -45,23 +54,48 @@ fn wake_from(dream: Dream) {
 
 // Pressing the gap that she's guessing at is one way to agree with her.
 pub fn choose(spot: Spot) {
+  spec before = old @conversation
+  claim is_one_move_on(before.telling, @conversation.telling)
+  claim if before.guess is some(shown) and shown.gap == spot {
+    @conversation.telling == on_accepting(before.telling, shown)
+  } else if before.telling.after(spot) is some(preview) {
+    @conversation.telling == preview
+  } else {
+    @conversation == before
+  }
+
   attend_to(spot)
   if @conversation.guess?.gap == spot { accept() } else { _ = @conversation.tell(spot) }
 }
 
 pub fn accept() {
+  spec before = old @conversation
+  claim is_one_move_on(before.telling, @conversation.telling)
+  claim if before.guess is some(shown) {
+    @conversation.telling == on_accepting(before.telling, shown)
+  } else {
+    @conversation == before
+  }
+
   @conversation.accept()
-  return_focus()
 }
 
 pub fn refuse() {
+  claim @conversation.telling == old @conversation.telling and @conversation.guess is none
+
   @conversation.refuse()
-  return_focus()
 }
 
 // An answer's button goes once it's pressed, which would leave the keyboard nowhere.
-fn return_focus() {
+pub fn return_focus() {
   if not @conversation.is_over() { Window.focus("spot-{@telling.latest().spot}") }
 }
 
 pub fn compare() { @is_comparing = true }
+
+// The prover only takes up a claim about a var once it has seen a value that the var could hold.
+pub spec fn shortest_conversation() -> Conversation {
+  moon = Fragment { image: :moon, vividness: 1 }
+  fragments = List<Fragment?>.filled(spot_count, none).with_item_at(0, moon)
+  Conversation(Dream { number: 1, fragments, links: [], opening: 0, heart: 0 })
+}

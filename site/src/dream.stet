@@ -44,6 +44,8 @@ const steps_to_heart = 5
 
 // The same number always gives the same dream.
 pub fn weave(number: Int) -> Dream {
+  claim result.number == number
+
   var rng = random.new(number)
   loop {
     if try_weaving(number, edit rng) is some(dream) { return dream }

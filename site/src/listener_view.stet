@@ -29,9 +29,14 @@ pub view ListenerSeat() {
 }
 
 view Answers() {
+  fn answer(agrees: Bool) {
+    if agrees { breakfast.accept() } else { breakfast.refuse() }
+    breakfast.return_focus()
+  }
+
   <div class="answers">
-    <button class="agree" on.click={breakfast.accept()}>"Yes, that’s it"</button>
-    <button on.click={breakfast.refuse()}>"No"</button>
+    <button class="agree" on.click={answer(true)}>"Yes, that’s it"</button>
+    <button on.click={answer(false)}>"No"</button>
   </div>
 }
 

@@ -38,11 +38,37 @@ test "agreeing tells her guess, and opens a path to the heart" {
   expect her_words(tab) == "I knew it! And then what?"
   expect state_of(tab, "car horn") == "car horn, told"
   expect tab.count(css(".fragment[aria-label$='told']")) == 5
+  expect tab.is_visible("7 sentences left")
   tell_all(tab, ["bridge"])
   expect state_of(tab, "bridge") == "bridge, told, the heart"
 
   // The bat's gap is open too, but she asks about the one beside the latest sentence.
   expect her_words(tab).starts_with("And after the bridge, somewhere with water?")
+}
+
+test "agreeing leaves the keyboard on what was agreed to" {
+  tab = at_her_first_guess()
+  if each(true, false) {
+    tab.press_in("Yes, that’s it", "enter")
+  } else {
+    tell_all(tab, ["car horn"])
+  }
+
+  expect tab.is_focused(fragment("car horn"))
+}
+
+test "pressing another gap, or what's out of reach, isn't an answer to her guess" {
+  tab = at_her_first_guess()
+  question = her_words(tab)
+  tell_all(tab, ["something round", "bridge", "owl"])
+  expect her_words(tab) == question and tab.is_visible("8 sentences left")
+}
+
+test "talking over her guess tells the fragment that was pressed, and not hers" {
+  tab = at_her_first_guess()
+  tell_all(tab, ["candle"])
+  expect state_of(tab, "candle") == "candle, told" and tab.is_visible("7 sentences left")
+  expect state_of(tab, "car horn") == "car horn, her guess"
 }
 
 test "saying no takes no time, and leaves the keyboard in the dream" {

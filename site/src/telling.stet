@@ -19,6 +19,7 @@ pub data Guess { gap: Spot, notion: Notion, paths: List<Link>, invention: Invent
 const invention_vividness = 3
 
 // `used` has each notion of hers that has ever been in the web, including any that have faded.
+// The claims go over ranges, and not the type Spot, so that breakfast.stet can show one that meets them.
 pub type Telling {
   pub readonly dream: Dream,
   pub readonly traces: List<Trace>,
@@ -31,7 +32,7 @@ pub type Telling {
   claim every i in 1..@sentences.size { follows_a_link(@sentences, i, @links) }
   // What's been told stays as it was told, and nothing is told twice.
   claim every sentence in @sentences { @traces[sentence.spot] == :told(sentence.motif) }
-  claim every spot: Spot {
+  claim every spot in 0..spot_count {
     @traces[spot] is not :told(_) or (any sentence in @sentences { sentence.spot == spot })
   }
   claim every later in 0..@sentences.size {
@@ -40,13 +41,13 @@ pub type Telling {
   // The dream's own links are never cut, and hers come after them.
   claim @links.starts_with(@dream.links)
   claim every link in @links { @traces[link.from] != :empty and @traces[link.to] != :empty }
-  claim every spot: Spot { is_accounted_for(@traces[spot], @dream.image_at(spot)) }
+  claim every spot in 0..spot_count { is_accounted_for(@traces[spot], @dream.image_at(spot)) }
   claim every trace in @traces {
     trace.motif() is not some(:hers(notion)) or @used.has(notion)
   }
   // Nothing is in the web twice, whether it's the dream's or hers.
-  claim every one: Spot {
-    every other: Spot {
+  claim every one in 0..spot_count {
+    every other in 0..spot_count {
       one == other or @traces[one].motif() is none or @traces[one].motif() != @traces[other].motif()
     }
   }

@@ -1,4 +1,5 @@
 // The dream that was told, set against the dream that was had.
+import ./conversation { Conversation }
 import ./motifs { Image, Motif, Worry }
 import ./spots { Spot, all_spots, are_linked }
 import ./telling { Sentence, Telling }
@@ -43,6 +44,13 @@ pub fn details(telling: Telling) -> List<Detail> {
 
 // A true detail can still have been reached by a path that only she had.
 pub fn came_by_her_path(telling: Telling, sentence: Sentence) -> Bool {
+  require telling.sentences.has(sentence)
+  spec her_paths = telling.links[telling.dream.links.size..]
+
+  claim result
+    == (sentence.after is some(earlier)
+      and are_linked(her_paths, telling.sentences[earlier].spot, sentence.spot))
+
   earlier = sentence.after else return false
   not are_linked(telling.dream.links, telling.sentences[earlier].spot, sentence.spot)
 }
@@ -51,10 +59,49 @@ pub fn came_by_her_path(telling: Telling, sentence: Sentence) -> Bool {
 pub type Fate = saved | replaced(by: Motif) | lost
 
 pub fn fate_of(telling: Telling, spot: Spot) -> Fate {
+  require telling.dream.image_at(spot) is not none
+
+  // This goes by what was said aloud, while the code goes by what's left in the web.
+  claim (result == :saved) == was_saved(telling, spot)
+  claim (result == :lost) == (every sentence in telling.sentences { sentence.spot != spot })
+  claim if result is :replaced(by) {
+    by is :hers(_)
+      and (any sentence in telling.sentences { sentence.spot == spot and sentence.motif == by })
+  }
+
   match telling.traces[spot] {
     :told(:dreamt(_)) => :saved
     :told(motif) => :replaced(motif)
     else => :lost
+  }
+}
+
+// Some sentence told the very image that was dreamt at this spot.
+spec fn was_saved(telling: Telling, spot: Spot) -> Bool {
+  telling.dream.image_at(spot) is some(image)
+    and (any sentence in telling.sentences {
+      sentence.spot == spot and sentence.motif == :dreamt(image)
+    })
+}
+
+// The two sides of the ending tell the same story about each sentence.
+pub proof fn both_sides_agree(telling: Telling, sentence: Sentence) {
+  require telling.sentences.has(sentence)
+
+  claim match credit_for(telling, sentence) {
+    :dream => fate_of(telling, sentence.spot) == :saved
+    :her_guess(_, _) => fate_of(telling, sentence.spot) == :replaced(sentence.motif)
+    :her_invention(_) => telling.dream.image_at(sentence.spot) is none
+  }
+}
+
+// Whatever the ending says that a detail came from, it really was on her mind.
+pub proof fn credits_name_her_worries(conversation: Conversation, sentence: Sentence) {
+  require conversation.telling.sentences.has(sentence)
+
+  claim match credit_for(conversation.telling, sentence) {
+    :dream => true
+    :her_guess(worry, _) | :her_invention(worry) => conversation.listener.worries.has(worry)
   }
 }
 

@@ -1,6 +1,7 @@
 import ./conversation { Conversation }
 import ./dream { weave }
 import ./samples { Move, bulb_guess, play, telling_with_a_gap }
+import ./wording { dream_text }
 
 test "each detail is credited, and each fragment has its fate" {
   var telling = telling_with_a_gap()
@@ -19,6 +20,12 @@ test "the tally accounts for all eighteen fragments" (number: Int, moves: [Move;
   for move in moves { play(edit conversation, move) }
   counted = tally(conversation.telling)
   expect counted.saved + counted.lost == 18
+}
+
+test "the dream you had lists each of its fragments once" (number: Int) {
+  dream = weave(number)
+  expect dream_text(dream).map(((spot, _)) => spot).sorted()
+    == all_spots.filter(spot => dream.image_at(spot) is not none)
 }
 
 test "nothing is hers unless a guess was accepted" (number: Int, moves: [Move; 20]) {

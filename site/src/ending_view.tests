@@ -1,4 +1,5 @@
 import test_tabs { BrowserTab, css, wait }
+import ./motifs { Image }
 import ./spots { Spot }
 import ./visits {
   color_at_spot, has_her_path_to_the_bridge, open_dream, tell_all, tell_with_her_help,
@@ -30,6 +31,30 @@ test "the comparison credits every sentence, and accounts for every fragment" {
   expect tab.texts(css(".had li", showing: "a gramophone"))
     .join("")
     .ends_with("Lost, and replaced by her car horn")
+}
+
+test "the dream you had marks just the fragments that you told as saved" {
+  tab = open_dream()
+  tell_with_her_help(tab)
+  saved = [
+    Image.orange,
+    :owl,
+    :elephant,
+    :tortoise,
+    :bridge,
+    :greenhouse,
+    :lighthouse,
+    :snowman,
+    :candle,
+  ]
+  lost = [Image.bat, :sailor, :door, :telephone, :balloon, :theater, :wool, :island]
+  for image in saved {
+    expect tab.texts(css(".had li.saved", showing: " {image.phrase},")).join("").ends_with("Saved")
+  }
+
+  for image in lost {
+    expect tab.texts(css(".had li.lost", showing: " {image.phrase},")).join("").ends_with("Lost")
+  }
 }
 
 fn shade(tab: BrowserTab, canvas: Str, spot: Spot) -> Str {

@@ -19,7 +19,8 @@ pub data Guess { gap: Spot, notion: Notion, paths: List<Link>, invention: Invent
 const invention_vividness = 3
 
 // `used` has each notion of hers that has ever been in the web, including any that have faded.
-// The claims go over ranges, and not the type Spot, so that breakfast.stet can show one that meets them.
+// The claims go over ranges, and not the type Spot, so that breakfast.stet can show one that meets
+// them.
 pub type Telling {
   pub readonly dream: Dream,
   pub readonly traces: List<Trace>,
@@ -40,6 +41,9 @@ pub type Telling {
   }
   // The dream's own links are never cut, and hers come after them.
   claim @links.starts_with(@dream.links)
+  claim every link in @links[@dream.links.size..] {
+    not are_linked(@dream.links, link.from, link.to)
+  }
   claim every link in @links { @traces[link.from] != :empty and @traces[link.to] != :empty }
   claim every spot in 0..spot_count { is_accounted_for(@traces[spot], @dream.image_at(spot)) }
   claim every trace in @traces {

@@ -1,5 +1,6 @@
 // The dream that was told, set against the dream that was had.
 import ./conversation { Conversation }
+import ./dream { Dream }
 import ./motifs { Image, Motif, Worry }
 import ./spots { Spot, all_spots, are_linked }
 import ./telling { Sentence, Telling }
@@ -108,8 +109,32 @@ pub proof fn credits_name_her_worries(conversation: Conversation, sentence: Sent
 // `lost` counts every fragment of the dream that wasn't saved, including those that she replaced.
 pub data Tally { saved: Int, hers: Int, lost: Int }
 
+spec fn is_true_to(dream: Dream, sentence: Sentence) -> Bool {
+  dream.image_at(sentence.spot) is some(image) and sentence.motif == :dreamt(image)
+}
+
 pub fn tally(telling: Telling) -> Tally {
+  spec fragments = all_spots.count(spot => telling.dream.image_at(spot) is not none)
+
+  claim result.saved == telling.sentences.count(sentence => is_true_to(telling.dream, sentence))
   claim result.saved + result.hers == telling.sentences.size
+  claim result.saved + result.lost == fragments
+  claim result.saved == all_spots.count(spot => was_saved(telling, spot))
+
+  // A sentence is true just when its motif is an image. This spares the prover a long search.
+  proof count_same(
+    telling.sentences,
+    sentence => is_true_to(telling.dream, sentence),
+    sentence => sentence.motif is :dreamt(_),
+  )
+
+  // No spot is told twice, so counting true sentences is the same as counting saved fragments.
+  proof one_fragment_per_sentence(telling, telling.sentences.size)
+  proof count_same(
+    all_spots,
+    spot => was_saved(telling, spot),
+    spot => was_saved_by(telling, telling.sentences.size, spot),
+  )
 
   Tally {
     saved: telling.sentences.count(sentence => sentence.motif is :dreamt(_)),
@@ -117,5 +142,28 @@ pub fn tally(telling: Telling) -> Tally {
     lost: all_spots.count(spot => {
       telling.dream.image_at(spot) is not none and fate_of(telling, spot) != :saved
     }),
+  }
+}
+
+spec fn was_saved_by(telling: Telling, spoken: Int, spot: Spot) -> Bool {
+  any i, sentence in telling.sentences {
+    i < spoken and sentence.spot == spot and sentence.motif is :dreamt(_)
+  }
+}
+
+proof fn one_fragment_per_sentence(telling: Telling, spoken: Int) {
+  require 0 <= spoken <= telling.sentences.size
+
+  claim all_spots.count(spot => was_saved_by(telling, spoken, spot))
+    == telling.sentences[..spoken].count(sentence => sentence.motif is :dreamt(_))
+
+  if spoken > 0 {
+    one_fragment_per_sentence(telling, spoken - 1)
+    count_differs_at(
+      all_spots,
+      telling.sentences[spoken - 1].spot,
+      spot => was_saved_by(telling, spoken, spot),
+      spot => was_saved_by(telling, spoken - 1, spot),
+    )
   }
 }

@@ -1,21 +1,68 @@
 // Looks for a way to save as much of a dream as possible without any help.
 import ./dream { Dream }
-import ./spots { all_spots }
-import ./telling { Telling }
+import ./spots { Spot, all_spots }
+import ./telling { Sentence, Telling }
 
 // The search keeps only this many tellings at each length, so a longer one may exist.
 const breadth = 120
 
-// Whatever this finds is a Telling, so it was reached by the rules and a player can repeat it.
 pub fn best_telling(dream: Dream) -> Telling {
+  // A player who tells the same fragments in the same order gets this very telling.
+  claim retold(Telling(dream), result.sentences) == result
+  claim result.dream == dream and result.used.is_empty()
+  claim every sentence in result.sentences { sentence.motif is :dreamt(_) }
+  claim every spot: Spot { not result.can_tell(spot) }
+
   var promising: List<Telling> = [Telling(dream)]
   loop {
-    var longer = promising.flat_map(telling => all_spots.filter_map(spot => telling.after(spot)))
+    invariant every telling in promising { is_repeatable(telling, Telling(dream)) }
+
+    var longer = promising.flat_map(next_tellings)
+    prove every next in longer { is_repeatable(next, Telling(dream)) } by {
+      if promising.first_where(telling => is_next(telling, next)) is some(telling) {
+        stays_repeatable(telling, next, Telling(dream))
+      }
+    }
+
     if longer.is_empty() { return promising[0] }
     longer.sort_by(telling => -promise_of(telling))
     longer.truncate(breadth)
     promising = longer
   }
+}
+
+fn next_tellings(telling: Telling) -> List<Telling> {
+  claim every next in result { is_next(telling, next) }
+  claim every spot: Spot {
+    if telling.can_tell(spot) { not result.is_empty() }
+  }
+
+  all_spots.filter_map(spot => telling.after(spot))
+}
+
+// Where these sentences lead from the opening, or none if one of them can't be told in its turn.
+spec fn retold(opening: Telling, sentences: [Sentence]) -> Telling? {
+  if sentences.size <= 1 { return opening }
+  so_far = try retold(opening, sentences[..sentences.size - 1])
+  so_far.after(sentences[sentences.size - 1].spot)
+}
+
+spec fn is_next(telling: Telling, next: Telling) -> Bool {
+  telling.after(next.latest().spot) == next
+}
+
+spec fn is_repeatable(telling: Telling, opening: Telling) -> Bool {
+  retold(opening, telling.sentences) == telling
+    and telling.dream == opening.dream
+    and telling.used == opening.used
+}
+
+proof fn stays_repeatable(telling: Telling, next: Telling, opening: Telling) {
+  require is_repeatable(telling, opening), is_next(telling, next)
+
+  claim is_repeatable(next, opening)
+
+  prove next.sentences[..next.sentences.size - 1] == telling.sentences
 }
 
 // What's in reach is worth more than what may fade before it can be reached.

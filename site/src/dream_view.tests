@@ -42,6 +42,33 @@ test "a ring has a dash for each point of vividness, and shows what a choice wou
   expect [ring(tab, 11), ring(tab, 14)] == ["######.", "###...."]
 }
 
+fn is_crossed_out(tab: BrowserTab, spot: Spot) -> Bool {
+  layout = layout_in(tab)
+  arms = [vec2(-0.2, -0.2), vec2(0.2, -0.2), vec2(-0.2, 0.2), vec2(0.2, 0.2)]
+  for arm in arms {
+    if color_at(tab, layout.centers[spot] + arm * layout.radius).g < 170 { return false }
+  }
+
+  true
+}
+
+test "pointing at a choice crosses out just the fragments that it then loses" {
+  set_time_limit(2m)
+  tab = open_dream()
+
+  // These are the sailor, the elephant, the gramophone, the theater, the ball of wool and the
+  // island.
+  spots: List<Spot> = [2, 11, 18, 21, 22, 23]
+  wait(2s)
+  expect not is_crossed_out(tab, 18)
+  tab.hover(fragment("owl"))
+  wait(500ms)
+  expect spots.filter(spot => is_crossed_out(tab, spot)) == [18, 22, 23]
+  tell_all(tab, ["owl"])
+  expect spots.filter(spot => tab.count(css("#spot-{spot}[aria-label$='faded']")) == 1)
+    == [18, 22, 23]
+}
+
 // The reddest that the canvas gets on a short line across the middle of the way between two spots.
 fn thread_between(tab: BrowserTab, one: Spot, other: Spot) -> TestColor {
   layout = layout_in(tab)

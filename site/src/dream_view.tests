@@ -40,6 +40,49 @@ test "a ring has a dash for each point of vividness, and shows what a choice wou
   tell_all(tab, ["owl"])
   wait(3s)
   expect [ring(tab, 11), ring(tab, 14)] == ["######.", "###...."]
+
+  // The next preview starts from where things stand now.
+  tab.hover(fragment("elephant"))
+  wait(500ms)
+  expect ring(tab, 14) == "###++.."
+}
+
+// How much of a line across the upper half of a fragment is pale. That's above a gap's hint.
+fn pale_points(tab: BrowserTab, spot: Spot) -> Int {
+  layout = layout_in(tab)
+  points = List.filled_by(40, i => vec2(0.03 * F64(i - 20), -0.35) * layout.radius)
+  points.map(point => color_at(tab, layout.centers[spot] + point)).count(color => color.g > 70)
+}
+
+test "a gap shows nothing of what was in it, even when an associate is told" {
+  set_time_limit(2m)
+  tab = open_dream()
+  wait(2s)
+  expect pale_points(tab, 18) > 0
+  tell_all(tab, ["owl", "elephant", "candle"])
+  tab.click("No")
+  wait(3s)
+  expect pale_points(tab, 18) == 0 and ring(tab, 18) == "......."
+}
+
+test "her guess doesn't give away the path to the fragment that would slip in with it" {
+  set_time_limit(2m)
+  tab = open_dream()
+  tell_all(tab, ["owl", "elephant", "tortoise"])
+  wait(2s)
+  expect not is_thread_above_waiting_room(tab)
+  tab.click("Yes, that’s it")
+  wait(3s)
+  expect is_thread_above_waiting_room(tab)
+}
+
+// The waiting room comes to spot 19. This looks along three lines, since a thread may be dashed.
+fn is_thread_above_waiting_room(tab: BrowserTab) -> Bool {
+  layout = layout_in(tab)
+  points = List.filled_by(60, i => vec2(-0.7 - 0.025 * F64(i % 20), -0.9 - 0.08 * F64(i / 20)))
+  points
+    .map(point => color_at(tab, layout.centers[19] + point * layout.radius))
+    .any(color => color.r > 190)
 }
 
 fn is_crossed_out(tab: BrowserTab, spot: Spot) -> Bool {

@@ -2,7 +2,8 @@ import test_tabs { BrowserTab, css, wait }
 import ./motifs { Image }
 import ./spots { Spot }
 import ./visits {
-  color_at_spot, has_her_path_to_the_bridge, open_dream, tell_all, tell_with_her_help,
+  color_at_spot, has_her_path_to_the_bridge, open_dream, red_on_the_way_to_the_bridge, tell_all,
+  tell_with_her_help,
 }
 
 with test_tabs
@@ -76,6 +77,7 @@ test "the pictures mark what was saved, and then reveal what was hers" {
   expect spots.map(spot => shade(tab, ".told canvas", spot)) == ["paper", "dark", "red", "red"]
   expect has_her_path_to_the_bridge(tab, ".told canvas")
   expect spots.map(spot => shade(tab, ".had canvas", spot)) == ["paper", "dark", "dark", "dark"]
+  expect red_on_the_way_to_the_bridge(tab, ".had canvas") < 80
 }
 
 test "someone who wanders off and refuses her help ends with nothing of hers, and no heart" {

@@ -1,6 +1,7 @@
-import test_tabs { BrowserTab, css, wait }
+import test_tabs { BrowserTab, TestColor, css, wait }
 import ./visits {
-  color_under, fragment, has_her_path_to_the_bridge, open_dream, state_of, tell_all,
+  color_under, fragment, has_her_path_to_the_bridge, open_dream, red_on_the_way_to_the_bridge,
+  state_of, tell_all,
 }
 
 with test_tabs
@@ -44,6 +45,28 @@ test "agreeing tells her guess, and opens a path to the heart" {
 
   // The bat's gap is open too, but she asks about the one beside the latest sentence.
   expect her_words(tab).starts_with("And after the bridge, somewhere with water?")
+}
+
+// Points all over the drawing that's under her guess's button.
+fn drawing_of_guess(tab: BrowserTab) -> List<TestColor> {
+  List.filled_by(100, i => {
+    color_under(tab, "car horn", right: 0.008 * F64(i % 50 - 25), down: 0.08 * F64(i / 50) - 0.04)
+  })
+}
+
+test "the drawing and the path that she shows are the ones that agreeing puts in the web" {
+  set_time_limit(2m)
+  tab = at_her_first_guess()
+  wait(3s)
+  shown = drawing_of_guess(tab)
+  tab.click("Yes, that’s it")
+  wait(3s)
+  told = drawing_of_guess(tab)
+
+  // A guess has pale lines on a dark ground, and what's been told has dark lines on paper.
+  lines = List.filled_by(100, i => i).filter(i => shown[i].g > 200)
+  expect lines.size >= 4 and lines.all(i => told[i].g < 110)
+  expect red_on_the_way_to_the_bridge(tab, ".web canvas") > 190
 }
 
 test "agreeing leaves the keyboard on what was agreed to" {

@@ -1,5 +1,7 @@
+import ./comparison { details }
 import ./dream { Dream }
-import ./samples { bulb_guess, small_dream }
+import ./samples { bulb_guess, small_dream, telling_with_a_gap }
+import ./telling { Guess, Invention }
 
 test "the headline goes by how much of the telling was hers" {
   lines = [(8, 0), (8, 2), (8, 3), (6, 6), (5, 6)].map(((saved, hers)) => {
@@ -29,4 +31,17 @@ test "a heart that she replaces is lost, and the verdict names what took its pla
   expect telling.accept(bulb_guess())
   expect heart_text(telling)
     == "The heart of it was the candle, but you’ll remember her light bulb."
+}
+
+test "each credit names what was replaced, and the worry that her detail came from" {
+  var telling = telling_with_a_gap()
+  expect telling.accept(Guess { ..bulb_guess(), invention: Invention { spot: 4, notion: :dove } })
+  expect telling.tell(4) and telling.tell(8) and telling.tell(5)
+  expect details(telling)[2..].map(detail => credit_text(telling, detail)) == [
+    "The dream’s",
+    "Hers, in place of the candle. It came from the leak in the roof",
+    "Hers, and never there at all. It came from her sister’s wedding",
+    "The dream’s, by way of her light bulb",
+    "The dream’s, by a path of hers",
+  ]
 }

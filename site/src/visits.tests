@@ -69,3 +69,15 @@ pub fn has_her_path_to_the_bridge(tab: BrowserTab, canvas: Str) -> Bool {
 
   false
 }
+
+// The most red that there is where her path to the bridge would run, whatever color it's drawn in.
+pub fn red_on_the_way_to_the_bridge(tab: BrowserTab, canvas: Str) -> Int {
+  box = tab.bounding_box(css(canvas))
+  Layout { centers, radius } = Layout(7, box.width, box.height)
+  reds = List.filled_by(20, step => {
+    x = centers[19].x - radius * (1.35 + F64(step) / 40.0)
+    Int(tab.color_at(css(canvas), x, centers[19].y).r)
+  })
+
+  reds.max() else panic("there are twenty colors")
+}

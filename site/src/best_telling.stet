@@ -61,8 +61,6 @@ proof fn stays_repeatable(telling: Telling, next: Telling, opening: Telling) {
   require is_repeatable(telling, opening), is_next(telling, next)
 
   claim is_repeatable(next, opening)
-
-  prove next.sentences[..next.sentences.size - 1] == telling.sentences
 }
 
 // What's in reach is worth more than what may fade before it can be reached.

@@ -31,6 +31,7 @@ pub fn Conversation.new(dream: Dream) -> Conversation {
 
 // Talking over a guess doesn't refuse it, so she may bring it up again.
 pub fn Conversation.tell(edit self, spot: Spot) -> Bool {
+  claim never panics
   claim result == old @telling.can_tell(spot)
   claim if result { @telling == on_telling(old @telling, spot) } else { self == old self }
   claim @listener == old @listener
@@ -46,6 +47,7 @@ pub fn Conversation.tell(edit self, spot: Spot) -> Bool {
 
 // Her guess has opened new paths, so she lets the teller take one before she guesses again.
 pub fn Conversation.accept(edit self) {
+  claim never panics
   claim if old @guess is some(shown) {
     @telling == on_accepting(old @telling, shown)
       and @telling.sentences.size == old @telling.sentences.size + 1

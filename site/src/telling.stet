@@ -148,7 +148,11 @@ fn spoken(traces: [Trace], links: [Link], sentence: Sentence) -> List<Trace> {
 
 pub fn Telling.sentences_left(self) -> Int { max_sentences - @sentences.size }
 
-pub fn Telling.latest(self) -> Sentence { @sentences[@sentences.size - 1] }
+pub fn Telling.latest(self) -> Sentence {
+  claim result == @sentences.last()
+
+  @sentences[@sentences.size - 1]
+}
 
 pub fn Telling.led_from(self, sentence: Sentence) -> Motif? { @sentences[try sentence.after].motif }
 
@@ -290,6 +294,14 @@ pub fn Telling.accept(edit self, guess: Guess) -> Bool {
     any path in guess.paths { path.from == guess.gap }
   }
 
+  // Any other path leads on from her second fragment, to one that hadn't yet faded or been told.
+  claim every path in guess.paths {
+    if result and path.from != guess.gap {
+      path.from == guess.invention?.spot and (old @traces)[path.to] is :fading(_, _)
+    }
+  }
+
+  // Agreeing refreshes and fades the rest, just as any sentence does.
   claim every other: Spot {
     if result and other != guess.gap and (old @traces)[other] != :empty {
       @traces[other] == (old @traces)[other].after_sentence(are_linked(@links, guess.gap, other))

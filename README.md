@@ -37,28 +37,58 @@ one has only been tried in Chromium.
   has such a link can be told while the coffee lasts.
 - **A sentence saves one fragment, refreshes its associates and fades the rest,** by just the amounts
   above.
-- **A fully faded fragment never returns.** A gap stays a gap or is filled with something of hers,
-  and a dreamt image is only ever at a spot where it was dreamt. Once something of hers has been in
-  the web, it can't be brought in again.
+- **A move is one sentence at most, and carries on the same telling.** Choosing a spot tells that
+  fragment, takes the guess that's on offer there, or changes nothing. Agreeing tells the very guess
+  that's on offer, and saying no leaves the telling as it was. The telling is over just when nothing
+  can be told and no guess is waiting, which is always so after twelve sentences.
+- **A fully faded fragment never returns.** A gap stays a gap or is filled with something of hers.
+  Whatever has gone from the web, the dream's or hers, is never seen at any spot for the rest of that
+  telling. Nothing is in the web twice.
 - **Her guesses fit their gaps.** A gap keeps an outline, such as "something loud" or "someone in a
-  hat". Any guess that she offers has that outline, and comes from one of her worries. Accepting one
-  adds at least one path that wasn't in the dream.
+  hat". Any guess that she offers has that outline, comes from one of her worries, hasn't been
+  refused, and can be accepted.
+- **She does guess.** After you tell a fragment, she has a guess if there's coffee left and something
+  told leads to a gap in the dream, so long as she has a fitting idea that's neither used nor refused,
+  and a true fragment is still fading within two spots of the gap with no link to it.
+- **Accepting a guess opens paths that were never there.** At least one leaves the gap. Each that
+  does is new, and ends at a fading fragment that you can tell next, unless agreeing was your twelfth
+  sentence. A path on from her second fragment ends at one that was still fading when you agreed,
+  though that sentence may be the one that loses it.
+- **A second fragment that comes with a guess does arrive,** at an empty spot with a path from the
+  gap. It comes from the same worry, and isn't the guess over again. Nothing else appears.
 - **Every detail is credited to the dream or to her.** A detail is a fragment that you told. It's
   credited to the dream exactly when the dream had that image at that spot. Otherwise it's hers,
-  with the worry that it came from and the image that it replaced, if any.
+  with the image that it replaced, if any, and a worry that really was on her mind. It came by a
+  path of hers exactly when the link that it followed is one that she added.
+- **The dream you had agrees with the dream you told.** A fragment is saved exactly when you told
+  that image there, replaced when you told something of hers there, and otherwise lost. "Saved"
+  counts the true sentences and "hers" the others, and saved and lost add up to the whole dream.
+- **A preview is worked out from the very telling that the choice would give.**
+- **The score to beat can be matched.** It comes from a finished telling with nothing of hers, and
+  telling the same fragments in the same order gives that telling. The search isn't exhaustive, so
+  it can sometimes be beaten too.
+
+**Where the proofs stop.** They reach as far as `choose`, `accept`, `refuse` and `tell_again` in
+breakfast.stet, and there they rest on Stet's experimental model of a page's state. The compiler
+checks that every handler makes its moves through the first three, and that nothing at the table
+begins a new telling. A new function in breakfast.stet could still assign the conversation itself.
+No claim covers what a view draws, or which function a button calls and how many times.
+
+**Checked as each dream is made,** with a panic if it's false: its images all differ, and its
+opening, its heart and both ends of each link are fragments. The proofs rely on that.
 
 **Only tested:**
 
-- That a dream is one connected web of eighteen different images, whose heart can be reached without
-  her help.
-- That she does make guesses, and that each can be accepted. Accepting checks that on every call.
-- The lookup of whether two spots are linked, which the claims share with the code.
-- The counts of what was saved, lost and hers, and which paths the ending credits to her.
-- All the words, pictures and controls. Page tests play whole tellings, and read rings, threads and
-  colors back from the canvas. The sketches, the cup and the listener were only checked by eye.
-
-The ending's score to beat comes from a search that plays by the same rules, so it can be matched.
-The search isn't exhaustive, so it can sometimes be beaten too.
+- That a dream is one connected web of eighteen images, whose heart can be reached without her help,
+  and that the ending lists them all.
+- Which gap she asks about, which worry she tries first, where she aims her paths, and that she
+  brings a second fragment at all. So is the distance between two spots, which a claim shares with
+  the code.
+- That a sentence leads on from the latest one that's linked to it.
+- That each press on the page makes one move, and the right one.
+- All the words and pictures, including the preview's and the ending's. Page tests play whole
+  tellings, and read rings, threads, gaps, her guess and colors back from the canvas. What the
+  sketches, the cup and the listener look like was only checked by eye.
 
 ## The code
 

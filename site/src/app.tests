@@ -45,6 +45,15 @@ test "each fragment is drawn under its button, on a wide screen and a tall one" 
   expect color_under(tab, "owl").r > 200
 }
 
+test "a fragment is under its button where the web is a hair wider than it's tall" {
+  tab = open_dream()
+  tab.resize(1289, 1135)
+  wait(1s)
+  web = tab.bounding_box(css(".web"))
+  expect web.width > web.height and web.width.round() == web.height.round()
+  expect color_under(tab, "orange").r > 200
+}
+
 test "an address without a dream gets one, which is still there after a reload" {
   tab = open_tab(each("/", "/?dream=", "/?dream=soon", "/?dream=99999999999999999999"))
   number = (tab.address().strip_prefix("/?dream=") else "").to_int()

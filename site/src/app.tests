@@ -54,6 +54,24 @@ test "a fragment is under its button where the web is a hair wider than it's tal
   expect color_under(tab, "orange").r > 200
 }
 
+test "the picture and its buttons turn together, as the web goes from wide to tall" {
+  set_time_limit(2m)
+  tab = open_dream()
+
+  // The listener's seat takes 22% of these windows, so fifty of them give every fraction of a
+  // pixel.
+  for width in 1100..1150 {
+    tab.resize(width, 800)
+    web = tab.bounding_box(css(".web"))
+    square = (800.0 - web.height + web.width).floor().to_int_clamped(0)
+    for height in square..=square + 1 {
+      tab.resize(width, height)
+      wait(250ms)
+      expect color_under(tab, "orange").r > 200
+    }
+  }
+}
+
 test "an address without a dream gets one, which is still there after a reload" {
   tab = open_tab(each("/", "/?dream=", "/?dream=soon", "/?dream=99999999999999999999"))
   number = (tab.address().strip_prefix("/?dream=") else "").to_int()

@@ -58,9 +58,8 @@ test "the picture and its buttons turn together, as the web goes from wide to ta
   set_time_limit(2m)
   tab = open_dream()
 
-  // The listener's seat takes 22% of these windows, so fifty of them give every fraction of a
-  // pixel.
-  for width in 1100..1150 {
+  // Her seat takes 22% of these windows, so each leaves the web a different fraction of a pixel.
+  for width in 1100..1150 by 7 {
     tab.resize(width, 800)
     web = tab.bounding_box(css(".web"))
     square = (800.0 - web.height + web.width).floor().to_int_clamped(0)

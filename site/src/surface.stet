@@ -21,7 +21,10 @@ pub fn Surface.sway(self) -> F64 {
 pub fn next_surface(canvas: HTMLCanvasElement) -> Surface {
   seconds = (await Window.next_frame()) / 1000.0
   pen = canvas.get_context("2d") else panic("this browser can't draw on a canvas")
-  (width, height) = (max(1.0, F64(canvas.client_width)), max(1.0, F64(canvas.client_height)))
+
+  // The size isn't rounded, since the style sheet doesn't round it to say whether a box is tall.
+  box = canvas.get_bounding_client_rect()
+  (width, height) = (max(1.0, box.width), max(1.0, box.height))
   density = min(window.device_pixel_ratio, 2.0)
   (columns, rows) = ((width * density).to_int_clamped(1), (height * density).to_int_clamped(1))
   if canvas.width != columns or canvas.height != rows {
@@ -29,7 +32,7 @@ pub fn next_surface(canvas: HTMLCanvasElement) -> Surface {
     canvas.height = rows
   }
 
-  pen.set_transform(density, 0, 0, density, 0, 0)
+  pen.set_transform(F64(columns) / width, 0, 0, F64(rows) / height, 0, 0)
   pen.clear_rect(0, 0, width, height)
   pen.line_cap = :round
   pen.line_join = :round

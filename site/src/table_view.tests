@@ -39,3 +39,13 @@ test "a finger gets the same explanation" {
   tab.tap(fragment("candle"))
   expect tab.is_visible("Nothing that you’ve told leads to the candle yet.")
 }
+
+test "on a phone, the heart's long sentence isn't hidden behind her" {
+  tab = open_dream(1464)
+  tab.resize(360, 740)
+  tell_all(tab, ["tortoise", "lighthouse", "bright door", "moon", "island"])
+  expect hint_at(tab, "tortoise").starts_with("You said")
+  expect tab.has_text(css(".spoken"), "it was the first day of summer.")
+  expect not tab.bounding_box(css(".spoken")).overlaps(tab.bounding_box(css(".listener canvas")))
+  expect not tab.bounding_box(css(".hint")).overlaps(tab.bounding_box(css(".worries")))
+}

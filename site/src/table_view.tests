@@ -1,4 +1,6 @@
 import test_tabs { BrowserTab, css }
+import ./dream { weave }
+import ./spots { routes_from }
 import ./visits { fragment, open_dream, tell_all }
 
 with test_tabs
@@ -48,4 +50,26 @@ test "on a phone, the heart's long sentence isn't hidden behind her" {
   expect tab.has_text(css(".spoken"), "it was the first day of summer.")
   expect not tab.bounding_box(css(".spoken")).overlaps(tab.bounding_box(css(".listener canvas")))
   expect not tab.bounding_box(css(".hint")).overlaps(tab.bounding_box(css(".worries")))
+}
+
+// Dream 1464 has one of the longest sentences, and 1563 has one of the longest previews.
+test "whatever is said stays on the table, clear of all else, and the web holds still" {
+  set_time_limit(2m)
+  dream = weave(each(1464, 1563))
+  tab = open_dream(dream.number)
+  tab.resize(each(320, 390, 833), 700)
+  web = tab.bounding_box(css(".web"))
+  for spot in routes_from(dream.links, dream.opening)[dream.heart][1..] {
+    tab.hover(css("#spot-{spot}"))
+    expect is_readable(tab)
+    tab.click(css("#spot-{spot}"))
+    tab.hover(css("#spot-{dream.opening}"))
+    expect is_readable(tab) and tab.bounding_box(css(".web")).height == web.height
+  }
+}
+
+fn is_readable(tab: BrowserTab) -> Bool {
+  (words, table) = (tab.bounding_box(css(".words")), tab.bounding_box(css(".teller")))
+  others = tab.bounding_boxes(css(".web, .bubble, .listener canvas, .worries, .coffee"))
+  words.y + words.height <= table.y + table.height and not others.any(box => box.overlaps(words))
 }

@@ -209,38 +209,42 @@ button:where(:not(.primary, .ghost, .agree, .fragment)):hover { background: whit
   .window { display: none }
 }
 
-/* On a narrow screen she moves below the dream. The rows have fixed heights, so that the web
-   doesn't shift when somebody says something longer. */
+/* On a narrow screen she moves below the dream. Only the table grows when somebody says something
+   longer, and it grows downward, so that the web doesn't shift. */
 @media (max-width: 52rem) {
-  .page > header { gap: 0; padding: 0.3rem 0.3rem 0 0.8rem }
+  html { scrollbar-gutter: stable }
+  .page { --bar-height: 2.75rem }
+  .page > header { gap: 0; height: var(--bar-height); padding: 0 0.3rem 0 0.8rem }
   h1 { font-size: 1.2rem }
 
   .kitchen {
     --seat: 7.5rem;
     --table-height: 9rem;
-    grid-template: "web" minmax(25.5rem, 1fr) "listener" 7.25rem "table" var(--table-height) / 100%;
+    --her-height: 7.25rem;
+    --web-height: max(25.5rem, 100dvh - var(--bar-height) - var(--her-height) - var(--table-height));
+    grid-template:
+      "web web" var(--web-height)
+      "bubble her" var(--her-height)
+      "table table" 1fr
+      "worries worries" auto / minmax(0, 27rem) minmax(calc(var(--seat) - 0.6rem), 1fr);
     padding: 0;
+    background-position: 0 calc(var(--web-height) + var(--her-height));
+    background-size: 100% 100%;
   }
 
-  .listener { flex-direction: row; align-items: end }
-  .listener canvas { flex: none; margin-left: -0.6rem }
+  .listener { display: contents }
+  .listener canvas { grid-area: her; align-self: end; margin-left: -0.6rem }
   .window { display: none }
+  .worries { grid-area: worries; height: auto; padding: 0 0 0.2rem; font-size: 0.8rem }
 
-  .worries {
-    position: absolute;
-    inset: auto 0 calc(0.2rem - var(--table-height));
-    height: auto;
-    padding: 0;
-    font-size: 0.8rem;
-  }
-
-  .bubble { flex: 1; max-width: 26rem; margin: 0 0.3rem 0.5rem 0.6rem; padding: 0.5rem 0.7rem }
+  .bubble { grid-area: bubble; align-self: end; margin: 0 0.3rem 0.5rem 0.6rem; padding: 0.5rem 0.7rem }
   .bubble p { font-size: 0.95rem; line-height: 1.2 }
   .bubble::after { inset: auto -10px 1.6rem auto; rotate: -45deg }
   .answers { margin-top: 0.35rem }
 
-  .teller { gap: 0.6rem; padding: 0.5rem 0.6rem 1.2rem }
-  .coffee { width: 4.5rem }
+  .teller { align-items: start; gap: 0.6rem; padding: 0.5rem 0.6rem 0 }
+  .words { margin: 0.5rem 0 0.2rem }
+  .coffee { width: 4.5rem; height: 7.2rem }
   .coffee canvas { bottom: 2.9rem }
   .coffee figcaption { font-size: 0.8rem; line-height: 1.1 }
   .spoken { font-size: 1.02rem; line-height: 1.2 }

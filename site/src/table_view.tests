@@ -36,6 +36,15 @@ test "pointing at anything else says why it can't be told" {
     == "You said: “There was an orange, with an evening under the peel.”"
 }
 
+test "the keyboard can go back to what was said earlier" {
+  tab = open_dream()
+  tab.press_in(fragment("owl"), "enter")
+  for _ in 0..3 { tab.press("left") }
+  expect tab.texts(css(".hint"))
+    == ["You said: “There was an orange, with an evening under the peel.”"]
+  expect tab.is_visible("10 sentences left")
+}
+
 test "a finger gets the same explanation" {
   tab = open_dream()
   tab.tap(fragment("candle"))

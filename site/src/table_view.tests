@@ -1,13 +1,15 @@
 import test_tabs { BrowserTab, css }
 import ./dream { weave }
-import ./spots { routes_from }
+import ./spots { all_spots, routes_from }
 import ./visits { fragment, open_dream, tell_all }
 
 with test_tabs
 
+fn hint_now(tab: BrowserTab) -> Text { tab.texts(css(".hint")).join("") }
+
 fn hint_at(tab: BrowserTab, label: Str) -> Text {
   tab.hover(fragment(label))
-  tab.texts(css(".hint")).join("")
+  hint_now(tab)
 }
 
 test "the coffee counts the sentences that are left" {
@@ -43,6 +45,33 @@ test "the keyboard can go back to what was said earlier" {
   expect tab.texts(css(".hint"))
     == ["You said: “There was an orange, with an evening under the peel.”"]
   expect tab.is_visible("10 sentences left")
+}
+
+test "the keyboard finds out all that the pointer can, starting from outside the dream" {
+  set_time_limit(2m)
+  tab = open_dream()
+
+  // She's guessing after each of these, and after the second there's nothing else to choose.
+  told: List<Text> = each(
+    ["owl", "elephant", "tortoise"],
+    ["bat", "sailor", "bright door", "telephone", "greenhouse", "owl"],
+  )
+
+  tell_all(tab, told)
+  buttons = all_spots.map(spot => css("#spot-{spot}")).filter(button => tab.count(button) == 1)
+  var pointed = List<Text>()
+  for button in buttons {
+    tab.hover(button)
+    pointed.push(hint_now(tab))
+  }
+
+  tab.hover(css("h1"))
+  tab.press_in("New dream", "tab")
+  tab.press("home")
+  for i, button in buttons {
+    expect tab.is_focused(button) and hint_now(tab) == pointed[i]
+    tab.press(if i % 2 == 0 { "down" } else { "right" })
+  }
 }
 
 test "a finger gets the same explanation" {

@@ -17,7 +17,8 @@ one has only been tried in Chromium.
 ## How to play
 
 - Press a lit fragment to say it next. Pointing at one first shows what it would refresh and what
-  you'd lose. Tab and Enter work too.
+  you'd lose, and pointing at a told one shows what you said. Tab goes through what can be chosen,
+  the arrow keys go through every spot in turn, and Enter presses.
 - A fragment's ring has up to seven dashes. A sentence gives two to each fragment that's linked to
   the one you told, and takes one from every other. A fragment with none left is gone.
 - Agreeing with a guess takes a sentence, bridges the gap and opens new paths. It often slips in a
@@ -102,7 +103,8 @@ It's all in site/src.
 | The views | app, and each `_view` |
 | The drawing | surface, layout, sky, medallions, flourishes, and the pictures and sketches |
 
-The page uses Stet's look, icons, dialog and toasts. It leaves three parts that might have fitted.
-The comparison is two passages of prose with nothing to sort, so it isn't an extra/data_table. A
-tooltip would cover the neighbors that you're choosing among, so hints have a line of their own. And
-there are no shortcuts beyond Tab and Enter, so widgets/shortcuts has nothing to do.
+The page uses Stet's look, icons, dialog, toasts and list_keys. It leaves three parts that might have
+fitted. The comparison is two passages of prose with nothing to sort, so it isn't an
+extra/data_table. A tooltip would cover the neighbors that you're choosing among, so hints have a
+line of their own. And keys only move the focus or press what has it, so widgets/shortcuts has
+nothing to do.

@@ -26,12 +26,20 @@ test "pressing what's out of reach, already told or faded costs nothing" {
   expect tab.is_visible("10 sentences left")
 }
 
-test "the keyboard goes through just the fragments that are in reach" {
+test "Tab goes through just the fragments that are in reach" {
   tab = open_dream()
   tab.press_in(fragment("bat"), "tab")
   expect tab.is_focused(fragment("greenhouse"))
   tab.press("enter")
   expect state_of(tab, "greenhouse") == "greenhouse, told"
+}
+
+test "an arrow with Alt is left to the browser" {
+  tab = open_dream()
+  tab.press_in(fragment("owl"), "alt+right")
+  expect tab.is_focused(fragment("owl"))
+  tab.press("right")
+  expect tab.is_focused(fragment("telephone"))
 }
 
 test "each fragment is drawn under its button, on a wide screen and a tall one" {

@@ -1,10 +1,11 @@
 // The dream on its canvas, with an invisible button over each fragment.
 import browser
+import widgets/list_keys
 import ./breakfast
 import ./conversation { Conversation }
 import ./dream_picture { Scene, paint_dream }
 import ./layout { share_of }
-import ./spots { Spot, all_spots }
+import ./spots { Spot, all_spots, spot_count }
 import ./surface { next_surface }
 
 pub view DreamWeb() {
@@ -18,22 +19,34 @@ pub view DreamWeb() {
 
 view Fragment(spot: Spot) {
   live share = share_of(breakfast.telling.dream.number, spot)
-  live can_tell = breakfast.telling.can_tell(spot)
+  live can_choose = breakfast.telling.can_tell(spot) or breakfast.conversation.guess?.gap == spot
 
   <button
     id="spot-{spot}"
     class="fragment"
-    class.in-reach={@can_tell or breakfast.conversation.guess?.gap == spot}
+    class.in-reach={@can_choose}
     style.--along="{100.0 * @share.0}%"
     style.--across="{100.0 * @share.1}%"
     aria-label={name_of(breakfast.conversation, spot)}
-    tabindex={if @can_tell { 0 } else { -1 }}
+    tabindex={if @can_choose { 0 } else { -1 }}
     on.pointerenter={breakfast.attend_to(spot)}
     on.pointerleave={breakfast.look_away_from(spot)}
     on.focus={breakfast.attend_to(spot)}
     on.blur={breakfast.look_away_from(spot)}
+    on.keydown={look_around(spot, event)}
     on.click={breakfast.choose(spot)}
   ></button>
+}
+
+// Tab stops only at what can be chosen, so the arrows go through all that can be pointed at.
+fn look_around(from: Spot, event: KeyEvent) {
+  if event.alt or event.ctrl or event.meta { return }
+  move =
+    (list_keys.move_for(event.key, :column) else list_keys.move_for(event.key, :row)) else return
+  traces = breakfast.telling.traces
+  next = list_keys.item_after(move, from, spot_count, :wrap, spot => traces[spot] != :empty)
+  if next is some(spot) { Window.focus("spot-{spot}") }
+  event.prevent_default()
 }
 
 // All that the picture says about a spot, for someone who can't see it.

@@ -7,7 +7,8 @@ pub view Help(on.close) {
     <ul>
       <li>
         <strong>"Say one thing at a time. "</strong>
-        "You can choose any fragment that has a thread to something you’ve told. Those are lit up."
+        "You can choose any fragment that has a thread to something you’ve told. Those are lit up. "
+        "Tab goes through them, and the arrow keys go through the whole dream."
       </li>
       <li>
         <strong>"The rest is fading. "</strong>

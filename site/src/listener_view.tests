@@ -80,6 +80,13 @@ test "agreeing leaves the keyboard on what was agreed to" {
   expect tab.is_focused(fragment("car horn"))
 }
 
+test "Tab goes on in the dream after a double click on Yes" {
+  tab = at_her_first_guess()
+  tab.double_click("Yes, that’s it")
+  tab.press("tab")
+  expect tab.count(css(".in-reach:focus")) == 1
+}
+
 test "pressing another gap, or what's out of reach, isn't an answer to her guess" {
   tab = at_her_first_guess()
   question = her_words(tab)

@@ -34,6 +34,21 @@ test "Tab goes through just the fragments that are in reach" {
   expect state_of(tab, "greenhouse") == "greenhouse, told"
 }
 
+test "Tab goes on to a choice after any button that goes once it's pressed" {
+  set_time_limit(2m)
+  tab = open_dream()
+  button = each("Yes, that’s it", "No", "Tell it again", "Go back to sleep")
+  if button is "Yes, that’s it" | "No" {
+    tell_all(tab, ["owl", "elephant", "tortoise"])
+  } else {
+    tell_with_her_help(tab)
+  }
+
+  if each(true, false) { tab.double_click(button) } else { tab.press_in(button, "enter") }
+  tab.press("tab")
+  expect tab.count(css(".in-reach:focus")) == 1
+}
+
 test "an arrow with Alt is left to the browser" {
   tab = open_dream()
   tab.press_in(fragment("owl"), "alt+right")

@@ -46,6 +46,7 @@ button:where(:not(.primary, .ghost, .agree, .fragment)):hover { background: whit
     "web listener" minmax(26rem, 1fr)
     "table listener" var(--table-height) / 1fr var(--seat);
   padding: 0 1rem;
+  outline: none;
   background: linear-gradient(#e8c79c 0 3px, #f0d5b0 3px, #ecca9e) bottom / 100% var(--table-height)
     no-repeat;
 }

@@ -45,7 +45,8 @@ view Kitchen() {
   // Nothing at the table starts the telling over, which would bring back what had faded.
   claim never uses Conversation.new except [breakfast.first_conversation]
 
-  <main class="kitchen">
+  // A click on nothing, such as the second of a double click, leaves the keyboard in here.
+  <main class="kitchen" tabindex="-1">
     <DreamWeb/>
     <ListenerSeat/>
     <TellerSeat/>

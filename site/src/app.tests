@@ -122,6 +122,13 @@ test "a new dream can begin in the middle of a guess, and Back returns to the ol
   expect tab.texts(css(".spoken")) == opening
 }
 
+// In a test, the first number that the page draws is always 93104.
+test "a new dream is another one, even if the old one's number is drawn" {
+  tab = open_dream(93_104)
+  tab.click("New dream")
+  expect tab.address() != "/?dream=93104"
+}
+
 test "the help opens and closes without costing a sentence" {
   tab = open_dream()
   tab.click("How to play")

@@ -38,7 +38,13 @@ task follow_address {
   if number != @telling.dream.number { wake_from(weave(number)) }
 }
 
-pub fn dream_again() { router.push("?dream={random_number()}") }
+pub fn dream_again() { router.push("?dream={number_besides(@telling.dream.number)}") }
+
+fn number_besides(taken: Int) -> Int {
+  claim result != taken and 1 <= result <= dream_count
+
+  random_number()
+}
 
 pub fn tell_again() {
   claim @conversation.telling == Telling(old @conversation.telling.dream)

@@ -38,12 +38,17 @@ task follow_address {
   if number != @telling.dream.number { wake_from(weave(number)) }
 }
 
-pub fn dream_again() { router.push("?dream={number_besides(@telling.dream.number)}") }
+pub fn dream_again() {
+  router.push("?dream={number_besides(@telling.dream.number)}")
+}
 
 fn number_besides(taken: Int) -> Int {
   claim result != taken and 1 <= result <= dream_count
 
-  random_number()
+  loop {
+    number = random_number()
+    if number != taken { return number }
+  }
 }
 
 pub fn tell_again() {

@@ -82,6 +82,15 @@ test "agreeing puts the end of each path from the gap in reach" (number: Int, mo
   }
 }
 
+test "the path on from her second fragment doesn't end at what agreeing loses" {
+  var conversation = Conversation(weave(98))
+  expect conversation.tell(1) and conversation.tell(0)
+  guess = conversation.guess else panic("she has a guess")
+  expect guess.invention?.spot == 4 and conversation.telling.traces[12].vividness() == 1
+  conversation.accept()
+  expect guess.paths.all(path => conversation.telling.traces[path.to] is :fading(_, _))
+}
+
 test "nothing that has faded comes back at any spot, even if it was hers" {
   for number in 0..200 {
     var conversation = Conversation(weave(number)), faded = List<Motif>()

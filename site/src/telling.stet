@@ -280,14 +280,16 @@ pub fn Telling.accept(edit self, guess: Guess) -> Bool {
       })
   }
 
-  // Agreeing is never a dead end. Each path from the gap is new, and leads to a fragment that can
-  // be told next if there's coffee left.
+  // No path is a dead end. Each is new, and leads to a fragment that's still there afterward.
   claim every path in guess.paths {
-    if result and path.from == guess.gap {
-      not are_linked(old @links, path.from, path.to)
-        and @traces[path.to] is :fading(_, _)
-        and (@sentences.size == 12 or @can_tell(path.to))
+    if result {
+      not are_linked(old @links, path.from, path.to) and @traces[path.to] is :fading(_, _)
     }
+  }
+
+  // A path from the gap can be followed next, if there's coffee left.
+  claim every path in guess.paths {
+    if result and path.from == guess.gap { @sentences.size == 12 or @can_tell(path.to) }
   }
 
   claim if result {

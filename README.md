@@ -51,10 +51,9 @@ one has only been tried in Chromium.
 - **She does guess.** After you tell a fragment, she has a guess if there's coffee left and something
   told leads to a gap in the dream, so long as she has a fitting idea that's neither used nor refused,
   and a true fragment is still fading within two spots of the gap with no link to it.
-- **Accepting a guess opens paths that were never there.** At least one leaves the gap. Each that
-  does is new, and ends at a fading fragment that you can tell next, unless agreeing was your twelfth
-  sentence. A path on from her second fragment ends at one that was still fading when you agreed,
-  though that sentence may be the one that loses it.
+- **Accepting a guess opens paths that were never there.** Each is new, and ends at a fragment
+  that's still fading once you've agreed. At least one leaves the gap, and you can follow any that
+  does next, unless agreeing was your twelfth sentence. Any other leads on from her second fragment.
 - **A second fragment that comes with a guess does arrive,** at an empty spot with a path from the
   gap. It comes from the same worry, and isn't the guess over again. Nothing else appears.
 - **Every detail is credited to the dream or to her.** A detail is a fragment that you told. It's

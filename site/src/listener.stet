@@ -84,10 +84,12 @@ fn Listener.guess_at(self, gap: Spot, telling: Telling) -> Guess? {
   notion = try @notion_for(outline, telling)
   invention = @invention_beside(gap, notion, telling)
 
-  var paths = shortcuts_from(gap, 2, telling)
+  var paths = shortcuts_from(gap, telling, count: 2, least_vividness: 1)
   if invention is some(invented) {
     paths.push(Link { from: gap, to: invented.spot })
-    paths.append(shortcuts_from(invented.spot, 1, telling))
+
+    // Agreeing may take a dash from the end of this path, so it needs one to spare.
+    paths.append(shortcuts_from(invented.spot, telling, count: 1, least_vividness: 2))
   }
 
   if paths.is_empty() { return none }
@@ -139,17 +141,22 @@ fn Listener.invention_beside(self, gap: Spot, guessed: Notion, telling: Telling)
 
 // She's trying to help, so her paths go to true fragments that are out of reach, and toward the
 // heart.
-fn shortcuts_from(from: Spot, count: Size, telling: Telling) -> List<Link> {
+fn shortcuts_from(from: Spot, telling: Telling, count: Size, least_vividness: Int) -> List<Link> {
   claim every path in result {
     path.from == from
-      and telling.traces[path.to] is :fading(:dreamt(_), _)
+      and telling.traces[path.to] is :fading(:dreamt(_), vividness)
+      and vividness >= least_vividness
       and not are_linked(telling.links, from, path.to)
   }
 
-  claim if count > 0 and has_somewhere_to_lead(from, telling) { not result.is_empty() }
+  claim if count > 0 and least_vividness == 1 and has_somewhere_to_lead(from, telling) {
+    not result.is_empty()
+  }
 
   var ends = nearby(from).filter(spot => {
-    telling.traces[spot] is :fading(:dreamt(_), _) and not are_linked(telling.links, from, spot)
+    telling.traces[spot] is :fading(:dreamt(_), vividness)
+      and vividness >= least_vividness
+      and not are_linked(telling.links, from, spot)
   })
 
   ends.sort_by(spot => (telling.can_tell(spot), distance(spot, telling.dream.heart)))

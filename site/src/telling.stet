@@ -245,10 +245,12 @@ pub fn Telling.can_accept(self, guess: Guess) -> Bool {
 }
 
 // A path starts at something that the guess brings, and ends at a fragment that's still to be told.
+// Agreeing refreshes the end of a path from the gap, but the end of any other has to outlast it.
 fn Telling.is_new_way_on(self, path: Link, guess: Guess) -> Bool {
   invented = guess.invention?.spot
+  least_vividness = if path.from == guess.gap { 1 } else { 2 }
   (path.from == guess.gap or path.from == invented)
-    and (@traces[path.to] is :fading(_, _) or path.to == invented)
+    and (@traces[path.to].vividness() >= least_vividness or path.to == invented)
     and path.from != path.to
     and not are_linked(@links, path.from, path.to)
 }

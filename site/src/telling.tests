@@ -82,6 +82,20 @@ test "a guess can't join two fragments that have nothing to do with it" {
   expect not telling.can_accept(Guess { ..guess, paths: guess.paths + [Link { from: 4, to: 4 }] })
 }
 
+test "a path on from her second fragment is refused if its end won't outlast agreeing" {
+  var dream = small_dream()
+  (at_first, lasts) = each((4, false), (5, true))
+  dream.fragments[8] = Fragment { image: :boat, vividness: at_first }
+  dream.links[5] = Link { from: 5, to: 8 }
+  var telling = Telling(dream)
+  expect telling.tell(1) and telling.tell(3) and telling.traces[8].vividness() == at_first - 3
+
+  guess = bulb_guess()
+  expect telling.can_accept(Guess { ..guess, paths: guess.paths + [Link { from: 7, to: 8 }] })
+  expect telling.can_accept(Guess { ..guess, paths: guess.paths + [Link { from: 4, to: 8 }] })
+    == lasts
+}
+
 test "the fragment that slips in arrives in reach, and nothing else appears" {
   before = telling_with_a_gap()
   var after = copy before

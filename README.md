@@ -50,7 +50,8 @@ one has only been tried in Chromium.
   refused, and can be accepted.
 - **She does guess.** After you tell a fragment, she has a guess if there's coffee left and something
   told leads to a gap in the dream, so long as she has a fitting idea that's neither used nor refused,
-  and a true fragment is still fading within two spots of the gap with no link to it.
+  and a true fragment is still fading within two spots of the gap with no link to it. Saying no
+  refuses just the guess on offer, and no other move refuses anything.
 - **Accepting a guess opens paths that were never there.** Each is new, and ends at a fragment
   that's still fading once you've agreed. At least one leaves the gap, and you can follow any that
   does next, unless agreeing was your twelfth sentence. Any other leads on from her second fragment.

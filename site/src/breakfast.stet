@@ -75,6 +75,14 @@ pub fn choose(spot: Spot) {
     @conversation == before
   }
 
+  // Choosing never says no to her, and doesn't keep her from guessing after a fragment is told.
+  claim @conversation.listener == before.listener
+  claim every gap: Spot {
+    if before.telling.can_tell(spot) and before.listener.has_idea_for(gap, @conversation.telling) {
+      @conversation.guess is not none
+    }
+  }
+
   attend_to(spot)
   if @conversation.guess?.gap == spot { accept() } else { _ = @conversation.tell(spot) }
 }
@@ -88,11 +96,19 @@ pub fn accept() {
     @conversation == before
   }
 
+  claim @conversation.listener == before.listener
+
   @conversation.accept()
 }
 
 pub fn refuse() {
-  claim @conversation.telling == old @conversation.telling and @conversation.guess is none
+  spec before = old @conversation
+  claim @conversation.telling == before.telling and @conversation.guess is none
+  claim if before.guess is some(shown) {
+    @conversation.listener.refused == before.listener.refused + [shown.notion]
+  } else {
+    @conversation == before
+  }
 
   @conversation.refuse()
 }

@@ -25,6 +25,7 @@ pub type Conversation {
 
 pub fn Conversation.new(dream: Dream) -> Conversation {
   claim result.telling == Telling(dream) and result.guess is none and result.listener.refused == []
+  claim result.listener.worries.size == 2
 
   Conversation { telling: Telling(dream), listener: Listener(dream.number) }
 }

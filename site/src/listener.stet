@@ -13,6 +13,8 @@ const longest_path = 2
 pub data Listener { worries: List<Worry>, refused: List<Notion> = [] }
 
 pub fn Listener.new(dream_number: Int) -> Listener {
+  claim result.worries.size == 2 and result.refused == []
+
   var rng = random.stream(dream_number, 1)
   Listener { worries: rng.sample(Worry.all, worry_count) }
 }

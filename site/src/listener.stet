@@ -82,7 +82,7 @@ fn Listener.guess_at(self, gap: Spot, telling: Telling) -> Guess? {
   claim if result is some(guess) { @could_offer(guess, telling) }
   claim if @has_idea_for(gap, telling) { result is not none }
 
-  :gap(outline) = telling.traces[gap] else return none
+  :gap(outline) = telling.traces[gap] else panic("an open gap is a gap")
   notion = try @notion_for(outline, telling)
   invention = @invention_beside(gap, notion, telling)
 

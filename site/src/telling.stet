@@ -190,7 +190,7 @@ pub fn Telling.tell(edit self, spot: Spot) -> Bool {
   }
 
   if not @can_tell(spot) { return false }
-  :fading(motif, _) = @traces[spot] else return false
+  :fading(motif, _) = @traces[spot] else panic("only a fading fragment can be told")
   sentence = Sentence { spot, motif, after: @way_to(spot) }
   @traces = spoken(@traces, @links, sentence)
   @sentences.push(sentence)

@@ -14,6 +14,26 @@ one has only been tried in Chromium.
     stet prove
     stet release        # writes the site to site/dist
 
+## Questions for the owner
+
+The spec doesn't settle these. The figures come from 4,000 tellings played at random.
+
+- **Should a telling be kept?** A reload, Back or "New dream" drops it without asking, even a finished
+  one, and the same dream then starts over with all that had faded. The tab could keep the moves and
+  replay them.
+- **Should the words that join two fragments count as details?** Only fragments are credited. The
+  dream you had is worded outward from its opening, and yours in the order that you told it, so about
+  one true sentence in four begins differently on the two sides. "Near the lighthouse I met a small
+  elephant" may be told as "The owl introduced me to a small elephant", and is still the dream's.
+- **Must a guess lead back to the dream?** For six accepted guesses in ten, the only new path from the
+  gap goes to her second fragment, and isn't drawn until you agree. She could keep quiet unless she
+  has a path to something true, but she'd then guess far less.
+- **Must she always have a guess?** She has two ideas for each outline, and needs somewhere to lead.
+  One telling in a hundred ends at a gap that she says nothing about. She never guesses at the gap
+  left by a fragment of her own.
+- **Should agreeing have a preview, and should a tap?** Pointing at her guess doesn't show what the
+  sentence would lose. On a touch screen, a tap tells a lit fragment at once.
+
 ## How to play
 
 - Press a lit fragment to say it next. Pointing at one first shows what it would refresh and what
@@ -72,7 +92,8 @@ one has only been tried in Chromium.
 **Where the proofs stop.** They reach as far as `choose`, `accept`, `refuse` and `tell_again` in
 breakfast.stet, and there they rest on Stet's experimental model of a page's state. The compiler
 checks that every handler makes its moves through the first three, and that nothing at the table
-begins a new telling. A new function in breakfast.stet could still assign the conversation itself.
+begins a new telling. A new function in breakfast.stet could still assign the conversation itself,
+as an Undo would, and so bring back what had faded with every claim still true.
 No claim covers what a view draws, or which function a button calls and how many times.
 
 **Checked as each dream is made,** with a panic if it's false: its images all differ, and its
@@ -86,7 +107,10 @@ opening, its heart and both ends of each link are fragments. The proofs rely on 
   brings a second fragment at all. So is the distance between two spots, which a claim shares with
   the code.
 - That a sentence leads on from the latest one that's linked to it.
-- That each press on the page makes one move, and the right one.
+- That each press on the page makes one move, and the right one, and that the ending is offered only
+  once the telling is over.
+- That each button lies over its fragment, that long sentences can be read on a phone, and that the
+  keyboard gets every hint that the pointer does.
 - All the words and pictures, including the preview's and the ending's. Page tests play whole
   tellings, and read rings, threads, gaps, her guess and colors back from the canvas. What the
   sketches, the cup and the listener look like was only checked by eye.

@@ -14,40 +14,42 @@ one has only been tried in Chromium.
     stet prove
     stet release        # writes the site to site/dist
 
-## Questions for the owner
-
-The spec doesn't settle these. The figures come from 4,000 tellings played at random.
-
-- **Should a telling be kept?** A reload, Back or "New dream" drops it without asking, even a finished
-  one, and the same dream then starts over with all that had faded. The tab could keep the moves and
-  replay them.
-- **Should the words that join two fragments count as details?** Only fragments are credited. The
-  dream you had is worded outward from its opening, and yours in the order that you told it, so about
-  one true sentence in four begins differently on the two sides. "Near the lighthouse I met a small
-  elephant" may be told as "The owl introduced me to a small elephant", and is still the dream's.
-- **Must a guess lead back to the dream?** For six accepted guesses in ten, the only new path from the
-  gap goes to her second fragment, and isn't drawn until you agree. She could keep quiet unless she
-  has a path to something true, but she'd then guess far less.
-- **Must she always have a guess?** She has two ideas for each outline, and needs somewhere to lead.
-  One telling in a hundred ends at a gap that she says nothing about. She never guesses at the gap
-  left by a fragment of her own.
-- **Should agreeing have a preview, and should a tap?** Pointing at her guess doesn't show what the
-  sentence would lose. On a touch screen, a tap tells a lit fragment at once.
-
 ## How to play
 
 - Press a lit fragment to say it next. Pointing at one first shows what it would refresh and what
   you'd lose, and pointing at a told one shows what you said. Tab goes through what can be chosen,
   the arrow keys go through every spot in turn, and Enter presses.
+- A finger's first tap on a lit fragment, or on her guess in the web, shows the preview, and a second
+  tap makes the move. The preview stays until you go to another spot or a move is made. "Yes, that's
+  it" and "No" take one tap, and a mouse, a pen and the keyboard choose in one press.
 - A fragment's ring has up to seven dashes. A sentence gives two to each fragment that's linked to
   the one you told, and takes one from every other. A fragment with none left is gone.
 - Agreeing with a guess takes a sentence, bridges the gap and opens new paths. It often slips in a
   second fragment of hers, which looks just like one of yours. Saying no is free. If you talk over
   a guess, she may bring it up again.
+- Pointing at or focusing her guess, or "Yes, that's it", previews agreeing in the same way. The
+  preview never names, draws or counts her second fragment.
 - Save what you can, and try to reach the heart. It ends when the coffee is cold, or when nothing is
   in reach and she has no guess waiting.
-- The address names the dream, as in `?dream=7`, so a friend can tell the same one. Nothing is
-  stored, and a reload or "Tell it again" begins a new telling of it.
+- The address names the dream, as in `?dream=7`, so a friend can tell the same one. It carries
+  nothing of your telling, and an address that names no dream draws one.
+
+Three more rules:
+
+- **Joining words aren't details.** Only fragments are credited. "Near the lighthouse I met a small
+  elephant" may be told as "The owl introduced me to a small elephant", and is still the dream's.
+- **A guess needn't lead straight back to the dream.** Its only new path from the gap may go to her
+  second fragment.
+- **She needn't have a guess for every gap.** She has two ideas for each outline, and needs somewhere
+  to lead. She never guesses at the gap left by a fragment of her own.
+
+## What's kept
+
+- The browser keeps each dream's telling after every move. However you come back to the dream, it's
+  as you left it, with the comparison if you'd opened that. Two tabs on one dream show the same telling.
+- Only "Tell it again", at the ending, starts a dream over, and it leaves the other dreams alone.
+- If what's kept can't be read, or isn't a telling that the rules allow, that dream starts afresh.
+- If the browser won't keep anything, play goes on.
 
 ## The rules, and how they're checked
 

@@ -184,8 +184,7 @@ button:where(:not(.primary, .ghost, .agree, .fragment)):hover { background: whit
 .bubble.guessing { --edge: #dd6a55 }
 .bubble p { margin: 0; font-size: 1.1rem; line-height: 1.3 }
 
-.bubble::after {
-  content: "";
+.tail {
   position: absolute;
   bottom: -10px;
   left: 30%;
@@ -195,6 +194,7 @@ button:where(:not(.primary, .ghost, .agree, .fragment)):hover { background: whit
   border-width: 0 2px 2px 0;
   background: inherit;
   rotate: 45deg;
+  pointer-events: none;
 }
 
 .answers { display: flex; gap: 0.5rem; margin-top: 0.7rem }
@@ -240,7 +240,7 @@ button:where(:not(.primary, .ghost, .agree, .fragment)):hover { background: whit
 
   .bubble { grid-area: bubble; align-self: end; margin: 0 0.3rem 0.5rem 0.6rem; padding: 0.5rem 0.7rem }
   .bubble p { font-size: 0.95rem; line-height: 1.2 }
-  .bubble::after { inset: auto -10px 1.6rem auto; rotate: -45deg }
+  .tail { inset: auto -10px 1.6rem auto; rotate: -45deg }
   .answers { margin-top: 0.35rem }
 
   .teller { align-items: start; gap: 0.6rem; padding: 0.5rem 0.6rem 0 }

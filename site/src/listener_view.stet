@@ -20,6 +20,7 @@ pub view ListenerSeat() {
           </button>
         </div>
       }
+      <span class="tail"></span>
     </div>
     <canvas aria-hidden="true" on.mount={await animate(element)}></canvas>
     <p class="worries">

@@ -109,3 +109,12 @@ test "saying no takes no time, and leaves the keyboard in the dream" {
   expect state_of(tab, "bridge") == before and tab.count(fragment("car horn")) == 0
   expect tab.is_focused(fragment("tortoise"))
 }
+
+test "on a phone, the tail of a one-line bubble is on its side, and not at its corner" {
+  tab = open_dream()
+  tab.resize(390, 800)
+  tell_all(tab, ["owl"])
+  expect her_words(tab) == "Of course, the owl. Go on."
+  (bubble, tail) = (tab.bounding_box(css(".bubble")), tab.bounding_box(css(".tail")))
+  expect bubble.y < tail.y and tail.y + tail.height < bubble.y + bubble.height
+}

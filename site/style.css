@@ -159,7 +159,13 @@ button:where(:not(.primary, .ghost, .agree, .fragment)):hover { background: whit
 }
 
 /* Her picture reaches past the table's edge, so that her arms rest on it. */
-.listener canvas { position: relative; width: var(--seat); height: var(--seat); margin-bottom: calc(var(--seat) * -0.12) }
+.listener canvas {
+  position: relative;
+  width: var(--seat);
+  height: var(--seat);
+  margin-bottom: calc(var(--seat) * -0.12);
+  pointer-events: none;
+}
 
 .worries {
   height: var(--table-height);

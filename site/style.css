@@ -246,8 +246,11 @@ button:where(:not(.primary, .ghost, .agree, .fragment)):hover { background: whit
 
   .bubble { grid-area: bubble; align-self: end; margin: 0 0.3rem 0.5rem 0.6rem; padding: 0.5rem 0.7rem }
   .bubble p { font-size: 0.95rem; line-height: 1.2 }
-  .tail { inset: auto -10px 1.6rem auto; rotate: -45deg }
   .answers { margin-top: 0.35rem }
+
+  /* Even a bubble of one line has a straight side that's long enough for its tail. */
+  .bubble { border-radius: 0.6rem }
+  .tail { inset: calc(50% - 6px) -8px auto auto; width: 12px; height: 12px; rotate: -45deg }
 
   .teller { align-items: start; gap: 0.6rem; padding: 0.5rem 0.6rem 0 }
   .words { margin: 0.5rem 0 0.2rem }

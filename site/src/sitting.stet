@@ -1,0 +1,85 @@
+// A conversation with the moves that led to it, so that it can be left and taken up again.
+import json { Json }
+import ./conversation { Conversation }
+import ./dream { Dream }
+import ./spots { Spot }
+import ./telling { carries_on }
+
+pub type Move = tell(Spot) | accept | refuse
+
+// All that has to be kept of a telling. The rest follows from the dream and the rules.
+pub data Progress { moves: List<Move>, is_comparing: Bool }
+
+pub Progress is Json { is_saved = true }
+
+pub const no_progress = Progress { moves: [], is_comparing: false }
+
+pub type Sitting { pub readonly conversation: Conversation, pub readonly progress: Progress }
+  claim replayed(@conversation.telling.dream, @progress.moves) == @conversation
+  claim if @progress.is_comparing { @conversation.is_over() }
+  // Nothing that's been said, refused or opened is ever taken back.
+  claim every method {
+    carries_on(old @conversation.telling, @conversation.telling)
+      and @progress.moves.starts_with(old @progress.moves)
+      and (@progress.is_comparing or not old @progress.is_comparing)
+  }
+
+// Where these moves lead from the dream's opening, or none if the rules don't allow one of them.
+spec fn replayed(dream: Dream, moves: [Move]) -> Conversation? {
+  last = moves.last() else return Conversation(dream)
+  after_move(try replayed(dream, moves[..moves.size - 1]), last)
+}
+
+fn after_move(before: Conversation, move: Move) -> Conversation? {
+  var after = copy before
+  match move {
+    :tell(spot) => if not after.tell(spot) { return none }
+    :accept | :refuse if before.guess is none => return none
+    :accept => after.accept()
+    :refuse => after.refuse()
+  }
+
+  after
+}
+
+pub fn Sitting.new(dream: Dream) -> Sitting {
+  claim result.conversation == Conversation(dream) and result.progress == no_progress
+
+  Sitting { conversation: Conversation(dream), progress: no_progress }
+}
+
+// The dream starts afresh unless the rules allow all of `progress`.
+pub fn resume(dream: Dream, progress: Progress) -> Sitting {
+  claim if replayed(dream, progress.moves) is some(left)
+      and (left.is_over() or not progress.is_comparing) {
+    result.conversation == left and result.progress == progress
+  } else {
+    result == Sitting(dream)
+  }
+
+  var conversation = Conversation(dream)
+  for move in progress.moves {
+    conversation = after_move(conversation, move) else return Sitting(dream)
+  }
+
+  if progress.is_comparing and not conversation.is_over() { return Sitting(dream) }
+  Sitting { conversation, progress }
+}
+
+// Leaving and coming back never changes a telling.
+pub proof fn comes_back_as_left(left: Sitting) {
+  claim json.try_decode<Progress>(json.encode(left.progress)) == left.progress
+  claim resume(left.conversation.telling.dream, left.progress) == left
+}
+
+// A move that the rules don't allow changes nothing.
+pub fn Sitting.make(edit self, move: Move) {
+  @conversation = after_move(@conversation, move) else return
+  @progress.moves.push(move)
+}
+
+pub fn Sitting.compare(edit self) {
+  claim @conversation == old @conversation and @progress.is_comparing == @conversation.is_over()
+
+  if @conversation.is_over() { @progress.is_comparing = true }
+}

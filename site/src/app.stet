@@ -7,18 +7,20 @@ import ./dream_view { DreamWeb }
 import ./ending_view { Ending }
 import ./help_view { Help }
 import ./listener_view { ListenerSeat }
+import ./sitting { Sitting, resume }
 import ./table_view { TellerSeat }
 
 // Whichever handler it is, it makes a move through these, whose claims say just what the move does.
-claim never uses Conversation.tell except [breakfast.choose]
-claim never uses Conversation.accept except [breakfast.accept]
-claim never uses Conversation.refuse except [breakfast.refuse]
+claim never uses Sitting.make except [breakfast.choose, breakfast.accept, breakfast.refuse]
+claim never uses Conversation.tell except [Sitting.make, resume]
+claim never uses Conversation.accept except [Sitting.make, resume]
+claim never uses Conversation.refuse except [Sitting.make, resume]
 
 view Page() {
   <div class="page light">
     <TopBar/>
     if breakfast.is_comparing {
-      <Ending telling={breakfast.telling}/>
+      <Ending key={breakfast.telling.dream.number} telling={breakfast.telling}/>
     } else {
       <Kitchen key={breakfast.telling.dream.number}/>
     }
@@ -43,7 +45,7 @@ view TopBar() {
 
 view Kitchen() {
   // Nothing at the table starts the telling over, which would bring back what had faded.
-  claim never uses Conversation.new except [breakfast.first_conversation]
+  claim never uses Conversation.new except [breakfast.as_left]
 
   // A click on nothing, such as the second of a double click, leaves the keyboard in here.
   <main class="kitchen" tabindex="-1">

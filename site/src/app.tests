@@ -115,11 +115,12 @@ test "a new dream can begin in the middle of a guess, and Back returns to the ol
   tab = open_dream()
   opening = tab.texts(css(".spoken"))
   tell_all(tab, ["owl", "elephant", "tortoise"])
+  latest = tab.texts(css(".spoken"))
   tab.click("New dream")
   expect tab.texts(css(".spoken")) != opening and tab.is_visible("11 sentences left")
   expect tab.count(css(".agree")) == 0
   tab.back()
-  expect tab.texts(css(".spoken")) == opening
+  expect tab.texts(css(".spoken")) == latest and tab.count(css(".agree")) == 1
 }
 
 // In a test, the first number that the page draws is always 93104.

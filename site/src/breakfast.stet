@@ -2,15 +2,17 @@
 import router
 import ./conversation { Conversation }
 import ./dream { Dream, Fragment, weave }
+import ./shelf
+import ./sitting { Move, Sitting, resume }
 import ./spots { Spot, spot_count }
 import ./telling { Telling, is_one_move_on, on_accepting }
 
 const dream_count = 99_999
 
-pub var conversation = first_conversation()
+var sitting = first_sitting()
+pub live conversation = @sitting.conversation
 pub live telling = @conversation.telling
-
-pub var is_comparing = false
+pub live is_comparing = @sitting.progress.is_comparing
 
 // The spot that has the pointer or the focus.
 pub var attention: Spot? = none
@@ -22,9 +24,11 @@ pub fn look_away_from(spot: Spot) {
   if @attention == spot { @attention = none }
 }
 
-fn first_conversation() -> Conversation {
-  Conversation(weave(number_in_address() else random_number()))
-}
+fn first_sitting() -> Sitting { as_left(weave(number_in_address() else random_number())) }
+
+pub fn as_left(dream: Dream) -> Sitting { resume(dream, shelf.recall(dream.number)) }
+
+fn keep() { shelf.keep(@telling.dream.number, @sitting.progress) }
 
 fn number_in_address() -> Int? { (try router.query("dream")).to_int() }
 
@@ -35,7 +39,7 @@ task follow_address {
   restart on number_in_address()
 
   number = number_in_address() else return router.replace("?dream={@telling.dream.number}")
-  if number != @telling.dream.number { wake_from(weave(number)) }
+  if number != @telling.dream.number { take_up(as_left(weave(number))) }
 }
 
 pub fn dream_again() {
@@ -54,12 +58,12 @@ fn number_besides(taken: Int) -> Int {
 pub fn tell_again() {
   claim @conversation.telling == Telling(old @conversation.telling.dream)
 
-  wake_from(@telling.dream)
+  take_up(Sitting(@telling.dream))
+  keep()
 }
 
-fn wake_from(dream: Dream) {
-  @conversation = Conversation(dream)
-  @is_comparing = false
+fn take_up(take other: Sitting) {
+  @sitting = other
   @attention = none
 }
 
@@ -84,7 +88,7 @@ pub fn choose(spot: Spot) {
   }
 
   attend_to(spot)
-  if @conversation.guess?.gap == spot { accept() } else { _ = @conversation.tell(spot) }
+  if @conversation.guess?.gap == spot { accept() } else { make(:tell(spot)) }
 }
 
 pub fn accept() {
@@ -98,7 +102,7 @@ pub fn accept() {
 
   claim @conversation.listener == before.listener
 
-  @conversation.accept()
+  make(:accept)
 }
 
 pub fn refuse() {
@@ -110,7 +114,12 @@ pub fn refuse() {
     @conversation == before
   }
 
-  @conversation.refuse()
+  make(:refuse)
+}
+
+fn make(move: Move) {
+  @sitting.make(move)
+  keep()
 }
 
 // An answer's button goes once it's pressed, which would leave the keyboard nowhere.
@@ -118,11 +127,14 @@ pub fn return_focus() {
   if not @conversation.is_over() { Window.focus("spot-{@telling.latest().spot}") }
 }
 
-pub fn compare() { @is_comparing = true }
+pub fn compare() {
+  @sitting.compare()
+  keep()
+}
 
 // The prover only takes up a claim about a var once it has seen a value that the var could hold.
-pub spec fn shortest_conversation() -> Conversation {
+pub spec fn shortest_sitting() -> Sitting {
   moon = Fragment { image: :moon, vividness: 1 }
   fragments = List<Fragment?>.filled(spot_count, none).with_item_at(0, moon)
-  Conversation(Dream { number: 1, fragments, links: [], opening: 0, heart: 0 })
+  Sitting(Dream { number: 1, fragments, links: [], opening: 0, heart: 0 })
 }

@@ -1,0 +1,154 @@
+// Leaving a dream and coming back to it. The steps are those of the ticket's cases.
+import test_tabs { BrowserTab, css, open_blank_tab, wait }
+import ./visits { color_at_spot, fragment, open_dream, state_of, tell_all, tell_with_her_help }
+
+with test_tabs
+
+const asking_about_the_horn = "And after the tortoise, something loud? Was it a car horn?"
+
+fn tally(tab: BrowserTab) -> List<Text> { tab.texts(css(".tally li")) }
+
+test "a reload keeps the sentences, the rings, her waiting guess and what was refused" {
+  tab = open_dream()
+  tell_all(tab, ["owl", "elephant", "tortoise"])
+  tab.reload()
+  expect tab.is_visible("8 sentences left") and tab.is_visible(asking_about_the_horn)
+  expect state_of(tab, "bridge") == "bridge, vividness 2, out of reach, the heart"
+
+  tab.click("No")
+  tab.reload()
+  tell_all(tab, ["candle"])
+  expect tab.has_text(css(".bubble p"), "drum") and tab.is_visible("7 sentences left")
+
+  tab.click("New dream")
+  expect tab.is_visible("11 sentences left")
+  tab.back()
+  expect tab.has_text(css(".bubble p"), "drum") and tab.is_visible("7 sentences left")
+}
+
+test "the comparison is kept, until the dream is told again" {
+  tab = open_dream()
+  tell_with_her_help(tab)
+  tab.reload()
+  expect tally(tab) == ["9 saved", "9 lost", "2 hers"]
+  tab.click("Tell it again")
+  tab.reload()
+  expect tab.is_visible("11 sentences left")
+}
+
+test "the page is just as it was left after every move, however you come back" {
+  set_time_limit(2m)
+  tab = open_dream()
+  way = each("reload", "link", "back")
+  told = ["owl", "elephant", "tortoise", "car horn", "bridge", "waiting room", "greenhouse"]
+  steps = (told[..] + ["lighthouse", "snowman", "candle"]).map(fragment)
+  for step in steps + ["No", "See what you really dreamt"] {
+    tab.click(step)
+    left = tab.screen()
+    match way {
+      "reload" => tab.reload()
+      "link" => {
+        tab.visit("/?dream=1")
+        tab.visit("/?dream=7")
+      }
+      else => {
+        tab.click("New dream")
+        tab.back()
+      }
+    }
+
+    expect tab.screen() == left
+  }
+}
+
+test "telling one dream again leaves the others alone, and a link carries no telling" {
+  set_time_limit(2m)
+  other = open_dream(1)
+  tell_all(other, ["comet"])
+  tab = open_dream()
+  tell_with_her_help(tab)
+  expect tab.address() == "/?dream=7"
+  tab.click("Tell it again")
+  tab.visit("/?dream=1")
+  expect tab.is_visible("10 sentences left")
+  tab.visit("/")
+  expect tab.is_visible("11 sentences left") and tab.address() is not "/?dream=1" | "/?dream=7"
+}
+
+fn open_with_kept(text: Str) -> BrowserTab {
+  tab = open_blank_tab()
+  tab.store(:local, "telling-7", text)
+  tab.visit("/?dream=7")
+  tab.set_frame_rate(4)
+  tab
+}
+
+// Browsers hold texts like this one, so a change that fails here would lose people's tellings.
+test "a telling that an earlier visit kept still opens" {
+  tab = open_with_kept(
+    `{"moves":[{"tell":8},{"tell":11},{"tell":14},"accept",{"tell":20},"refuse"],"is_comparing":false}`
+  )
+
+  expect state_of(tab, "bridge") == "bridge, told, the heart" and tab.is_visible("6 sentences left")
+  expect tab.is_visible("No? Sorry, I’m interrupting. Go on.")
+}
+
+test "nonsense, or a telling that the rules don't allow, starts the dream afresh" {
+  set_time_limit(2m)
+  tab = open_with_kept(
+    each(
+      "nonsense",
+      `{"moves":[{"tell":8},{"te`,
+      `{"moves":[{"tell":8},{"tell":24}],"is_comparing":false}`,
+      `{"moves":[{"tell":8},{"tell":18}],"is_comparing":false}`,
+      `{"moves":[{"tell":8}],"is_comparing":true}`,
+    )
+  )
+
+  expect tab.has_text(css(".spoken"), "an orange") and tab.is_visible("11 sentences left")
+  tell_all(tab, ["owl"])
+  tab.reload()
+  expect tab.is_visible("10 sentences left")
+}
+
+test "with the storage full, a telling still goes on to its comparison, and can be told again" {
+  set_time_limit(2m)
+  tab = open_dream()
+  if each(false, true) { tell_all(tab, ["owl"]) }
+  tab.set_storage_full(true)
+  tell_with_her_help(tab)
+  tab.click("New dream")
+  tab.back()
+  expect tally(tab) == ["9 saved", "9 lost", "2 hers"] and tab.count(css("[role=alert] *")) == 0
+  tab.click("Tell it again")
+  expect tab.is_visible("11 sentences left")
+  tab.reload()
+  expect tab.is_visible("11 sentences left")
+}
+
+test "once there's room again, the next move keeps the whole telling" {
+  tab = open_dream()
+  tab.set_storage_full(true)
+  tell_all(tab, ["owl", "elephant"])
+  tab.set_storage_full(false)
+  tell_all(tab, ["tortoise"])
+  tab.reload()
+  expect tab.is_visible(asking_about_the_horn)
+}
+
+test "going back from one ending to another draws that one's pictures" {
+  set_time_limit(2m)
+  tab = open_dream()
+  tell_with_her_help(tab)
+  tab.click("Go back to sleep")
+  while tab.count(css(".in-reach")) > 0 { tab.click(css(".in-reach:not(.in-reach ~ *)")) }
+  tab.click("See what you really dreamt")
+  tab.back()
+  wait(3s)
+
+  // Her car horn is at 18, and the waiting room at 19.
+  for spot in [18, 19] {
+    color = color_at_spot(tab, ".told canvas", spot)
+    expect color.r > 200 and color.g < 190
+  }
+}

@@ -7,6 +7,7 @@ import ./dream_view { DreamWeb }
 import ./ending_view { Ending }
 import ./help_view { Help }
 import ./listener_view { ListenerSeat }
+import ./shelf
 import ./sitting { Sitting, resume }
 import ./table_view { TellerSeat }
 
@@ -16,11 +17,14 @@ claim never uses Conversation.tell except [Sitting.make, resume]
 claim never uses Conversation.accept except [Sitting.make, resume]
 claim never uses Conversation.refuse except [Sitting.make, resume]
 
+// A tab that's behind never saves over what another has told.
+claim before shelf.keep(_, _) { breakfast.catch_up returned false }
+
 view Page() {
   <div class="page light">
     <TopBar/>
     if breakfast.is_comparing {
-      <Ending key={breakfast.telling.dream.number} telling={breakfast.telling}/>
+      <Ending key={breakfast.telling} telling={breakfast.telling}/>
     } else {
       <Kitchen key={breakfast.telling.dream.number}/>
     }

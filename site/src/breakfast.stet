@@ -1,5 +1,6 @@
 // What the page knows: the conversation so far, and what the teller is looking at.
 import router
+import storage
 import ./conversation { Conversation }
 import ./dream { Dream, Fragment, weave }
 import ./shelf
@@ -30,6 +31,26 @@ pub fn as_left(dream: Dream) -> Sitting { resume(dream, shelf.recall(dream.numbe
 
 fn keep() { shelf.keep(@telling.dream.number, @sitting.progress) }
 
+live other_tabs = storage.watch(shelf.key_prefix, on.outside_change: _ = catch_up())
+
+// A tab that's frozen, or waiting in the browser's history, hears nothing until it's shown again.
+task catch_up_on_waking {
+  loop {
+    await Window.wait_for(["visibilitychange", "pageshow"])
+    _ = catch_up()
+  }
+}
+
+// Returns true if another tab had changed this telling. A tab can miss the news, so each press asks
+// first, and is dropped if it was meant for a telling that's out of date.
+pub fn catch_up() -> Bool {
+  shelf.forget_what_was_overtaken()
+  kept = as_left(@telling.dream)
+  if kept == @sitting { return false }
+  take_up(kept)
+  true
+}
+
 fn number_in_address() -> Int? { (try router.query("dream")).to_int() }
 
 fn random_number() -> Int { 1 + Random.below(dream_count) }
@@ -56,8 +77,11 @@ fn number_besides(taken: Int) -> Int {
 }
 
 pub fn tell_again() {
-  claim @conversation.telling == Telling(old @conversation.telling.dream)
+  claim if catch_up returned false {
+    @conversation.telling == Telling(old @conversation.telling.dream)
+  }
 
+  if catch_up() { return }
   take_up(Sitting(@telling.dream))
   keep()
 }
@@ -65,6 +89,15 @@ pub fn tell_again() {
 fn take_up(take other: Sitting) {
   @sitting = other
   @attention = none
+}
+
+pub fn press(spot: Spot) {
+  if not catch_up() { choose(spot) }
+}
+
+pub fn answer(agrees: Bool) {
+  if catch_up() { return }
+  if agrees { accept() } else { refuse() }
 }
 
 // Pressing the gap that she's guessing at is one way to agree with her.
@@ -128,6 +161,7 @@ pub fn return_focus() {
 }
 
 pub fn compare() {
+  if catch_up() { return }
   @sitting.compare()
   keep()
 }

@@ -34,7 +34,7 @@ view Fragment(spot: Spot) {
     on.focus={breakfast.attend_to(spot)}
     on.blur={breakfast.look_away_from(spot)}
     on.keydown={look_around(spot, event)}
-    on.click={breakfast.choose(spot)}
+    on.click={breakfast.press(spot)}
   ></button>
 }
 
@@ -73,7 +73,7 @@ fn animate(canvas: HTMLCanvasElement) {
   var changed_at = 0.0
   loop {
     surface = await next_surface(canvas)
-    if breakfast.telling.sentences.size != scene.now.sentences.size {
+    if breakfast.telling != scene.now {
       scene.before = replace(edit scene.now, breakfast.telling)
       changed_at = surface.seconds
     }

@@ -31,7 +31,7 @@ pub view ListenerSeat() {
 
 view Answers() {
   fn answer(agrees: Bool) {
-    if agrees { breakfast.accept() } else { breakfast.refuse() }
+    breakfast.answer(agrees)
     breakfast.return_focus()
   }
 

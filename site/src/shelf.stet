@@ -9,6 +9,11 @@ data Unkept { progress: Progress, stored: Text? }
 
 var unkept = Map<Int, Unkept>()
 
+// What another tab has kept since then comes first, even if that tab goes on to remove it.
+pub fn forget_what_was_overtaken() {
+  @unkept.retain((number, held) => held.stored == Storage.get(:local, key_for(number)))
+}
+
 fn key_for(dream_number: Int) -> Text { "{key_prefix}{dream_number}" }
 
 pub fn keep(dream_number: Int, progress: Progress) {

@@ -1,0 +1,85 @@
+// Two tabs on one dream.
+import test_tabs { BrowserTab, css, wait }
+import ./visits { color_at_spot, fragment, open_dream, state_of, tell_all, tell_with_her_help }
+
+with test_tabs
+
+test "a second tab shows what the first tells, and a tab on another dream doesn't" {
+  set_time_limit(2m)
+  (first, second, other) = (open_dream(), open_dream(), open_dream(1))
+  expect second.count(fragment("gramophone")) == 1
+  tell_all(first, ["owl"])
+  expect second.is_visible("10 sentences left") and second.count(fragment("gramophone")) == 0
+  expect other.is_visible("11 sentences left")
+}
+
+test "two tabs can take turns through a whole telling, and start it over" {
+  set_time_limit(2m)
+  tabs = [open_dream(), open_dream()]
+  told = ["owl", "elephant", "tortoise", "car horn", "bridge", "waiting room", "greenhouse"]
+  steps = (told[..] + ["lighthouse", "snowman", "candle"]).map(fragment)
+  for i, step in steps + ["No", "See what you really dreamt", "Tell it again"] {
+    tabs[i % 2].click(step)
+    expect tabs[0].texts(css(".spoken, .bubble, .tally"))
+      == tabs[1].texts(css(".spoken, .bubble, .tally"))
+  }
+
+  expect tabs[1].is_visible("11 sentences left")
+}
+
+// What another browser keeps once these fragments have been told.
+fn kept_after(labels: [Str]) -> Text {
+  tab = test_tabs.open_tab("/?dream=7", browser: "another")
+  tell_all(tab, labels)
+  tab.stored(:local, "telling-7") else panic("a telling is kept")
+}
+
+test "a press in a tab that missed another's move only brings it up to date" {
+  set_time_limit(2m)
+  tab = open_dream()
+  tell_all(tab, ["owl", "elephant", "tortoise"])
+  newer = kept_after(["owl", "elephant", "tortoise", "candle"])
+  tab.store(:local, "telling-7", newer, is_heard: false)
+  tab.click(each(fragment("bat"), fragment("lighthouse"), "Yes, that’s it", "No"))
+  expect state_of(tab, "candle") == "candle, told" and tab.is_visible("7 sentences left")
+  expect tab.stored(:local, "telling-7") == newer
+}
+
+test "an ending that's out of date doesn't start over what another tab is telling" {
+  set_time_limit(2m)
+  tab = open_dream()
+  tell_with_her_help(tab)
+  tab.store(:local, "telling-7", kept_after(["owl"]), is_heard: false)
+  tab.click("Tell it again")
+  expect tab.is_visible("10 sentences left")
+}
+
+test "a tab that slept shows another's telling on waking, even one of the same length" {
+  set_time_limit(2m)
+  tab = open_dream()
+  tell_all(tab, ["bat"])
+  wait(1s)
+  tab.hide()
+  tab.store(:local, "telling-7", kept_after(["owl"]), is_heard: false)
+  tab.show()
+  wait(2s)
+  expect state_of(tab, "owl") == "owl, told"
+
+  // The owl is at 8, and the bat at 1.
+  expect color_at_spot(tab, ".web canvas", 8).r > 200
+  expect color_at_spot(tab, ".web canvas", 1).r < 200
+}
+
+test "what one tab couldn't keep gives way to what another then keeps, and doesn't come back" {
+  set_time_limit(2m)
+  tab = open_dream()
+  tab.set_storage_full(true)
+  tell_all(tab, ["bat"])
+  tab.set_storage_full(false)
+  tab.store(:local, "telling-7", kept_after(["owl", "elephant"]))
+  expect tab.is_visible("9 sentences left")
+
+  // This is what "Tell it again" does.
+  tab.store(:local, "telling-7", none)
+  expect tab.is_visible("11 sentences left")
+}

@@ -3,6 +3,7 @@ import router
 import storage
 import ./conversation { Conversation }
 import ./dream { Dream, Fragment, weave }
+import ./preview { preview_of }
 import ./shelf
 import ./sitting { Move, Sitting, resume }
 import ./spots { Spot, spot_count }
@@ -17,6 +18,7 @@ pub live is_comparing = @sitting.progress.is_comparing
 
 // The spot that has the pointer or the focus.
 pub var attention: Spot? = none
+pub live preview = if @attention is some(spot) { preview_of(@conversation, spot) } else { none }
 
 pub fn attend_to(spot: Spot) { @attention = spot }
 
@@ -111,6 +113,9 @@ pub fn choose(spot: Spot) {
   } else {
     @conversation == before
   }
+
+  // The preview was worked out from this very telling.
+  claim @conversation.telling == (before.after(spot) else before.telling)
 
   // Choosing never says no to her, and doesn't keep her from guessing after a fragment is told.
   claim @conversation.listener == before.listener

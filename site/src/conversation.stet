@@ -80,6 +80,23 @@ pub fn Conversation.refuse(edit self) {
   @reaction = :sorry
 }
 
+// How the telling would stand after choosing this spot, which may be where her guess is.
+pub fn Conversation.after(self, spot: Spot) -> Telling? {
+  claim if @guess is some(shown) and shown.gap == spot {
+    result == on_accepting(@telling, shown)
+  } else {
+    result == @telling.after(spot)
+  }
+
+  if @guess is some(guess) and guess.gap == spot {
+    var agreed = copy @telling
+    _ = agreed.accept(guess)
+    return agreed
+  }
+
+  @telling.after(spot)
+}
+
 pub fn Conversation.mood(self) -> Mood {
   if @guess is none { @reaction } else { :guessing }
 }

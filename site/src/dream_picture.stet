@@ -7,6 +7,7 @@ import ./medallions {
   coral, gold, mint, mist, paint_chosen, paint_doomed, paint_fading, paint_gain, paint_gap,
   paint_guess, paint_heart, paint_told,
 }
+import ./preview { Preview }
 import ./sky { paint_sky }
 import ./spots { Link, Spot, all_spots, are_linked }
 import ./surface { Pen, Surface, ease, mix }
@@ -17,13 +18,13 @@ import ./web_picture { Thread, at_spot, paint_hint, paint_label, paint_link }
 const seconds_to_change = 0.9
 
 // The picture moves from `before` to `now`, and `age` is the seconds since the latest sentence.
-// `outlook` is what would follow from the fragment that the teller is thinking of choosing.
+// `preview` is what would follow from the spot that the teller is thinking of choosing.
 pub data Scene {
   before: Telling,
   now: Telling,
   age: F64,
   guess: Guess? = none,
-  outlook: Telling? = none,
+  preview: Preview? = none,
 }
 
 fn Scene.progress(self) -> F64 { ease(@age / seconds_to_change) }
@@ -39,7 +40,7 @@ pub fn paint_dream(surface: Surface, scene: Scene) {
   for link in now.links { paint_link(pen, layout, link, thread_for(now, link)) }
   if scene.guess is some(guess) { paint_guessed_paths(surface, layout, scene, guess) }
   for spot in all_spots { paint_spot(pen, layout, scene, spot) }
-  if scene.outlook is some(after) { paint_outlook(pen, layout, now, after) }
+  if scene.preview is some(preview) { paint_preview(pen, layout, now, preview) }
   if scene.guess is some(guess) { paint_guessed_fragment(pen, layout, scene, guess) }
   at_spot(pen, layout, now.dream.heart, () => paint_heart(pen))
   if not surface.is_calm { paint_flourishes(pen, layout, scene) }
@@ -59,14 +60,12 @@ fn paint_flourishes(pen: Pen, layout: Layout, scene: Scene) {
   }
 }
 
-fn paint_outlook(pen: Pen, layout: Layout, now: Telling, after: Telling) {
-  for spot in all_spots {
-    :fading(_, vividness) = now.traces[spot] else continue
-    at_spot(pen, layout, spot, () => match after.traces[spot] {
-      :told(_) => paint_chosen(pen)
-      :fading(_, refreshed) => paint_gain(pen, from: vividness, to: refreshed)
-      else => paint_doomed(pen)
-    })
+fn paint_preview(pen: Pen, layout: Layout, now: Telling, preview: Preview) {
+  at_spot(pen, layout, preview.chosen, () => paint_chosen(pen))
+  for spot in preview.lost { at_spot(pen, layout, spot, () => paint_doomed(pen)) }
+  for spot in preview.refreshed {
+    (was, refreshed) = (now.traces[spot], now.traces[spot].after_sentence(is_associate: true))
+    at_spot(pen, layout, spot, () => paint_gain(pen, was.vividness(), refreshed.vividness()))
   }
 }
 

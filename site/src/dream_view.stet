@@ -79,7 +79,7 @@ fn animate(canvas: HTMLCanvasElement) {
     }
 
     scene.guess = breakfast.conversation.guess
-    scene.outlook = if breakfast.attention is some(spot) { scene.now.after(spot) } else { none }
+    scene.preview = breakfast.preview
     scene.age = surface.seconds - changed_at
     paint_dream(surface, scene)
   }

@@ -5,13 +5,14 @@ import test_tabs { BrowserTab, TestColor, css, wait }
 import vectors { vec2 }
 import ./layout { Layout }
 import ./surface { Point }
-import ./visits { color_at_spot, fragment, open_dream, tell_all }
+import ./visits { at_her_fountain, color_at_spot, fragment, open_dream, tell_all }
 
 with test_tabs
 
 fn layout_in(tab: BrowserTab) -> Layout {
   box = tab.bounding_box(css(".web canvas"))
-  Layout(7, box.width, box.height)
+  number = tab.address().strip_prefix("/?dream=")?.to_int() else panic("the address has a dream")
+  Layout(number, box.width, box.height)
 }
 
 fn color_at(tab: BrowserTab, at: Point) -> TestColor {
@@ -110,6 +111,26 @@ test "pointing at a choice crosses out just the fragments that it then loses" {
   tell_all(tab, ["owl"])
   expect spots.filter(spot => tab.count(css("#spot-{spot}[aria-label$='faded']")) == 1)
     == [18, 22, 23]
+}
+
+// The bat is at 5, the bright door at 6, the balloon at 12 and the ball of wool at 20. Her ring
+// would come to 15.
+test "pointing at her guess or at Yes draws what agreeing does, but not her second fragment" {
+  set_time_limit(2m)
+  tab = at_her_fountain()
+  spots: List<Spot> = [5, 6, 12, 15, 20]
+  wait(3s)
+  expect ring(tab, 12) == "#......" and not is_crossed_out(tab, 6)
+  tab.hover(each(fragment("fountain"), "Yes, that’s it"))
+  wait(500ms)
+  expect spots.filter(spot => is_crossed_out(tab, spot)) == [6, 20]
+  expect ring(tab, 12) == "#++...." and ring(tab, 15) == "......." and pale_points(tab, 15) == 0
+  tab.click("Yes, that’s it")
+  wait(3s)
+  expect ring(tab, 12) == "###...." and ring(tab, 15) == "#####.."
+  expect spots.filter(
+    spot => tab.attribute(css("#spot-{spot}"), "aria-label")?.contains("faded") == true
+  ) == [6, 20]
 }
 
 // The reddest that the canvas gets on a short line across the middle of the way between two spots.

@@ -1,6 +1,7 @@
 // The line under the spoken sentence, which says what a choice would cost.
 import ./conversation { Conversation }
-import ./spots { Spot, all_spots, are_linked }
+import ./preview { Preview, preview_of }
+import ./spots { Spot, all_spots }
 import ./telling { Telling }
 import ./wording { list_of, sentence_text }
 
@@ -9,16 +10,14 @@ pub fn hint(conversation: Conversation, attention: Spot?) -> Text {
   if conversation.is_over() { return "That’s as much as you can tell." }
   telling = conversation.telling
   spot = attention else return general_hint(conversation)
-  if conversation.guess?.gap == spot {
-    return "Her guess fits. Agreeing takes a sentence, and opens the paths that she’s suggesting."
+  if preview_of(conversation, spot) is some(preview) {
+    cost = consequences(telling, preview)
+    if conversation.guess?.gap != spot { return cost }
+    return "Agreeing takes a sentence and opens her paths. {cost}"
   }
 
   match telling.traces[spot] {
-    :fading(motif, _) => {
-      after =
-        telling.after(spot) else return "Nothing that you’ve told leads to the {motif.label()} yet."
-      consequences(telling, after)
-    }
+    :fading(motif, _) => "Nothing that you’ve told leads to the {motif.label()} yet."
     :gap(outline) => "It was {outline.description}. It won’t come back."
     :told(_) if spot != telling.latest().spot => {
       sentence = telling.sentences.first_where(it => it.spot == spot) else panic("it was told")
@@ -39,10 +38,8 @@ fn general_hint(conversation: Conversation) -> Text {
   if faintest.is_empty() { "What came next?" } else { "Almost gone: {faintest}." }
 }
 
-fn consequences(now: Telling, after: Telling) -> Text {
-  fading = all_spots.filter(spot => now.traces[spot] is :fading(_, _))
-  refreshed = names(now, fading.filter(spot => are_linked(now.links, after.latest().spot, spot)))
-  lost = names(now, fading.filter(spot => after.traces[spot] is :gap(_)))
+fn consequences(now: Telling, preview: Preview) -> Text {
+  (refreshed, lost) = (names(now, preview.refreshed), names(now, preview.lost))
   gain = if refreshed.is_empty() {
     "This refreshes nothing."
   } else {

@@ -30,3 +30,21 @@ test "a hint says what telling that fragment then does" (number: Int, moves: [Mo
     play(edit conversation, move)
   }
 }
+
+test "a hint says what agreeing then does, and nothing of her second fragment" (
+  number: Int,
+  moves: [Move; 12],
+) {
+  var conversation = Conversation(weave(number))
+  for move in moves {
+    if conversation.guess is some(guess) {
+      var agreed = copy conversation
+      agreed.accept()
+      expect hint(conversation, guess.gap)
+        == "Agreeing takes a sentence and opens her paths. "
+          + what_happened(conversation.telling, agreed.telling)
+    }
+
+    play(edit conversation, move)
+  }
+}

@@ -3,6 +3,7 @@ import browser
 import ./breakfast
 import ./listener_picture { paint_listener, tilt_for }
 import ./remarks { remark }
+import ./spots { Spot }
 import ./surface { mix, next_surface }
 
 pub view ListenerSeat() {
@@ -12,7 +13,7 @@ pub view ListenerSeat() {
     <div class="window" style.--sentences="{@conversation.telling.sentences.size}"></div>
     <div class="bubble" class.guessing={@conversation.guess is not none}>
       <p role="status">{remark(@conversation)}</p>
-      if @conversation.guess is not none { <Answers/> }
+      if @conversation.guess is some(guess) { <Answers gap={guess.gap}/> }
       if @conversation.is_over() {
         <div class="answers">
           <button class="primary" autofocus on.click={breakfast.compare()}>
@@ -29,14 +30,23 @@ pub view ListenerSeat() {
   </section>
 }
 
-view Answers() {
+view Answers(gap: Spot) {
   fn answer(agrees: Bool) {
     breakfast.answer(agrees)
     breakfast.return_focus()
   }
 
   <div class="answers">
-    <button class="agree" on.click={answer(true)}>"Yes, that’s it"</button>
+    <button
+      class="agree"
+      on.pointerenter={breakfast.attend_to(gap)}
+      on.pointerleave={breakfast.look_away_from(gap)}
+      on.focus={breakfast.attend_to(gap)}
+      on.blur={breakfast.look_away_from(gap)}
+      on.click={answer(true)}
+    >
+      "Yes, that’s it"
+    </button>
     <button on.click={answer(false)}>"No"</button>
   </div>
 }

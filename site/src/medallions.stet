@@ -90,7 +90,7 @@ fn paint_dash(pen: Pen, dash: Int, share: F64, color: Str) {
   pen.stroke()
 }
 
-// These three go over a fading fragment, to show what the next sentence would do to it.
+// These three go over a fragment, to show what the next sentence would do to it.
 pub fn paint_chosen(pen: Pen) { stroke_circle(pen, center, 55.5, gold, 3.0) }
 
 pub fn paint_gain(pen: Pen, from: Int, to: Int) {

@@ -1,7 +1,7 @@
 import test_tabs { BrowserTab, css }
 import ./dream { weave }
 import ./spots { all_spots, routes_from }
-import ./visits { fragment, open_dream, tell_all }
+import ./visits { at_her_fountain, fragment, open_dream, tell_all }
 
 with test_tabs
 
@@ -26,6 +26,27 @@ test "pointing at a fragment says what telling it would refresh and lose" {
     == "This refreshes the lighthouse and the elephant. "
       + "You’d lose the gramophone, the ball of wool and the island."
   expect tab.is_visible("11 sentences left")
+}
+
+test "pointing at or focusing her guess, or Yes, says what agreeing would refresh and lose" {
+  set_time_limit(2m)
+  tab = at_her_fountain()
+  (before, kept) = (tab.screen(), tab.stored(:local, "telling-1"))
+  preview = "Agreeing takes a sentence and opens her paths. "
+    + "This refreshes the bathtub and the balloon. You’d lose the bright door and the ball of wool."
+  for target in [fragment("fountain"), "Yes, that’s it"] {
+    tab.hover(target)
+    expect hint_now(tab) == preview and tab.count(fragment("ring")) == 0
+    tab.hover("No")
+    expect tab.screen() == before
+    tab.focus(target)
+    expect hint_now(tab) == preview and tab.count(fragment("ring")) == 0
+    tab.focus("No")
+    expect tab.screen() == before and tab.stored(:local, "telling-1") == kept
+  }
+
+  tab.click("Yes, that’s it")
+  expect tab.count(fragment("ring")) == 1 and hint_now(tab) == "Almost gone: the bat."
 }
 
 test "pointing at anything else says why it can't be told" {
@@ -103,6 +124,21 @@ test "whatever is said stays on the table, clear of all else, and the web holds 
     tab.click(css("#spot-{spot}"))
     tab.hover(css("#spot-{dream.opening}"))
     expect is_readable(tab) and tab.bounding_box(css(".web")).height == web.height
+  }
+}
+
+// Of 1,500 dreams told at random, this had the longest sentence and preview together.
+test "a long preview of agreeing stays on the table too" {
+  set_time_limit(2m)
+  tab = open_dream(211)
+  for spot in [2, 9, 12] { tab.click(css("#spot-{spot}")) }
+  for width in [320, 390, 833, 900, 1000, 1100, 1280] {
+    tab.resize(width, 700)
+    tab.hover(css("h1"))
+    web = tab.bounding_box(css(".web"))
+    tab.hover("Yes, that’s it")
+    expect hint_now(tab).starts_with("Agreeing") and is_readable(tab)
+    expect tab.bounding_box(css(".web")).height == web.height
   }
 }
 

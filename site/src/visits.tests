@@ -55,6 +55,13 @@ pub fn tell_with_her_help(tab: BrowserTab) {
   tab.click("See what you really dreamt")
 }
 
+// In dream 1, agreeing here would lose the heart, which is the ball of wool, and slip in a ring.
+pub fn at_her_fountain() -> BrowserTab {
+  tab = open_dream(1)
+  tell_all(tab, ["comet", "library", "gramophone", "snowman"])
+  tab
+}
+
 // Whether a red thread swings out to the left of spot 19, as her path to the bridge does.
 pub fn has_her_path_to_the_bridge(tab: BrowserTab, canvas: Str) -> Bool {
   box = tab.bounding_box(css(canvas))

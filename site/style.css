@@ -68,6 +68,7 @@ button:where(:not(.primary, .ghost, .agree, .fragment)):hover { background: whit
   background: none;
   box-shadow: none;
   cursor: default;
+  touch-action: manipulation;
 }
 
 .fragment.in-reach { cursor: pointer }

@@ -17,14 +17,28 @@ pub live telling = @conversation.telling
 pub live is_comparing = @sitting.progress.is_comparing
 
 // The spot that has the pointer or the focus.
-pub var attention: Spot? = none
+var pointed: Spot? = none
+
+// The spot that a finger has tapped once, whose preview stays until a second tap chooses it.
+var tapped: Spot? = none
+
+pub live attention = @pointed else @tapped
+pub live is_awaiting_tap = @tapped is not none and @attention == @tapped
 pub live preview = if @attention is some(spot) { preview_of(@conversation, spot) } else { none }
 
-pub fn attend_to(spot: Spot) { @attention = spot }
+// A finger may only be scrolling to the hint, so it has to tap to move its preview.
+pub fn attend_to(spot: Spot, is_finger: Bool = false) {
+  claim @sitting == old @sitting
+
+  @pointed = spot
+  if not is_finger and @tapped != spot { @tapped = none }
+}
 
 // The pointer can leave one spot after the focus has moved on to another.
 pub fn look_away_from(spot: Spot) {
-  if @attention == spot { @attention = none }
+  claim @sitting == old @sitting
+
+  if @pointed == spot { @pointed = none }
 }
 
 fn first_sitting() -> Sitting { as_left(weave(number_in_address() else random_number())) }
@@ -90,11 +104,20 @@ pub fn tell_again() {
 
 fn take_up(take other: Sitting) {
   @sitting = other
-  @attention = none
+  @pointed = none
+  @tapped = none
 }
 
-pub fn press(spot: Spot) {
-  if not catch_up() { choose(spot) }
+pub fn press(spot: Spot, is_finger: Bool) {
+  claim if is_finger and old @tapped != spot { choose never called }
+
+  if catch_up() { return }
+  if is_finger and @tapped != spot {
+    attend_to(spot)
+    @tapped = spot
+  } else {
+    choose(spot)
+  }
 }
 
 pub fn answer(agrees: Bool) {
@@ -157,6 +180,7 @@ pub fn refuse() {
 
 fn make(move: Move) {
   @sitting.make(move)
+  @tapped = none
   keep()
 }
 

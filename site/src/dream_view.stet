@@ -18,6 +18,9 @@ pub view DreamWeb() {
 }
 
 view Fragment(spot: Spot) {
+  // Not every browser's click says that it came from a finger. A key's click has a count of 0.
+  var was_touched = false
+
   live share = share_of(breakfast.telling.dream.number, spot)
   live can_choose = breakfast.telling.can_tell(spot) or breakfast.conversation.guess?.gap == spot
 
@@ -29,12 +32,16 @@ view Fragment(spot: Spot) {
     style.--across="{100.0 * @share.1}%"
     aria-label={name_of(breakfast.conversation, spot)}
     tabindex={if @can_choose { 0 } else { -1 }}
-    on.pointerenter={breakfast.attend_to(spot)}
+    on.pointerenter={breakfast.attend_to(spot, is_finger: event.touch)}
     on.pointerleave={breakfast.look_away_from(spot)}
     on.focus={breakfast.attend_to(spot)}
     on.blur={breakfast.look_away_from(spot)}
     on.keydown={look_around(spot, event)}
-    on.click={breakfast.press(spot)}
+    on.pointerdown={@was_touched = event.touch}
+    on.click={breakfast.press(
+      spot,
+      is_finger: event.touch or (@was_touched and event.click_count > 0),
+    )}
   ></button>
 }
 

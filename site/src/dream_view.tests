@@ -113,6 +113,13 @@ test "pointing at a choice crosses out just the fragments that it then loses" {
     == [18, 22, 23]
 }
 
+test "a tap's preview stays in the picture when the finger lifts" {
+  tab = open_dream()
+  tab.tap(fragment("owl"))
+  wait(2s)
+  expect ring(tab, 11) == "####++." and is_crossed_out(tab, 18)
+}
+
 // The bat is at 5, the bright door at 6, the balloon at 12 and the ball of wool at 20. Her ring
 // would come to 15.
 test "pointing at her guess or at Yes draws what agreeing does, but not her second fragment" {

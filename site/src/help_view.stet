@@ -8,6 +8,7 @@ pub view Help(on.close) {
       <li>
         <strong>"Say one thing at a time. "</strong>
         "You can choose any fragment that has a thread to something you’ve told. Those are lit up. "
+        "Point at one, or tap it once, to see what it would cost. "
         "Tab goes through them, and the arrow keys go through the whole dream."
       </li>
       <li>

@@ -5,15 +5,16 @@ import ./spots { Spot, all_spots }
 import ./telling { Telling }
 import ./wording { list_of, sentence_text }
 
-// `attention` is the spot that has the pointer or the focus.
-pub fn hint(conversation: Conversation, attention: Spot?) -> Text {
+// `attention` is the spot that has the pointer or the focus, or that a finger has tapped.
+pub fn hint(conversation: Conversation, attention: Spot?, is_awaiting_tap: Bool = false) -> Text {
   if conversation.is_over() { return "That’s as much as you can tell." }
   telling = conversation.telling
   spot = attention else return general_hint(conversation)
   if preview_of(conversation, spot) is some(preview) {
-    cost = consequences(telling, preview)
-    if conversation.guess?.gap != spot { return cost }
-    return "Agreeing takes a sentence and opens her paths. {cost}"
+    prompt = if is_awaiting_tap { "Tap again to say it. " } else { "" }
+    is_hers = conversation.guess?.gap == spot
+    terms = if is_hers { "Agreeing takes a sentence and opens her paths. " } else { "" }
+    return "{prompt}{terms}{consequences(telling, preview)}"
   }
 
   match telling.traces[spot] {

@@ -39,7 +39,7 @@ view Answers(gap: Spot) {
   <div class="answers">
     <button
       class="agree"
-      on.pointerenter={breakfast.attend_to(gap)}
+      on.pointerenter={breakfast.attend_to(gap, is_finger: event.touch)}
       on.pointerleave={breakfast.look_away_from(gap)}
       on.focus={breakfast.attend_to(gap)}
       on.blur={breakfast.look_away_from(gap)}

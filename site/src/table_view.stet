@@ -22,7 +22,9 @@ pub view TellerSeat() {
       <div role="status">
         <p class="spoken" key={@left}>"“{sentence_text(@telling, @telling.latest())}”"</p>
       </div>
-      <p class="hint">{hint(breakfast.conversation, breakfast.attention)}</p>
+      <p class="hint">
+        {hint(breakfast.conversation, breakfast.attention, breakfast.is_awaiting_tap)}
+      </p>
     </div>
   </section>
 }

@@ -5,7 +5,7 @@ import ./conversation { Conversation }
 import ./dream { Dream, Fragment, weave }
 import ./preview { preview_of }
 import ./shelf
-import ./sitting { Move, Sitting, resume }
+import ./sitting { Move, Sitting, after_move, resume }
 import ./spots { Spot, spot_count }
 import ./telling { Telling, is_one_move_on, on_accepting }
 
@@ -60,6 +60,8 @@ task catch_up_on_waking {
 // Returns true if another tab had changed this telling. A tab can miss the news, so each press asks
 // first, and is dropped if it was meant for a telling that's out of date.
 pub fn catch_up() -> Bool {
+  claim result or @sitting == old @sitting
+
   shelf.forget_what_was_overtaken()
   kept = as_left(@telling.dream)
   if kept == @sitting { return false }
@@ -94,7 +96,7 @@ fn number_besides(taken: Int) -> Int {
 
 pub fn tell_again() {
   claim if catch_up returned false {
-    @conversation.telling == Telling(old @conversation.telling.dream)
+    @sitting.conversation.telling == Telling(old @sitting.conversation.telling.dream)
   }
 
   if catch_up() { return }
@@ -127,24 +129,25 @@ pub fn answer(agrees: Bool) {
 
 // Pressing the gap that she's guessing at is one way to agree with her.
 pub fn choose(spot: Spot) {
-  spec before = old @conversation
-  claim is_one_move_on(before.telling, @conversation.telling)
+  spec before = old @sitting.conversation
+  claim is_one_move_on(before.telling, @sitting.conversation.telling)
   claim if before.guess is some(shown) and shown.gap == spot {
-    @conversation.telling == on_accepting(before.telling, shown)
+    @sitting.conversation.telling == on_accepting(before.telling, shown)
   } else if before.telling.after(spot) is some(preview) {
-    @conversation.telling == preview
+    @sitting.conversation.telling == preview
   } else {
-    @conversation == before
+    @sitting.conversation == before
   }
 
   // The preview was worked out from this very telling.
-  claim @conversation.telling == (before.after(spot) else before.telling)
+  claim @sitting.conversation.telling == (before.after(spot) else before.telling)
 
   // Choosing never says no to her, and doesn't keep her from guessing after a fragment is told.
-  claim @conversation.listener == before.listener
+  claim @sitting.conversation.listener == before.listener
   claim every gap: Spot {
-    if before.telling.can_tell(spot) and before.listener.has_idea_for(gap, @conversation.telling) {
-      @conversation.guess is not none
+    if before.telling.can_tell(spot)
+        and before.listener.has_idea_for(gap, @sitting.conversation.telling) {
+      @sitting.conversation.guess is not none
     }
   }
 
@@ -153,32 +156,37 @@ pub fn choose(spot: Spot) {
 }
 
 pub fn accept() {
-  spec before = old @conversation
-  claim is_one_move_on(before.telling, @conversation.telling)
+  spec before = old @sitting.conversation
+  claim is_one_move_on(before.telling, @sitting.conversation.telling)
   claim if before.guess is some(shown) {
-    @conversation.telling == on_accepting(before.telling, shown)
+    @sitting.conversation.telling == on_accepting(before.telling, shown)
   } else {
-    @conversation == before
+    @sitting.conversation == before
   }
 
-  claim @conversation.listener == before.listener
+  claim @sitting.conversation.listener == before.listener
 
   make(:accept)
 }
 
 pub fn refuse() {
-  spec before = old @conversation
-  claim @conversation.telling == before.telling and @conversation.guess is none
+  spec before = old @sitting.conversation
+  claim @sitting.conversation.telling == before.telling and @sitting.conversation.guess is none
   claim if before.guess is some(shown) {
-    @conversation.listener.refused == before.listener.refused + [shown.notion]
+    @sitting.conversation.listener.refused == before.listener.refused + [shown.notion]
   } else {
-    @conversation == before
+    @sitting.conversation == before
   }
 
   make(:refuse)
 }
 
 fn make(move: Move) {
+  claim @sitting.conversation
+    == (after_move(old @sitting.conversation, move) else old @sitting.conversation)
+  claim @tapped is none
+  claim shelf.keep(@sitting.conversation.telling.dream.number, @sitting.progress) called
+
   @sitting.make(move)
   @tapped = none
   keep()

@@ -1,7 +1,7 @@
 // One breakfast: the telling, the listener, and whose turn it is.
 import ./dream { Dream }
 import ./listener { Listener }
-import ./spots { Spot, all_spots }
+import ./spots { Spot, all_spots, are_linked }
 import ./telling { Guess, Telling, is_one_move_on, on_accepting, on_telling }
 
 pub type Mood = listening | guessing | pleased | sorry
@@ -86,6 +86,17 @@ pub fn Conversation.after(self, spot: Spot) -> Telling? {
     result == on_accepting(@telling, shown)
   } else {
     result == @telling.after(spot)
+  }
+
+  claim every other: Spot {
+    if result is some(next) {
+      (was, would_be) = (@telling.traces[other], next.traces[other])
+      if other == spot {
+        would_be is :told(_)
+      } else {
+        was == :empty or would_be == was.after_sentence(are_linked(next.links, spot, other))
+      }
+    }
   }
 
   if @guess is some(guess) and guess.gap == spot {

@@ -26,5 +26,19 @@ pub fn preview_of(conversation: Conversation, chosen: Spot) -> Preview? {
   after = try conversation.after(chosen)
   fading = all_spots.filter(spot => conversation.telling.traces[spot] is :fading(_, _))
   refreshed = fading.filter(spot => spot != chosen and are_linked(after.links, chosen, spot))
-  Preview { chosen, refreshed, lost: fading.filter(spot => after.traces[spot] is :gap(_)) }
+  lost = fading.filter(spot => after.traces[spot] is :gap(_))
+  prove every spot: Spot {
+    fading.has(spot) == (conversation.telling.traces[spot] is :fading(_, _))
+  }
+
+  prove every spot: Spot {
+    lost.has(spot) == (fading.has(spot) and after.traces[spot] is :gap(_))
+  }
+
+  prove every spot: Spot {
+    refreshed.has(spot)
+      == (fading.has(spot) and spot != chosen and are_linked(after.links, chosen, spot))
+  }
+
+  Preview { chosen, refreshed, lost }
 }

@@ -30,7 +30,7 @@ spec fn replayed(dream: Dream, moves: [Move]) -> Conversation? {
   after_move(try replayed(dream, moves[..moves.size - 1]), last)
 }
 
-fn after_move(before: Conversation, move: Move) -> Conversation? {
+pub fn after_move(before: Conversation, move: Move) -> Conversation? {
   var after = copy before
   match move {
     :tell(spot) => if not after.tell(spot) { return none }
@@ -74,6 +74,8 @@ pub proof fn comes_back_as_left(left: Sitting) {
 
 // A move that the rules don't allow changes nothing.
 pub fn Sitting.make(edit self, move: Move) {
+  claim @conversation == (after_move(old @conversation, move) else old @conversation)
+
   @conversation = after_move(@conversation, move) else return
   @progress.moves.push(move)
 }

@@ -17,8 +17,10 @@ claim never uses Conversation.tell except [Sitting.make, resume]
 claim never uses Conversation.accept except [Sitting.make, resume]
 claim never uses Conversation.refuse except [Sitting.make, resume]
 
-// A tab that's behind never saves over what another has told.
+// Every move is kept, and a tab that's behind never saves over what another has told.
+claim never uses Sitting.make except [breakfast.make]
 claim before shelf.keep(_, _) { breakfast.catch_up returned false }
+claim never uses Storage.set except [shelf.keep]
 
 view Page() {
   <div class="page light">

@@ -1,7 +1,6 @@
 // What the page knows: the conversation so far, and what the teller is looking at.
 import router
 import storage
-import ./conversation { Conversation }
 import ./dream { Dream, Fragment, weave }
 import ./preview { preview_of }
 import ./shelf
@@ -181,7 +180,7 @@ pub fn refuse() {
   make(:refuse)
 }
 
-fn make(move: Move) {
+pub fn make(move: Move) {
   claim @sitting.conversation
     == (after_move(old @sitting.conversation, move) else old @sitting.conversation)
   claim @tapped is none

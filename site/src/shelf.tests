@@ -1,4 +1,4 @@
-// Leaving a dream and coming back to it. The steps are those of the ticket's cases.
+// Leaving a dream and coming back to it.
 import test_tabs { BrowserTab, css, open_blank_tab, wait }
 import ./visits { color_at_spot, fragment, open_dream, state_of, tell_all, tell_with_her_help }
 

@@ -30,7 +30,21 @@ spec fn replayed(dream: Dream, moves: [Move]) -> Conversation? {
   after_move(try replayed(dream, moves[..moves.size - 1]), last)
 }
 
+// If the rules allow all of these moves, they allow the first `count`.
+proof fn allowed_from_the_start(dream: Dream, moves: [Move], count: Int) {
+  require 0 <= count <= moves.size
+
+  claim replayed(dream, moves) is none or replayed(dream, moves[..count]) is not none
+
+  if count < moves.size {
+    allowed_from_the_start(dream, moves[..moves.size - 1], count)
+  }
+}
+
 pub fn after_move(before: Conversation, move: Move) -> Conversation? {
+  claim (result is not none)
+    == if move is :tell(spot) { before.telling.can_tell(spot) } else { before.guess is not none }
+
   var after = copy before
   match move {
     :tell(spot) => if not after.tell(spot) { return none }
@@ -58,7 +72,11 @@ pub fn resume(dream: Dream, progress: Progress) -> Sitting {
   }
 
   var conversation = Conversation(dream)
-  for move in progress.moves {
+  for at, move in progress.moves {
+    invariant replayed(dream, progress.moves[..at]) == conversation
+    invariant conversation.telling.dream == dream
+
+    proof allowed_from_the_start(dream, progress.moves, at + 1)
     conversation = after_move(conversation, move) else return Sitting(dream)
   }
 

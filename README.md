@@ -49,7 +49,13 @@ Three more rules:
   as you left it, with the comparison if you'd opened that. Two tabs on one dream show the same telling.
 - Only "Tell it again", at the ending, starts a dream over, and it leaves the other dreams alone.
 - If what's kept can't be read, or isn't a telling that the rules allow, that dream starts afresh.
-- If the browser won't keep anything, play goes on.
+- If the browser won't keep anything, play goes on, and the telling lasts until the page is closed or
+  reloaded. After that the dream is as the browser last kept it, which may be at its opening.
+- A press in a tab that has missed another tab's move only brings it up to date. If two tabs move
+  within a few milliseconds, both end up with the later move.
+
+It's the moves that are kept, in local storage under a key such as `telling-7`, and coming back replays
+them. So a change to how dreams are woven, or to how she guesses, changes or drops people's tellings.
 
 ## The rules, and how they're checked
 
@@ -86,16 +92,23 @@ Three more rules:
 - **The dream you had agrees with the dream you told.** A fragment is saved exactly when you told
   that image there, replaced when you told something of hers there, and otherwise lost. "Saved"
   counts the true sentences and "hers" the others, and saved and lost add up to the whole dream.
-- **A preview is worked out from the very telling that the choice would give.**
+- **A preview lists exactly what the choice loses and refreshes,** whether it's a fragment or her guess,
+  and never lists her second fragment. Pointing at a spot changes nothing of the telling, and nor does
+  a first tap choose it.
+- **Replaying what's kept gives the very telling that was left,** with her waiting guess, what was
+  refused and whether the comparison was open. Moves that the rules don't allow, or a comparison
+  before the end, give a fresh telling. Every move is handed over to be kept, and a tab saves only
+  after it has looked for another tab's changes. Writing to the browser and reading back are only tested.
 - **The score to beat can be matched.** It comes from a finished telling with nothing of hers, and
   telling the same fragments in the same order gives that telling. The search isn't exhaustive, so
   it can sometimes be beaten too.
 
-**Where the proofs stop.** They reach as far as `choose`, `accept`, `refuse` and `tell_again` in
-breakfast.stet, and there they rest on Stet's experimental model of a page's state. The compiler
-checks that every handler makes its moves through the first three, and that nothing at the table
-begins a new telling. A new function in breakfast.stet could still assign the conversation itself,
-as an Undo would, and so bring back what had faded with every claim still true.
+**Where the proofs stop.** They reach as far as the functions in breakfast.stet, and there they rest
+on Stet's experimental model of a page's state. The compiler checks that every handler makes its moves
+through `choose`, `accept` and `refuse`, and that nothing at the table begins a telling, except to
+take up the one that's kept. No claim stops a new function in breakfast.stet from assigning an earlier
+sitting, as an Undo would. That's left to no_undo.tests, which presses every button on the page,
+whatever it's called, and a few likely keys. It would miss an Undo by some other key or gesture.
 No claim covers what a view draws, or which function a button calls and how many times.
 
 **Checked as each dream is made,** with a panic if it's false: its images all differ, and its
@@ -111,8 +124,11 @@ opening, its heart and both ends of each link are fragments. The proofs rely on 
 - That a sentence leads on from the latest one that's linked to it.
 - That each press on the page makes one move, and the right one, and that the ending is offered only
   once the telling is over.
-- That each button lies over its fragment, that long sentences can be read on a phone, and that the
-  keyboard gets every hint that the pointer does.
+- That a reload, Back, a link and a second tab each find the right dream's telling, and that play goes
+  on when what's kept is nonsense or the storage is full.
+- Which presses count as a finger's, and that a tap's preview stays.
+- That each button lies over its fragment, that long sentences can be read on a phone, that her
+  bubble's tail joins its edge, and that the keyboard gets every hint that the pointer does.
 - All the words and pictures, including the preview's and the ending's. Page tests play whole
   tellings, and read rings, threads, gaps, her guess and colors back from the canvas. What the
   sketches, the cup and the listener look like was only checked by eye.
@@ -123,9 +139,9 @@ It's all in site/src.
 
 | Part | Files |
 |-|-|
-| The rules, with no vars or views | motifs, spots, dream, traces, **telling**, listener, conversation, comparison, best_telling |
+| The rules, with no vars or views | motifs, spots, dream, traces, **telling**, listener, conversation, preview, sitting, comparison, best_telling |
 | The words | twists, wording, remarks, hints, verdict |
-| The state | breakfast |
+| The state | breakfast, shelf |
 | The views | app, and each `_view` |
 | The drawing | surface, layout, sky, medallions, flourishes, and the pictures and sketches |
 
@@ -133,4 +149,5 @@ The page uses Stet's look, icons, dialog, toasts and list_keys. It leaves three 
 fitted. The comparison is two passages of prose with nothing to sort, so it isn't an
 extra/data_table. A tooltip would cover the neighbors that you're choosing among, so hints have a
 line of their own. And keys only move the focus or press what has it, so widgets/shortcuts has
-nothing to do.
+nothing to do. It uses `Storage` and not `storage.slot`, since a slot has one key for life, and the
+dream changes with the address.

@@ -21,7 +21,8 @@ one has only been tried in Chromium.
   the arrow keys go through every spot in turn, and Enter presses.
 - A finger's first tap on a lit fragment, or on her guess in the web, shows the preview, and a second
   tap makes the move. The preview stays until you go to another spot or a move is made. "Yes, that's
-  it" and "No" take one tap, and a mouse, a pen and the keyboard choose in one press.
+  it" and "No" take one tap, and a mouse, a pen and the keyboard choose in one press. At 360 by 640,
+  a tap's preview shows without scrolling.
 - A fragment's ring has up to seven dashes. A sentence gives two to each fragment that's linked to
   the one you told, and takes one from every other. A fragment with none left is gone.
 - Agreeing with a guess takes a sentence, bridges the gap and opens new paths. It often slips in a
@@ -29,8 +30,9 @@ one has only been tried in Chromium.
   a guess, she may bring it up again.
 - Pointing at or focusing her guess, or "Yes, that's it", previews agreeing in the same way. The
   preview never names, draws or counts her second fragment.
-- Save what you can, and try to reach the heart. It ends when the coffee is cold, or when nothing is
-  in reach and she has no guess waiting.
+- Save what you can, and try to reach the heart. When you do, she says so before her guess or her
+  closing words. It ends when the coffee is cold, or when nothing is in reach and she has no guess
+  waiting.
 - The address names the dream, as in `?dream=7`, so a friend can tell the same one. It carries
   nothing of your telling, and an address that names no dream draws one.
 
@@ -43,6 +45,45 @@ Three more rules:
 - **She needn't have a guess for every gap.** She has two ideas for each outline, and needs somewhere
   to lead. She never guesses at the gap left by a fragment of her own.
 
+## A week
+
+"Start a week" draws a week that hasn't been begun, with five mornings from Monday to Friday. The
+address names it, as in `?week=7`, and wins over a dream's number. A link carries only that number.
+Week 7's Monday is dream 7, its Tuesday is made from dream 8, and so on, each with that dream's
+worries. The table shows the day. The rules above hold within each morning, except as follows.
+
+- **Each detail of hers that you told comes back in the next dream,** whether it was a guess, a second
+  fragment or one that had come back before. Those that you didn't tell don't.
+- In the order told, each takes the place, links and dashes of a dreamt fragment with its outline:
+  the one fewest links from the opening, with ties going alphabetically by the name that's shown. It
+  never takes the opening or the heart. If no place is left, it doesn't come back. The image that it
+  displaces was never dreamt.
+- It looks, fades and is told like one of yours. That morning she never offers it, even once it has
+  faded, nor guesses at its gap.
+- **If you saved the heart itself,** every fragment of the next dream wakes with one more dash. This
+  doesn't accumulate.
+- In the comparison, what came back counts as hers if it was told, and never as saved or lost. Both
+  sides show it in her color, with the day that it came in and the worry that it came from. The score
+  to beat is for that morning's dream, and tells nothing of hers.
+- "Tell it again" restarts that morning alone, with the same dream. "Go back to sleep" closes the
+  morning for good and opens the next. Nothing shows a later morning sooner.
+- Closing Friday shows the week: each morning's picture and tally, the totals, the hearts saved, and
+  each detail of hers with the days that you told it. Only there can the week be started over.
+
+These must always hold:
+
+- A detail that began as hers is credited to her on every morning that it's told, and never counts
+  as saved.
+- A closed morning never changes, and a morning's dream depends only on the week's number and the
+  closed mornings.
+- A single dream plays and scores as it did before there were weeks.
+
+## The diary
+
+"Diary" lists every week and then every single dream that has a kept telling, by number. Each shows
+how far it has got, or its tally if it's finished, and opens as it was left. A week's closed mornings
+can be reread there as their comparisons, but not changed.
+
 ## What's kept
 
 - The browser keeps each dream's telling after every move. However you come back to the dream, it's
@@ -53,6 +94,7 @@ Three more rules:
   reloaded. After that the dream is as the browser last kept it, which may be at its opening.
 - A press in a tab that has missed another tab's move only brings it up to date. If two tabs move
   within a few milliseconds, both end up with the later move.
+- A week is kept by the same rules, as a whole. Weeks and single dreams never affect each other.
 
 It's the moves that are kept, in local storage under a key such as `telling-7`, and coming back replays
 them. So a change to how dreams are woven, or to how she guesses, changes or drops people's tellings.

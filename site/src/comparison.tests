@@ -1,7 +1,10 @@
+import random
+import ./best_telling { best_telling }
 import ./conversation { Conversation }
 import ./dream { weave }
 import ./samples { Move, bulb_guess, play, telling_with_a_gap }
-import ./wording { dream_text }
+import ./verdict { credit_text, fate_text }
+import ./wording { dream_text, question, sentence_text }
 
 test "each detail is credited, and each fragment has its fate" {
   var telling = telling_with_a_gap()
@@ -34,4 +37,39 @@ test "nothing is hers unless a guess was accepted" (number: Int, moves: [Move; 2
   telling = conversation.telling
   expect details(telling).all(detail => detail.credit == :dream)
   expect not telling.sentences.any(sentence => came_by_her_path(telling, sentence))
+}
+
+// A number that changes if anything does in these tellings: a ring, a guess, a word or a score.
+fn fingerprint(dream_numbers: [Int]) -> Int {
+  var seen = ""
+  for number in dream_numbers {
+    var conversation = Conversation(weave(number)), rng = random.new(number)
+    while not conversation.is_over() {
+      moves: List<Move> = [:tell(u8(rng.below(256))), :accept, :refuse]
+      play(edit conversation, moves[rng.below(3)])
+      for trace in conversation.telling.traces { seen.add("{trace.vividness()}") }
+      if conversation.guess is some(guess) { seen.add(question(conversation.telling, guess)) }
+    }
+
+    telling = conversation.telling
+    for detail in details(telling) {
+      seen.add(sentence_text(telling, detail.sentence) + credit_text(telling, detail))
+    }
+
+    for (spot, text) in dream_text(telling.dream) {
+      seen.add(text + fate_text(fate_of(telling, spot)))
+    }
+
+    Tally { saved, hers, lost } = tally(telling)
+    seen.add("{saved} {hers} {lost} {best_telling(telling.dream).sentences.size}")
+  }
+
+  var sum = 0
+  for byte in seen.bytes { sum = (sum * 257 + Int(byte)) % 1_000_000_007 }
+  sum
+}
+
+test "a single dream plays and scores as it did before there were weeks" {
+  set_time_limit(2m)
+  expect fingerprint(List.filled_by(60, i => i + 1)) == 704_284_859
 }

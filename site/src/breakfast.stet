@@ -204,7 +204,7 @@ pub fn compare() {
 
 // The prover only takes up a claim about a var once it has seen a value that the var could hold.
 pub spec fn shortest_sitting() -> Sitting {
-  moon = Fragment { image: :moon, vividness: 1 }
+  moon = Fragment { content: :image(:moon), vividness: 1 }
   fragments = List<Fragment?>.filled(spot_count, none).with_item_at(0, moon)
   Sitting(Dream { number: 1, fragments, links: [], opening: 0, heart: 0 })
 }

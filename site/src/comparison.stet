@@ -1,12 +1,17 @@
 // The dream that was told, set against the dream that was had.
 import ./conversation { Conversation }
-import ./dream { Dream }
+import ./dream { Dream, Echo }
 import ./motifs { Image, Motif, Worry }
 import ./spots { Spot, all_spots, are_linked }
 import ./telling { Sentence, Telling }
 
-// Every detail is the dream's or hers. One of hers either replaced an image or came from nowhere.
-pub type Credit = dream | her_guess(worry: Worry, in_place_of: Image) | her_invention(worry: Worry)
+// Every detail is the dream's or hers. One of hers replaced an image, came from nowhere, or came
+// back from an earlier morning.
+pub type Credit =
+  | dream
+  | her_guess(worry: Worry, in_place_of: Image)
+  | her_invention(worry: Worry)
+  | her_echo(Echo)
 
 pub fn credit_for(telling: Telling, sentence: Sentence) -> Credit {
   require telling.sentences.has(sentence)
@@ -23,11 +28,20 @@ pub fn credit_for(telling: Telling, sentence: Sentence) -> Credit {
         and notion.outline == lost.outline
     }
     :her_invention(worry) => {
-      dreamt is none and sentence.motif is :hers(notion) and notion.worry == worry
+      telling.dream.motif_at(sentence.spot) is none
+        and sentence.motif is :hers(notion)
+        and notion.worry == worry
+    }
+    :her_echo(echo) => {
+      telling.dream.echo_at(sentence.spot) == echo and sentence.motif == :hers(echo.notion)
     }
   }
 
+  // Nothing of hers is ever passed off as the dream's, even if you woke up with it.
+  claim if sentence.motif is :hers(_) { result != :dream }
+
   :hers(notion) = sentence.motif else return :dream
+  if telling.dream.echo_at(sentence.spot) is some(echo) { return :her_echo(echo) }
   lost = telling.dream.image_at(sentence.spot) else return :her_invention(notion.worry)
   :her_guess(notion.worry, lost)
 }
@@ -56,20 +70,24 @@ pub fn came_by_her_path(telling: Telling, sentence: Sentence) -> Bool {
   not are_linked(telling.dream.links, telling.sentences[earlier].spot, sentence.spot)
 }
 
-// What became of a fragment of the dream.
-pub type Fate = saved | replaced(by: Motif) | lost
+// What became of a fragment of the dream. One that came back is hers, whether or not it was told.
+pub type Fate = saved | replaced(by: Motif) | lost | hers(Echo)
 
 pub fn fate_of(telling: Telling, spot: Spot) -> Fate {
-  require telling.dream.image_at(spot) is not none
+  require telling.dream.motif_at(spot) is not none
 
   // This goes by what was said aloud, while the code goes by what's left in the web.
   claim (result == :saved) == was_saved(telling, spot)
-  claim (result == :lost) == (every sentence in telling.sentences { sentence.spot != spot })
+  claim (result == :lost)
+    == (telling.dream.image_at(spot) is not none
+      and (every sentence in telling.sentences { sentence.spot != spot }))
+  claim telling.dream.echo_at(spot) == (if result is :hers(echo) { some(echo) } else { none })
   claim if result is :replaced(by) {
     by is :hers(_)
       and (any sentence in telling.sentences { sentence.spot == spot and sentence.motif == by })
   }
 
+  if telling.dream.echo_at(spot) is some(echo) { return :hers(echo) }
   match telling.traces[spot] {
     :told(:dreamt(_)) => :saved
     :told(motif) => :replaced(motif)
@@ -92,21 +110,22 @@ pub proof fn both_sides_agree(telling: Telling, sentence: Sentence) {
   claim match credit_for(telling, sentence) {
     :dream => fate_of(telling, sentence.spot) == :saved
     :her_guess(_, _) => fate_of(telling, sentence.spot) == :replaced(sentence.motif)
-    :her_invention(_) => telling.dream.image_at(sentence.spot) is none
+    :her_invention(_) => telling.dream.motif_at(sentence.spot) is none
+    :her_echo(echo) => fate_of(telling, sentence.spot) == :hers(echo)
   }
 }
 
-// Whatever the ending says that a detail came from, it really was on her mind.
+// Whatever the ending says that one of this morning's details came from, it really was on her mind.
 pub proof fn credits_name_her_worries(conversation: Conversation, sentence: Sentence) {
   require conversation.telling.sentences.has(sentence)
 
   claim match credit_for(conversation.telling, sentence) {
-    :dream => true
+    :dream | :her_echo(_) => true
     :her_guess(worry, _) | :her_invention(worry) => conversation.listener.worries.has(worry)
   }
 }
 
-// `lost` counts every fragment of the dream that wasn't saved, including those that she replaced.
+// `lost` counts every dreamt image that wasn't saved, including those that she replaced.
 pub data Tally { saved: Int, hers: Int, lost: Int }
 
 spec fn is_true_to(dream: Dream, sentence: Sentence) -> Bool {

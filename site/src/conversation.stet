@@ -14,8 +14,10 @@ pub type Conversation {
 }
   // The guess that's on offer always fits its gap, can be accepted, and hasn't been refused.
   claim if @guess is some(guess) { @listener.could_offer(guess, @telling) }
-  // All that she has brought into the web came from something on her mind.
-  claim every notion in @telling.used { @listener.worries.has(notion.worry) }
+  // All that she has brought into the web this morning came from something on her mind.
+  claim every notion in @telling.used {
+    @listener.worries.has(notion.worry) or @telling.dream.echoed().has(notion)
+  }
   // No move says more than one sentence, starts the telling over or changes what's on her mind.
   claim every method {
     is_one_move_on(old @telling, @telling)

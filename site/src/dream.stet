@@ -1,6 +1,7 @@
 // A dream as it was on waking, and how one is woven from a number.
 import random { Rng }
-import ./motifs { Image, Outline }
+import ./days { Day }
+import ./motifs { Image, Motif, Notion, Outline }
 import ./spots { Link, Spot, all_spots, associates, distance, routes_from, spot_count }
 
 pub const max_vividness = 7
@@ -8,10 +9,23 @@ pub const max_vividness = 7
 // The number of sentences that a fragment can go without being refreshed before it's gone.
 pub type Vividness = Int where 1 <= it <= max_vividness
 
-pub data Fragment { image: Image, vividness: Vividness }
+// Something of hers that was told at breakfast and has come back in the night. `since` is the day
+// that it came in.
+pub data Echo { notion: Notion, since: Day }
 
-// The opening is what the dreamer woke up with, and the heart is the part that mattered. Links
-// only join fragments, and no image is there twice.
+pub type Content = image(Image) | echo(Echo)
+
+pub data Fragment { content: Content, vividness: Vividness }
+
+pub fn Fragment.motif(self) -> Motif {
+  match @content {
+    :image(image) => :dreamt(image)
+    :echo(echo) => :hers(echo.notion)
+  }
+}
+
+// The opening is what the dreamer woke up with, and the heart is the part that mattered. Neither
+// is ever hers. Links only join fragments, and nothing is there twice.
 pub data Dream {
   number: Int,
   fragments: List<Fragment?>,
@@ -20,21 +34,41 @@ pub data Dream {
   heart: Spot,
 }
   where fragments.size == spot_count
-    and fragments[opening] is not none
-    and fragments[heart] is not none
+    and fragments[opening]?.content is some(:image(_))
+    and fragments[heart]?.content is some(:image(_))
     and (every link in links {
       fragments[link.from] is not none and fragments[link.to] is not none
     })
     and (every later in 0..spot_count {
       every earlier in 0..later {
-        fragments[later] is none or fragments[later]?.image != fragments[earlier]?.image
+        fragments[later] is none or fragments[later]?.motif() != fragments[earlier]?.motif()
       }
     })
 
-pub fn Dream.image_at(self, spot: Spot) -> Image? {
-  claim if @fragments[spot] is some(fragment) { result == fragment.image } else { result is none }
+pub fn Dream.motif_at(self, spot: Spot) -> Motif? { @fragments[spot]?.motif() }
 
-  @fragments[spot]?.image
+// This is none where something of hers has come back, since nothing was dreamt there.
+pub fn Dream.image_at(self, spot: Spot) -> Image? {
+  claim every image: Image { (result == image) == (@motif_at(spot) == :dreamt(image)) }
+
+  if @fragments[spot]?.content is some(:image(image)) { image } else { none }
+}
+
+pub fn Dream.echo_at(self, spot: Spot) -> Echo? {
+  claim every notion: Notion {
+    (result?.notion == notion) == (@motif_at(spot) == :hers(notion))
+  }
+
+  if @fragments[spot]?.content is some(:echo(echo)) { echo } else { none }
+}
+
+// All of hers that has come back in this dream.
+pub fn Dream.echoed(self) -> List<Notion> {
+  claim every notion: Notion {
+    result.has(notion) == (any spot: Spot { @motif_at(spot) == :hers(notion) })
+  }
+
+  all_spots.filter_map(spot => @echo_at(spot)?.notion)
 }
 
 const images_per_outline = 2
@@ -65,7 +99,8 @@ fn try_weaving(number: Int, edit rng: Rng) -> Dream? {
   for i, image in pick_images(edit rng) {
     // The way to the heart lasts long enough for someone who goes straight there.
     least = max(2, way_to_heart.find(used[i]) else 0)
-    fragments[used[i]] = Fragment { image, vividness: rng.between(least, max_vividness - 1) }
+    vividness = rng.between(least, max_vividness - 1)
+    fragments[used[i]] = Fragment { content: :image(image), vividness }
   }
 
   Dream { number, fragments, links, opening, heart: way_to_heart[steps_to_heart] }

@@ -18,14 +18,25 @@ pub fn paint_dream_had(surface: Surface, telling: Telling) {
   }
 
   for spot in all_spots {
-    image = dream.image_at(spot) else continue
-    is_saved = fate_of(telling, spot) == :saved
+    motif = dream.motif_at(spot) else continue
+    fate = fate_of(telling, spot)
     at_spot(pen, layout, spot, () => {
-      if is_saved { paint_told(pen, :dreamt(image)) } else { paint_lost(pen, :dreamt(image)) }
+      match fate {
+        :saved => paint_told(pen, motif)
+        :hers(_) => paint_hers(pen, motif)
+        :lost | :replaced(_) => paint_lost(pen, motif)
+      }
+
       if spot == dream.heart { paint_heart(pen) }
     })
 
-    paint_label(pen, layout, spot, image.label, if is_saved { gold } else { mist })
+    color = match fate {
+      :saved => gold
+      :hers(_) => coral
+      else => mist
+    }
+
+    paint_label(pen, layout, spot, motif.label(), color)
   }
 }
 

@@ -55,7 +55,13 @@ view DreamHad(telling: Telling) {
     <ol>
       for i, line in dream_text(telling.dream) key i {
         fate = fate_of(telling, line.0)
-        <li class={if fate == :saved { "saved" } else { "lost" }}>
+        <li
+          class={match fate {
+            :saved => "saved"
+            :hers(_) => "hers"
+            else => "lost"
+          }}
+        >
           <p>{line.1}</p>
           <small>{fate_text(fate)}</small>
         </li>

@@ -52,8 +52,8 @@ pub spec fn Listener.could_offer(self, guess: Guess, telling: Telling) -> Bool {
       or (invention.notion.worry == guess.notion.worry and not @refused.has(invention.notion)))
 }
 
-// She's sure to speak up if she has a fresh notion that fits an open gap, and there's a true
-// fragment within two moves of it for a new path to lead to.
+// She's sure to speak up if she has a fresh notion that fits an open gap, and there's a fragment
+// of the dream within two moves of it for a new path to lead to.
 pub spec fn Listener.has_idea_for(self, gap: Spot, telling: Telling) -> Bool {
   telling.is_open_gap(gap)
     and (any notion: Notion {
@@ -68,7 +68,8 @@ pub spec fn Listener.has_idea_for(self, gap: Spot, telling: Telling) -> Bool {
 spec fn has_somewhere_to_lead(from: Spot, telling: Telling) -> Bool {
   any spot: Spot {
     1 <= distance(from, spot) <= 2
-      and telling.traces[spot] is :fading(:dreamt(_), _)
+      and telling.traces[spot] is :fading(_, _)
+      and telling.dream.motif_at(spot) is not none
       and not are_linked(telling.links, from, spot)
   }
 }
@@ -141,12 +142,13 @@ fn Listener.invention_beside(self, gap: Spot, guessed: Notion, telling: Telling)
   Invention { spot, notion: try rng.choice(related) }
 }
 
-// She's trying to help, so her paths go to true fragments that are out of reach, and toward the
-// heart.
+// She's trying to help, so her paths go to fragments of the dream that are out of reach, and toward
+// the heart. She can't tell what came back in the night from the rest.
 fn shortcuts_from(from: Spot, telling: Telling, count: Size, least_vividness: Int) -> List<Link> {
   claim every path in result {
     path.from == from
-      and telling.traces[path.to] is :fading(:dreamt(_), vividness)
+      and telling.dream.motif_at(path.to) is not none
+      and telling.traces[path.to] is :fading(_, vividness)
       and vividness >= least_vividness
       and not are_linked(telling.links, from, path.to)
   }
@@ -156,7 +158,8 @@ fn shortcuts_from(from: Spot, telling: Telling, count: Size, least_vividness: In
   }
 
   var ends = nearby(from).filter(spot => {
-    telling.traces[spot] is :fading(:dreamt(_), vividness)
+    telling.dream.motif_at(spot) is not none
+      and telling.traces[spot] is :fading(_, vividness)
       and vividness >= least_vividness
       and not are_linked(telling.links, from, spot)
   })

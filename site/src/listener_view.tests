@@ -44,7 +44,9 @@ test "agreeing tells her guess, and opens a path to the heart" {
   expect state_of(tab, "bridge") == "bridge, told, the heart"
 
   // The bat's gap is open too, but she asks about the one beside the latest sentence.
-  expect her_words(tab).starts_with("And after the bridge, somewhere with water?")
+  expect her_words(tab)
+    == "Oh. No wonder you woke up looking like that. "
+      + "And after the bridge, somewhere with water? Were you in a car wash?"
 }
 
 // Points all over the drawing that's under her guess's button.

@@ -2,7 +2,21 @@
 import ./conversation { Conversation }
 import ./wording { question }
 
+const at_the_heart = "Oh. No wonder you woke up looking like that."
+
 pub fn remark(conversation: Conversation) -> Text {
+  if not has_just_reached_heart(conversation) { return reply(conversation) }
+  has_more_to_say = conversation.guess is not none or conversation.is_over()
+  if has_more_to_say { "{at_the_heart} {reply(conversation)}" } else { at_the_heart }
+}
+
+// Once she has had an answer, the moment has passed.
+fn has_just_reached_heart(conversation: Conversation) -> Bool {
+  conversation.telling.latest().spot == conversation.telling.dream.heart
+    and conversation.mood() is :listening | :guessing
+}
+
+fn reply(conversation: Conversation) -> Text {
   telling = conversation.telling
   if conversation.guess is some(guess) { return question(telling, guess) }
   if telling.sentences_left() == 0 { return "What a dream! And now your coffee’s gone cold." }
@@ -15,10 +29,9 @@ pub fn remark(conversation: Conversation) -> Text {
   }
 
   if conversation.mood() == :pleased { return "I knew it! And then what?" }
-  if latest.spot == telling.dream.heart { return "Oh. No wonder you woke up looking like that." }
 
   label = latest.motif.label()
-  if latest.motif is :hers(_) {
+  if telling.dream.motif_at(latest.spot) is none {
     return "The {label}! How odd, I was just thinking about that."
   }
 

@@ -3,22 +3,31 @@
 //     lighthouse 0 ── fox 1 (3) ── moon 2 (4) ── piano 5 (7), the heart
 //          └───────── owl 3 (1) ── candle 7 (2) ── boat 8 (6)
 import ./conversation { Conversation }
-import ./dream { Dream, Fragment }
-import ./spots { Link, spot_count }
+import ./dream { Dream, Echo, Fragment }
+import ./motifs { Notion }
+import ./spots { Link, Spot, spot_count }
 import ./telling { Guess, Invention, Telling }
 
 pub fn small_dream() -> Dream {
   var fragments = List<Fragment?>.filled(spot_count, none)
-  fragments[0] = Fragment { image: :lighthouse, vividness: 5 }
-  fragments[1] = Fragment { image: :fox, vividness: 3 }
-  fragments[2] = Fragment { image: :moon, vividness: 4 }
-  fragments[5] = Fragment { image: :piano, vividness: 7 }
-  fragments[3] = Fragment { image: :owl, vividness: 1 }
-  fragments[7] = Fragment { image: :candle, vividness: 2 }
-  fragments[8] = Fragment { image: :boat, vividness: 6 }
+  fragments[0] = Fragment { content: :image(:lighthouse), vividness: 5 }
+  fragments[1] = Fragment { content: :image(:fox), vividness: 3 }
+  fragments[2] = Fragment { content: :image(:moon), vividness: 4 }
+  fragments[5] = Fragment { content: :image(:piano), vividness: 7 }
+  fragments[3] = Fragment { content: :image(:owl), vividness: 1 }
+  fragments[7] = Fragment { content: :image(:candle), vividness: 2 }
+  fragments[8] = Fragment { content: :image(:boat), vividness: 6 }
   pairs = [(0, 1), (2, 1), (2, 5), (0, 3), (3, 7), (7, 8)]
   links = pairs.map(((from, to)) => Link { from, to })
   Dream { number: 1, fragments, links, opening: 0, heart: 5 }
+}
+
+// The small dream, with something of hers from Monday at this spot.
+pub fn small_dream_with(notion: Notion, spot: Spot) -> Dream {
+  var fragments = small_dream().fragments
+  displaced = fragments[spot] else panic("the small dream has a fragment there")
+  fragments[spot] = Fragment { ..displaced, content: :echo(Echo { notion, since: :monday }) }
+  Dream { ..small_dream(), fragments }
 }
 
 // The fox and the owl have been told, which was too slow for the candle.

@@ -1,6 +1,6 @@
 // The rules of telling a dream. Only this file can change a Telling, so its claims always hold.
 import ./dream { Dream }
-import ./motifs { Image, Motif, Notion }
+import ./motifs { Motif, Notion }
 import ./spots { Link, Spot, are_linked, spot_count }
 import ./traces { Trace, on_waking }
 
@@ -18,7 +18,8 @@ pub data Guess { gap: Spot, notion: Notion, paths: List<Link>, invention: Invent
 
 const invention_vividness = 3
 
-// `used` has each notion of hers that has ever been in the web, including any that have faded.
+// `used` has each notion of hers that has ever been in the web, including any that have faded and
+// any that came back in the night.
 // The claims go over ranges, and not the type Spot, so that breakfast.stet can show one that meets
 // them.
 pub type Telling {
@@ -26,7 +27,7 @@ pub type Telling {
   pub readonly traces: List<Trace>,
   pub readonly links: List<Link>,
   pub readonly sentences: List<Sentence>,
-  pub readonly used: List<Notion> = [],
+  pub readonly used: List<Notion>,
 } where traces.size == spot_count and 1 <= sentences.size <= max_sentences
   // A fragment is only ever reached through a link from something that was told before it.
   claim @sentences[0].spot == @dream.opening and @sentences[0].after is none
@@ -45,7 +46,10 @@ pub type Telling {
     not are_linked(@dream.links, link.from, link.to)
   }
   claim every link in @links { @traces[link.from] != :empty and @traces[link.to] != :empty }
-  claim every spot in 0..spot_count { is_accounted_for(@traces[spot], @dream.image_at(spot)) }
+  claim every spot in 0..spot_count { is_accounted_for(@traces[spot], @dream.motif_at(spot)) }
+  claim every spot in 0..spot_count {
+    @dream.motif_at(spot) is not some(:hers(notion)) or @used.has(notion)
+  }
   claim every trace in @traces {
     trace.motif() is not some(:hers(notion)) or @used.has(notion)
   }
@@ -57,14 +61,20 @@ pub type Telling {
   }
   claim every method { is_one_move_on(old self, self) }
 
-// Anything at a spot is what was dreamt there, or else it's hers. If it's hers and something was
-// dreamt there, it has been told in that image's place, and has the same outline.
-spec fn is_accounted_for(trace: Trace, dreamt: Image?) -> Bool {
+// Anything at a spot is what was there on waking, or else it's hers. If it's hers and an image was
+// dreamt there, it has been told in that image's place, and has the same outline. Nothing takes the
+// place of what came back in the night.
+spec fn is_accounted_for(trace: Trace, at_first: Motif?) -> Bool {
   match trace {
-    :empty | :fading(:hers(_), _) => dreamt is none
-    :fading(:dreamt(image), _) | :told(:dreamt(image)) => dreamt == image
-    :gap(outline) => dreamt is not some(image) or image.outline == outline
-    :told(:hers(notion)) => dreamt is not some(image) or image.outline == notion.outline
+    :empty => at_first is none
+    :fading(motif, _) => at_first == motif or (at_first is none and motif is :hers(_))
+    :gap(outline) => at_first is not some(motif) or motif.outline() == outline
+    :told(:dreamt(image)) => at_first == :dreamt(image)
+    :told(:hers(notion)) => match at_first {
+      none => true
+      some(:dreamt(image)) => image.outline == notion.outline
+      some(:hers(echoed)) => echoed == notion
+    }
   }
 }
 
@@ -123,7 +133,7 @@ pub proof fn what_faded_stays_gone(motif: Motif, once: Telling, now: Telling, la
 // A telling begins with the dream's opening already spoken.
 pub fn Telling.new(dream: Dream) -> Telling {
   claim result.dream == dream and result.links == dream.links and result.sentences.size == 1
-  claim result.used.is_empty()
+  claim result.used == dream.echoed()
   claim every spot: Spot {
     is_associate = are_linked(dream.links, dream.opening, spot)
     spot == dream.opening
@@ -133,7 +143,7 @@ pub fn Telling.new(dream: Dream) -> Telling {
   motif = Motif.dreamt(dream.image_at(dream.opening) else panic("a dream has an opening"))
   first = Sentence { spot: dream.opening, motif, after: none }
   traces = spoken(dream.fragments.map(on_waking), dream.links, first)
-  Telling { dream, traces, links: dream.links, sentences: [first] }
+  Telling { dream, traces, links: dream.links, sentences: [first], used: dream.echoed() }
 }
 
 // A sentence saves one fragment, refreshes its associates and lets the rest fade.
@@ -220,7 +230,8 @@ pub fn Telling.after(self, spot: Spot) -> Telling? {
   next
 }
 
-// A gap in the dream that something told leads to, which the listener can make a guess about.
+// The gap of a dreamt image that something told leads to, which the listener can make a guess
+// about.
 pub fn Telling.is_open_gap(self, spot: Spot) -> Bool {
   claim result
     == (@sentences.size < 12

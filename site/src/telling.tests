@@ -85,7 +85,7 @@ test "a guess can't join two fragments that have nothing to do with it" {
 test "a path on from her second fragment is refused if its end won't outlast agreeing" {
   var dream = small_dream()
   (at_first, lasts) = each((4, false), (5, true))
-  dream.fragments[8] = Fragment { image: :boat, vividness: at_first }
+  dream.fragments[8] = Fragment { content: :image(:boat), vividness: at_first }
   dream.links[5] = Link { from: 5, to: 8 }
   var telling = Telling(dream)
   expect telling.tell(1) and telling.tell(3) and telling.traces[8].vividness() == at_first - 3
@@ -115,8 +115,8 @@ test "the fragment that slips in can't be the guess over again, or be left witho
 test "a fragment of hers that has faded can't come back with a later guess" {
   // Five more fragments hang from the boat, so there's enough to tell while hers fades.
   var dream = small_dream()
-  for i, image in [Image.moth, :swan, :bat, :stag, :king] {
-    dream.fragments[9 + i] = Fragment { image, vividness: 7 }
+  for i, image in [motifs.Image.moth, :swan, :bat, :stag, :king] {
+    dream.fragments[9 + i] = Fragment { content: :image(image), vividness: 7 }
     dream.links.push(Link { from: 8, to: 9 + i })
   }
 

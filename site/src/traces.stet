@@ -9,14 +9,10 @@ pub type Trace = empty | fading(motif: Motif, vividness: Vividness) | gap(Outlin
 
 pub fn on_waking(fragment: Fragment?) -> Trace {
   claim result
-    == if fragment is some(dreamt) {
-      :fading(:dreamt(dreamt.image), dreamt.vividness)
-    } else {
-      :empty
-    }
+    == if fragment is some(dreamt) { :fading(dreamt.motif(), dreamt.vividness) } else { :empty }
 
   dreamt = fragment else return :empty
-  :fading(:dreamt(dreamt.image), dreamt.vividness)
+  :fading(dreamt.motif(), dreamt.vividness)
 }
 
 pub fn Trace.motif(self) -> Motif? {

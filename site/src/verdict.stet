@@ -1,5 +1,6 @@
 // The words of the final comparison.
 import ./comparison { Detail, Fate, Tally, came_by_her_path, fate_of }
+import ./dream { Echo }
 import ./telling { Telling }
 
 pub fn headline(tally: Tally) -> Str {
@@ -19,6 +20,7 @@ pub fn heart_text(telling: Telling) -> Text {
     :saved => "You reached the {heart.label}, which was the heart of it."
     :replaced(by) => "The heart of it was the {heart.label}, but you’ll remember her {by.label()}."
     :lost => "The heart of it was the {heart.label}, and you never got there."
+    :hers(_) => panic("nothing comes back in the heart's place")
   }
 }
 
@@ -40,6 +42,7 @@ pub fn credit_text(telling: Telling, detail: Detail) -> Text {
     :dream => "The dream’s"
     :her_guess(worry, lost) => "Hers, in place of the {lost.label}. It came from {worry.title}"
     :her_invention(worry) => "Hers, and never there at all. It came from {worry.title}"
+    :her_echo(echo) => echo_text(echo)
   }
 }
 
@@ -48,5 +51,10 @@ pub fn fate_text(fate: Fate) -> Text {
     :saved => "Saved"
     :replaced(by) => "Lost, and replaced by her {by.label()}"
     :lost => "Lost"
+    :hers(echo) => echo_text(echo)
   }
+}
+
+fn echo_text(echo: Echo) -> Text {
+  "Hers, from {echo.since.title}. It came from {echo.notion.worry.title}"
 }

@@ -1,6 +1,6 @@
-import ./comparison { details }
+import ./comparison { details, tally }
 import ./dream { Dream }
-import ./samples { bulb_guess, small_dream, telling_with_a_gap }
+import ./samples { bulb_guess, small_dream, small_dream_with, telling_with_a_gap }
 import ./telling { Guess, Invention }
 
 test "the headline goes by how much of the telling was hers" {
@@ -44,4 +44,17 @@ test "each credit names what was replaced, and the worry that her detail came fr
     "The dream’s, by way of her light bulb",
     "The dream’s, by a path of hers",
   ]
+}
+
+test "what came back is hers if it's told, and is never saved or lost" {
+  var telling = Telling(small_dream_with(:sheep, 1))
+  from_monday = "Hers, from Monday. It came from her driving test"
+  expect tally(telling) == Tally { saved: 1, hers: 0, lost: 5 }
+  expect fate_text(fate_of(telling, 1)) == from_monday
+
+  expect telling.tell(1) and telling.tell(2)
+  expect tally(telling) == Tally { saved: 2, hers: 1, lost: 4 }
+  expect fate_text(fate_of(telling, 1)) == from_monday
+  expect details(telling).map(detail => credit_text(telling, detail))
+    == ["The dream’s", from_monday, "The dream’s, by way of her sheep"]
 }

@@ -36,13 +36,13 @@ pub fn sentence_text(telling: Telling, sentence: Sentence) -> Text {
 // The whole dream as it went, outward from its opening.
 pub fn dream_text(dream: Dream) -> List<(Spot, Text)> {
   routes_from(dream.links, dream.opening).map((spot, route) => {
-    from = route.get(route.size - 2).map(before => dreamt_at(dream, before))
-    (spot, describe(dream, spot, dreamt_at(dream, spot), from))
+    from = route.get(route.size - 2).map(before => motif_in(dream, before))
+    (spot, describe(dream, spot, motif_in(dream, spot), from))
   })
 }
 
-fn dreamt_at(dream: Dream, spot: Spot) -> Motif {
-  :dreamt(dream.image_at(spot) else panic("a dream's links only join its fragments"))
+fn motif_in(dream: Dream, spot: Spot) -> Motif {
+  dream.motif_at(spot) else panic("a dream's links only join its fragments")
 }
 
 fn describe(dream: Dream, spot: Spot, motif: Motif, from: Motif?) -> Text {

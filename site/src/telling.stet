@@ -164,6 +164,15 @@ pub fn Telling.latest(self) -> Sentence {
   @sentences[@sentences.size - 1]
 }
 
+// A guess of hers in the heart's place doesn't count.
+pub fn Telling.has_saved_heart(self) -> Bool {
+  claim result == (any sentence in @sentences {
+    sentence.spot == @dream.heart and sentence.motif == @dream.motif_at(@dream.heart)
+  })
+
+  @traces[@dream.heart] is :told(:dreamt(_))
+}
+
 pub fn Telling.led_from(self, sentence: Sentence) -> Motif? { @sentences[try sentence.after].motif }
 
 // The latest sentence that has a link to this spot.

@@ -1,4 +1,5 @@
-// Looks for a way to save as much of a dream as possible without any help.
+// Looks for a way to save as much of a dream as possible without any help. It tells nothing of
+// hers, so it stops if all that's in reach is what came back in the night.
 import ./dream { Dream }
 import ./spots { Spot, all_spots }
 import ./telling { Sentence, Telling }
@@ -9,9 +10,9 @@ const breadth = 120
 pub fn best_telling(dream: Dream) -> Telling {
   // A player who tells the same fragments in the same order gets this very telling.
   claim retold(Telling(dream), result.sentences) == result
-  claim result.dream == dream and result.used.is_empty()
+  claim result.dream == dream and result.used == dream.echoed()
   claim every sentence in result.sentences { sentence.motif is :dreamt(_) }
-  claim every spot: Spot { not result.can_tell(spot) }
+  claim every spot: Spot { not result.can_tell(spot) or dream.echo_at(spot) is not none }
 
   var promising: List<Telling> = [Telling(dream)]
   loop {
@@ -34,10 +35,12 @@ pub fn best_telling(dream: Dream) -> Telling {
 fn next_tellings(telling: Telling) -> List<Telling> {
   claim every next in result { is_next(telling, next) }
   claim every spot: Spot {
-    if telling.can_tell(spot) { not result.is_empty() }
+    if telling.can_tell(spot) and telling.dream.echo_at(spot) is none { not result.is_empty() }
   }
 
-  all_spots.filter_map(spot => telling.after(spot))
+  all_spots.filter_map(spot => {
+    if telling.traces[spot] is :fading(:dreamt(_), _) { telling.after(spot) } else { none }
+  })
 }
 
 // Where these sentences lead from the opening, or none if one of them can't be told in its turn.
@@ -48,13 +51,14 @@ spec fn retold(opening: Telling, sentences: [Sentence]) -> Telling? {
 }
 
 spec fn is_next(telling: Telling, next: Telling) -> Bool {
-  telling.after(next.latest().spot) == next
+  telling.after(next.latest().spot) == next and next.latest().motif is :dreamt(_)
 }
 
 spec fn is_repeatable(telling: Telling, opening: Telling) -> Bool {
   retold(opening, telling.sentences) == telling
     and telling.dream == opening.dream
     and telling.used == opening.used
+    and (every sentence in telling.sentences { sentence.motif is :dreamt(_) })
 }
 
 proof fn stays_repeatable(telling: Telling, next: Telling, opening: Telling) {

@@ -7,7 +7,7 @@ import ./comparison { details, fate_of, tally }
 import ./ending_pictures { paint_dream_had, paint_dream_told }
 import ./surface { next_surface }
 import ./telling { Telling }
-import ./verdict { challenge, credit_text, fate_text, headline, heart_text }
+import ./verdict { challenge, credit_text, fate_text, headline, heart_text, met_before_echo }
 import ./wording { dream_text, sentence_text }
 
 pub view Ending(telling: Telling) {
@@ -24,7 +24,7 @@ pub view Ending(telling: Telling) {
         <li class="hers">"{@counted.hers} hers"</li>
       </ul>
       <div class="again">
-        <p>{challenge(@counted, @unaided)}</p>
+        <p>{challenge(@counted, @unaided, is_met: met_before_echo(telling, @unaided))}</p>
         <button on.click={breakfast.tell_again()}>"Tell it again"</button>
         <button on.click={copy_link()}>"Copy a link to it"</button>
         <button class="primary" on.click={breakfast.dream_again()}>"Go back to sleep"</button>

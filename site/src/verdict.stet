@@ -25,12 +25,20 @@ pub fn heart_text(telling: Telling) -> Text {
 }
 
 // `unaided` is the most that a search could save without her, which may not be the most possible.
-pub fn challenge(tally: Tally, unaided: Int) -> Text {
+pub fn challenge(tally: Tally, unaided: Int, is_met: Bool = false) -> Text {
+  if is_met { return "That’s hard to beat." }
   if unaided > tally.saved or (unaided == tally.saved and tally.hers > 0) {
     return "There’s a way to save {unaided} without her help."
   }
 
   if tally.hers == 0 { "That’s hard to beat." } else { "It’s hard to save that many without her." }
+}
+
+// What came back can't be refused, so someone who has matched the score may still have to tell it.
+pub fn met_before_echo(telling: Telling, unaided: Int) -> Bool {
+  first_of_hers = telling.sentences.find_where(it => it.motif is :hers(_)) else return false
+  first_of_hers >= unaided
+    and telling.dream.echo_at(telling.sentences[first_of_hers].spot) is not none
 }
 
 pub fn credit_text(telling: Telling, detail: Detail) -> Text {

@@ -5,8 +5,10 @@
 import ./conversation { Conversation }
 import ./dream { Dream, Echo, Fragment }
 import ./motifs { Notion }
+import ./sitting { Sitting }
 import ./spots { Link, Spot, spot_count }
 import ./telling { Guess, Invention, Telling }
+import ./week { Week, WeekNumber }
 
 pub fn small_dream() -> Dream {
   var fragments = List<Fragment?>.filled(spot_count, none)
@@ -55,4 +57,30 @@ pub fn play(edit conversation: Conversation, move: Move) {
     :accept => conversation.accept()
     :refuse => conversation.refuse()
   }
+}
+
+// This goes round and round the choices, agrees with her at each odd one, and then compares.
+pub fn told_to_the_end(dream: Dream, choices: [u8]) -> Sitting {
+  var sitting = Sitting(dream)
+  while not sitting.conversation.is_over() {
+    choice = Int(choices[sitting.progress.moves.size % choices.size])
+    spots = sitting.conversation.choices()
+    if sitting.conversation.guess is none {
+      sitting.make(:tell(spots[choice % spots.size]))
+    } else {
+      sitting.make(if choice % 2 == 1 { :accept } else { :refuse })
+    }
+  }
+
+  sitting.compare()
+  sitting
+}
+
+pub fn lived_week(number: WeekNumber, mornings: [[u8; 7]]) -> Week {
+  var week = Week(number)
+  for choices in mornings {
+    expect week.close(told_to_the_end(week.todays_dream(), choices))
+  }
+
+  week
 }

@@ -1,0 +1,89 @@
+// A single dream or a week, as far as it has got. It's what an address names and the browser keeps.
+import json { Json }
+import ./days { Day }
+import ./dream { weave }
+import ./sitting { Move, Progress, Sitting, no_progress, resume }
+import ./week { Week, WeekNumber, day_count, relive }
+
+pub type Title = week(WeekNumber) | dream(Int)
+
+// All that has to be kept of a week. Once Friday is closed, `today` has no progress.
+pub data WeekProgress { closed: List<List<Move>>, today: Progress }
+
+pub WeekProgress is Json { is_saved = true }
+
+const no_week_progress = WeekProgress { closed: [], today: no_progress }
+
+// In a week, `sitting` is this morning's, and it stays Friday's once that's closed.
+pub type Entry { pub readonly week: Week?, pub readonly sitting: Sitting }
+
+pub fn Entry.new(title: Title) -> Entry {
+  match title {
+    :week(number) => Entry { week: Week(number), sitting: Sitting(weave(number)) }
+    :dream(number) => Entry { week: none, sitting: Sitting(weave(number)) }
+  }
+}
+
+pub fn Entry.title(self) -> Title {
+  week = @week else return :dream(@sitting.conversation.telling.dream.number)
+  :week(week.number)
+}
+
+// This is none for a single dream, and for a week that's over.
+pub fn Entry.day(self) -> Day? { (try @week).today() }
+
+pub fn Entry.finished_week(self) -> read Week? {
+  if @week is some(week) and week.is_over() { week } else { none }
+}
+
+pub fn Entry.make(edit self, move: Move) { @sitting.make(move) }
+
+pub fn Entry.compare(edit self) { @sitting.compare() }
+
+pub fn Entry.tell_again(edit self) {
+  if @finished_week() is none { @sitting = Sitting(copy @sitting.conversation.telling.dream) }
+}
+
+// This does nothing unless it's a morning of a week, at its comparison.
+pub fn Entry.close_morning(edit self) {
+  if edit @week is some(week) and week.close(@sitting) and not week.is_over() {
+    @sitting = Sitting(week.todays_dream())
+  }
+}
+
+// This is none if there's nothing to keep.
+pub fn Entry.to_text(self) -> Text? {
+  week = @week else {
+    return if @sitting.progress == no_progress { none } else { json.encode(@sitting.progress) }
+  }
+
+  today = if week.is_over() { no_progress } else { @sitting.progress }
+  progress = WeekProgress { closed: week.moves(), today }
+  if progress == no_week_progress { none } else { json.encode(progress) }
+}
+
+// It starts afresh unless the text can be read, and the rules allow all of it.
+pub fn from_text(title: Title, text: Str?) -> Entry {
+  kept = text else return Entry(title)
+  match title {
+    :week(number) => {
+      progress = json.try_decode<WeekProgress>(kept) else return Entry(title)
+      resume_week(number, progress) else Entry(title)
+    }
+    :dream(number) => {
+      progress = json.try_decode<Progress>(kept) else return Entry(title)
+      Entry { week: none, sitting: resume(weave(number), progress) }
+    }
+  }
+}
+
+fn resume_week(number: WeekNumber, progress: WeekProgress) -> Entry? {
+  week = try relive(number, progress.closed)
+  if week.is_over() {
+    if progress.today != no_progress { return none }
+    return Entry { week, sitting: week.closed[day_count - 1] }
+  }
+
+  sitting = resume(week.todays_dream(), progress.today)
+  if sitting.progress == progress.today { Entry { week, sitting } } else { none }
+}

@@ -78,7 +78,7 @@ button:where(:not(.primary, .ghost, .agree, .fragment)):hover { background: whit
   .fragment, .fragment:hover, .fragment:active { left: var(--across); top: var(--along) }
 }
 
-.teller { grid-area: table; display: flex; align-items: center; gap: 1.25rem; min-width: 0 }
+.teller { grid-area: table; position: relative; display: flex; align-items: center; gap: 1.25rem; min-width: 0 }
 
 /* The cup stands on the table, and its steam rises in front of the dream. */
 .coffee { position: relative; flex: none; align-self: stretch; width: 8.75rem; margin: 0 }
@@ -99,6 +99,20 @@ button:where(:not(.primary, .ghost, .agree, .fragment)):hover { background: whit
   font-size: 0.95rem;
   font-weight: 600;
   text-align: center;
+}
+
+/* The day is on a card that stands at the table's far edge. */
+.day {
+  position: absolute;
+  right: 0.5rem;
+  bottom: calc(100% - 0.5rem);
+  margin: 0;
+  padding: 0.15rem 0.7rem;
+  border-top: 5px solid var(--dream);
+  border-radius: 3px;
+  background: var(--paper);
+  box-shadow: 0 2px 0 #d9b684;
+  font-weight: 600;
 }
 
 .words { flex: 1; min-width: 0 }
@@ -258,6 +272,7 @@ button:where(:not(.primary, .ghost, .agree, .fragment)):hover { background: whit
   .coffee { width: 4.5rem; height: 7.2rem }
   .coffee canvas { bottom: 2.9rem }
   .coffee figcaption { font-size: 0.8rem; line-height: 1.1 }
+  .day { inset: 7.2rem auto auto 0.6rem; width: 4.5rem; padding: 0; border-width: 3px; font-size: 0.75rem; text-align: center }
   .spoken { font-size: 1.02rem; line-height: 1.2 }
   .hint { font-size: 0.85rem; line-height: 1.2 }
 }

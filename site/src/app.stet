@@ -19,7 +19,7 @@ claim never uses Conversation.refuse except [Sitting.make, resume]
 
 // Every move is kept, and a tab that's behind never saves over what another has told.
 claim never uses Sitting.make except [breakfast.make]
-claim before shelf.keep(_, _) { breakfast.catch_up returned false }
+claim before shelf.keep(_) { breakfast.catch_up returned false }
 claim never uses Storage.set except [shelf.keep]
 
 view Page() {
@@ -28,7 +28,7 @@ view Page() {
     if breakfast.is_comparing {
       <Ending key={breakfast.telling} telling={breakfast.telling}/>
     } else {
-      <Kitchen key={breakfast.telling.dream.number}/>
+      <Kitchen key={(breakfast.title, breakfast.day)}/>
     }
     <toasts.ToastList/>
   </div>
@@ -42,6 +42,9 @@ view TopBar() {
     <button class="ghost" aria-label="How to play" on.click={@is_helping = true}>
       <Icon name={icons.circle_question_mark}/><span class="wide-only">"How to play"</span>
     </button>
+    <button class="ghost" aria-label="Start a week" on.click={breakfast.start_week()}>
+      <Icon name={icons.calendar_days}/><span class="wide-only">"Start a week"</span>
+    </button>
     <button class="ghost" aria-label="New dream" on.click={breakfast.dream_again()}>
       <Icon name={icons.moon}/><span class="wide-only">"New dream"</span>
     </button>
@@ -51,7 +54,7 @@ view TopBar() {
 
 view Kitchen() {
   // Nothing at the table starts the telling over, which would bring back what had faded.
-  claim never uses Conversation.new except [breakfast.as_left]
+  claim never uses Conversation.new except [shelf.recall]
 
   // A click on nothing, such as the second of a double click, leaves the keyboard in here.
   <main class="kitchen" tabindex="-1">

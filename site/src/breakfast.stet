@@ -1,19 +1,23 @@
 // What the page knows: the conversation so far, and what the teller is looking at.
 import router
 import storage
-import ./dream { Dream, Fragment, weave }
+import ./dream { Dream, Fragment }
+import ./entry { Entry, Title, single }
 import ./preview { preview_of }
 import ./shelf
-import ./sitting { Move, Sitting, after_move, resume }
+import ./sitting { Move, Sitting, after_move }
 import ./spots { Spot, spot_count }
 import ./telling { Telling, is_one_move_on, on_accepting }
+import ./week { WeekNumber }
 
 const dream_count = 99_999
 
-var sitting = first_sitting()
-pub live conversation = @sitting.conversation
+var entry = shelf.recall(title_in_address() else :dream(random_number()))
+pub live title = @entry.title()
+pub live day = @entry.day()
+pub live conversation = @entry.sitting.conversation
 pub live telling = @conversation.telling
-pub live is_comparing = @sitting.progress.is_comparing
+pub live is_comparing = @entry.sitting.progress.is_comparing
 
 // The spot that has the pointer or the focus.
 var pointed: Spot? = none
@@ -27,7 +31,7 @@ pub live preview = if @attention is some(spot) { preview_of(@conversation, spot)
 
 // A finger may only be scrolling to the hint, so it has to tap to move its preview.
 pub fn attend_to(spot: Spot, is_finger: Bool = false) {
-  claim @sitting == old @sitting
+  claim @entry == old @entry
 
   @pointed = spot
   if not is_finger and @tapped != spot { @tapped = none }
@@ -35,16 +39,12 @@ pub fn attend_to(spot: Spot, is_finger: Bool = false) {
 
 // The pointer can leave one spot after the focus has moved on to another.
 pub fn look_away_from(spot: Spot) {
-  claim @sitting == old @sitting
+  claim @entry == old @entry
 
   if @pointed == spot { @pointed = none }
 }
 
-fn first_sitting() -> Sitting { as_left(weave(number_in_address() else random_number())) }
-
-pub fn as_left(dream: Dream) -> Sitting { resume(dream, shelf.recall(dream.number)) }
-
-fn keep() { shelf.keep(@telling.dream.number, @sitting.progress) }
+fn keep() { shelf.keep(@entry) }
 
 live other_tabs = storage.watch(shelf.key_prefix, on.outside_change: _ = catch_up())
 
@@ -59,29 +59,63 @@ task catch_up_on_waking {
 // Returns true if another tab had changed this telling. A tab can miss the news, so each press asks
 // first, and is dropped if it was meant for a telling that's out of date.
 pub fn catch_up() -> Bool {
-  claim result or @sitting == old @sitting
+  claim result or @entry == old @entry
 
   shelf.forget_what_was_overtaken()
-  kept = as_left(@telling.dream)
-  if kept == @sitting { return false }
+  kept = shelf.recall(@title)
+  if kept == @entry { return false }
   take_up(kept)
   true
 }
 
-fn number_in_address() -> Int? { (try router.query("dream")).to_int() }
+fn title_in_address() -> Title? {
+  if number_in_address("week") is some(number) and WeekNumber.of(number) is some(week) {
+    return :week(week)
+  }
+
+  :dream(try number_in_address("dream"))
+}
+
+fn number_in_address(name: Str) -> Int? { (try router.query(name)).to_int() }
+
+fn address_of(title: Title) -> Href {
+  match title {
+    :week(number) => "?week={number}"
+    :dream(number) => "?dream={number}"
+  }
+}
 
 fn random_number() -> Int { 1 + Random.below(dream_count) }
 
-// The address always names the dream, so that it can be shared, and Back returns to the last one.
+// The address always names the week or the dream, and not both, so that it can be shared, and Back
+// returns to the last one.
 task follow_address {
-  restart on number_in_address()
+  restart on title_in_address(), router.query("dream")
 
-  number = number_in_address() else return router.replace("?dream={@telling.dream.number}")
-  if number != @telling.dream.number { take_up(as_left(weave(number))) }
+  named = title_in_address() else return router.replace(address_of(@title))
+  if named != @title { take_up(shelf.recall(named)) }
+  if named is :week(_) and router.query("dream") is not none { router.replace(address_of(named)) }
 }
 
-pub fn dream_again() {
-  router.push("?dream={number_besides(@telling.dream.number)}")
+pub fn open(title: Title) {
+  if title != @title { router.push(address_of(title)) }
+}
+
+pub fn dream_again() { open(:dream(number_besides(@telling.dream.number))) }
+
+pub fn start_week() {
+  loop {
+    drawn = Title.week(random_number())
+    if drawn != @title and not shelf.recall(drawn).is_begun() { return open(drawn) }
+  }
+}
+
+pub fn go_back_to_sleep() {
+  if @title is :dream(_) { return dream_again() }
+  if catch_up() { return }
+  @entry.close_morning()
+  look_away()
+  keep()
 }
 
 fn number_besides(taken: Int) -> Int {
@@ -95,16 +129,21 @@ fn number_besides(taken: Int) -> Int {
 
 pub fn tell_again() {
   claim if catch_up returned false {
-    @sitting.conversation.telling == Telling(old @sitting.conversation.telling.dream)
+    @entry.sitting.conversation.telling == Telling(old @entry.sitting.conversation.telling.dream)
   }
 
   if catch_up() { return }
-  take_up(Sitting(@telling.dream))
+  @entry.tell_again()
+  look_away()
   keep()
 }
 
-fn take_up(take other: Sitting) {
-  @sitting = other
+fn take_up(take other: Entry) {
+  @entry = other
+  look_away()
+}
+
+fn look_away() {
   @pointed = none
   @tapped = none
 }
@@ -128,25 +167,25 @@ pub fn answer(agrees: Bool) {
 
 // Pressing the gap that she's guessing at is one way to agree with her.
 pub fn choose(spot: Spot) {
-  spec before = old @sitting.conversation
-  claim is_one_move_on(before.telling, @sitting.conversation.telling)
+  spec before = old @entry.sitting.conversation
+  claim is_one_move_on(before.telling, @entry.sitting.conversation.telling)
   claim if before.guess is some(shown) and shown.gap == spot {
-    @sitting.conversation.telling == on_accepting(before.telling, shown)
+    @entry.sitting.conversation.telling == on_accepting(before.telling, shown)
   } else if before.telling.after(spot) is some(preview) {
-    @sitting.conversation.telling == preview
+    @entry.sitting.conversation.telling == preview
   } else {
-    @sitting.conversation == before
+    @entry.sitting.conversation == before
   }
 
   // The preview was worked out from this very telling.
-  claim @sitting.conversation.telling == (before.after(spot) else before.telling)
+  claim @entry.sitting.conversation.telling == (before.after(spot) else before.telling)
 
   // Choosing never says no to her, and doesn't keep her from guessing after a fragment is told.
-  claim @sitting.conversation.listener == before.listener
+  claim @entry.sitting.conversation.listener == before.listener
   claim every gap: Spot {
     if before.telling.can_tell(spot)
-        and before.listener.has_idea_for(gap, @sitting.conversation.telling) {
-      @sitting.conversation.guess is not none
+        and before.listener.has_idea_for(gap, @entry.sitting.conversation.telling) {
+      @entry.sitting.conversation.guess is not none
     }
   }
 
@@ -155,38 +194,39 @@ pub fn choose(spot: Spot) {
 }
 
 pub fn accept() {
-  spec before = old @sitting.conversation
-  claim is_one_move_on(before.telling, @sitting.conversation.telling)
+  spec before = old @entry.sitting.conversation
+  claim is_one_move_on(before.telling, @entry.sitting.conversation.telling)
   claim if before.guess is some(shown) {
-    @sitting.conversation.telling == on_accepting(before.telling, shown)
+    @entry.sitting.conversation.telling == on_accepting(before.telling, shown)
   } else {
-    @sitting.conversation == before
+    @entry.sitting.conversation == before
   }
 
-  claim @sitting.conversation.listener == before.listener
+  claim @entry.sitting.conversation.listener == before.listener
 
   make(:accept)
 }
 
 pub fn refuse() {
-  spec before = old @sitting.conversation
-  claim @sitting.conversation.telling == before.telling and @sitting.conversation.guess is none
+  spec before = old @entry.sitting.conversation
+  claim @entry.sitting.conversation.telling == before.telling
+    and @entry.sitting.conversation.guess is none
   claim if before.guess is some(shown) {
-    @sitting.conversation.listener.refused == before.listener.refused + [shown.notion]
+    @entry.sitting.conversation.listener.refused == before.listener.refused + [shown.notion]
   } else {
-    @sitting.conversation == before
+    @entry.sitting.conversation == before
   }
 
   make(:refuse)
 }
 
 pub fn make(move: Move) {
-  claim @sitting.conversation
-    == (after_move(old @sitting.conversation, move) else old @sitting.conversation)
+  claim @entry.sitting.conversation
+    == (after_move(old @entry.sitting.conversation, move) else old @entry.sitting.conversation)
   claim @tapped is none
-  claim shelf.keep(@sitting.conversation.telling.dream.number, @sitting.progress) called
+  claim shelf.keep(@entry) called
 
-  @sitting.make(move)
+  @entry.make(move)
   @tapped = none
   keep()
 }
@@ -198,13 +238,13 @@ pub fn return_focus() {
 
 pub fn compare() {
   if catch_up() { return }
-  @sitting.compare()
+  @entry.compare()
   keep()
 }
 
 // The prover only takes up a claim about a var once it has seen a value that the var could hold.
-pub spec fn shortest_sitting() -> Sitting {
+pub spec fn shortest_entry() -> Entry {
   moon = Fragment { content: :image(:moon), vividness: 1 }
   fragments = List<Fragment?>.filled(spot_count, none).with_item_at(0, moon)
-  Sitting(Dream { number: 1, fragments, links: [], opening: 0, heart: 0 })
+  single(Sitting(Dream { number: 1, fragments, links: [], opening: 0, heart: 0 }))
 }

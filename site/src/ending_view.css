@@ -12,6 +12,7 @@ header { grid-column: 1 / -1; display: grid; justify-items: center; gap: 0.5rem;
 header p { margin: 0 }
 h2 { margin: 0; font-size: clamp(1.7rem, 4vw, 2.5rem); font-weight: 500; outline: none }
 h3 { margin: 1rem 0 0.25rem; font-size: 1.3rem; font-style: italic; font-weight: 500; text-align: center }
+.when { color: var(--soft-ink); font-variant: small-caps; letter-spacing: 0.06em }
 .heart { font-size: 1.15rem; text-wrap: balance }
 
 .again { display: flex; flex-wrap: wrap; align-items: center; justify-content: center; gap: 0.5rem }

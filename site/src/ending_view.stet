@@ -16,6 +16,7 @@ pub view Ending(telling: Telling) {
 
   <main class="ending">
     <header>
+      if breakfast.day is some(day) { <p class="when">{day.title}</p> }
       <h2 tabindex="-1" autofocus>{headline(@counted)}</h2>
       <p class="heart">{heart_text(telling)}</p>
       <ul class="tally">
@@ -27,7 +28,7 @@ pub view Ending(telling: Telling) {
         <p>{challenge(@counted, @unaided, is_met: met_before_echo(telling, @unaided))}</p>
         <button on.click={breakfast.tell_again()}>"Tell it again"</button>
         <button on.click={copy_link()}>"Copy a link to it"</button>
-        <button class="primary" on.click={breakfast.dream_again()}>"Go back to sleep"</button>
+        <button class="primary" on.click={breakfast.go_back_to_sleep()}>"Go back to sleep"</button>
       </div>
     </header>
     <DreamHad telling={telling}/>
@@ -39,7 +40,13 @@ action copy_link() {
   skip if running
 
   if await Clipboard.write(window.location.href) {
-    toasts.show("Copied. Whoever opens the link wakes from the same dream.")
+    what = if breakfast.title is :week(_) {
+      "begins the same week"
+    } else {
+      "wakes from the same dream"
+    }
+
+    toasts.show("Copied. Whoever opens the link {what}.")
   } else {
     toasts.show("That couldn’t be copied, but the address bar has the same link.", kind: :warning)
   }

@@ -20,9 +20,11 @@ pub type Entry { pub readonly week: Week?, pub readonly sitting: Sitting }
 pub fn Entry.new(title: Title) -> Entry {
   match title {
     :week(number) => Entry { week: Week(number), sitting: Sitting(weave(number)) }
-    :dream(number) => Entry { week: none, sitting: Sitting(weave(number)) }
+    :dream(number) => single(Sitting(weave(number)))
   }
 }
+
+pub fn single(take sitting: Sitting) -> Entry { Entry { week: none, sitting } }
 
 pub fn Entry.title(self) -> Title {
   week = @week else return :dream(@sitting.conversation.telling.dream.number)
@@ -35,6 +37,8 @@ pub fn Entry.day(self) -> Day? { (try @week).today() }
 pub fn Entry.finished_week(self) -> read Week? {
   if @week is some(week) and week.is_over() { week } else { none }
 }
+
+pub fn Entry.is_begun(self) -> Bool { @to_text() is not none }
 
 pub fn Entry.make(edit self, move: Move) { @sitting.make(move) }
 
@@ -72,7 +76,7 @@ pub fn from_text(title: Title, text: Str?) -> Entry {
     }
     :dream(number) => {
       progress = json.try_decode<Progress>(kept) else return Entry(title)
-      Entry { week: none, sitting: resume(weave(number), progress) }
+      single(resume(weave(number), progress))
     }
   }
 }

@@ -18,6 +18,7 @@ pub view TellerSeat() {
         if @left == 0 { "Stone cold" } else { "{@left.with_noun("sentence", "sentences")} left" }
       </figcaption>
     </figure>
+    if breakfast.day is some(day) { <p class="day">{day.title}</p> }
     <div class="words">
       <div role="status">
         <p class="spoken" key={@left}>"“{sentence_text(@telling, @telling.latest())}”"</p>

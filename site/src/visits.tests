@@ -8,6 +8,7 @@
 //         |                                      |                   /
 //       sailor ── bright door ── telephone    balloon ── bridge (the heart)
 import test_tabs { BrowserTab, css, open_tab }
+import ./days { Day }
 import ./layout { Layout }
 import ./spots { Spot }
 
@@ -27,10 +28,15 @@ pub fn state_of(tab: BrowserTab, label: Str) -> Text {
   tab.attribute(fragment(label), "aria-label") else panic("a fragment has a label")
 }
 
-// The color of a canvas just inside the left rim of the fragment at a spot of dream 7.
-pub fn color_at_spot(tab: BrowserTab, canvas: Str, spot: Spot) -> test_tabs.TestColor {
+// The color of a canvas just inside the left rim of the fragment at a spot.
+pub fn color_at_spot(
+  tab: BrowserTab,
+  canvas: Str,
+  spot: Spot,
+  dream: Int = 7,
+) -> test_tabs.TestColor {
   box = tab.bounding_box(css(canvas))
-  layout = Layout(7, box.width, box.height)
+  layout = Layout(dream, box.width, box.height)
   tab.color_at(css(canvas), layout.centers[spot].x - 0.88 * layout.radius, layout.centers[spot].y)
 }
 
@@ -87,4 +93,51 @@ pub fn red_on_the_way_to_the_bridge(tab: BrowserTab, canvas: Str) -> Int {
   })
 
   reds.max() else panic("there are twenty colors")
+}
+
+pub fn open_week(number: Int = 7) -> BrowserTab {
+  tab = open_tab("/?week={number}")
+  tab.set_frame_rate(1)
+  tab
+}
+
+pub fn tell_refusing(tab: BrowserTab, labels: [Str]) {
+  for label in labels {
+    tab.click(fragment(label))
+    if tab.count(css(".agree")) == 1 { tab.click("No") }
+  }
+}
+
+pub fn tally_shown(tab: BrowserTab) -> Text { tab.texts(css(".ending .tally li")).join(", ") }
+
+// All that the page shows, apart from its address, with the pointer away from the dream.
+pub fn at_rest(tab: BrowserTab) -> Text {
+  tab.hover(css("h1"))
+  tab.screen().lines()[1..].join("\n")
+}
+
+pub fn day_shown(tab: BrowserTab) -> Text { tab.texts(css(".day")).join("") }
+
+// Tells a morning of week 7 as the ticket's cases do, and opens its comparison.
+pub fn tell_morning(tab: BrowserTab, day: Day) {
+  if day == :monday { tell_all(tab, ["owl", "elephant", "tortoise", "car horn"]) }
+  labels = match day {
+    :monday => "bridge, waiting room, greenhouse, lighthouse, snowman, candle"
+    :tuesday => {
+      "snowman, greenhouse, car horn, boat, mountain, gramophone, lighthouse, bridge, magician, lantern"
+    }
+    :wednesday => "owl, fox, car horn, bat, night train, snowman, king, elephant, bridge"
+    :thursday => "sailor, car horn, lighthouse, library, comet"
+    :friday => "snowman, bathtub, library, bright door, mountain, sailor"
+  }
+
+  tell_refusing(tab, labels.split_text(", ").list())
+  tab.click("See what you really dreamt")
+}
+
+pub fn live_through(tab: BrowserTab, days: [Day]) {
+  for day in days {
+    tell_morning(tab, day)
+    tab.click("Go back to sleep")
+  }
 }

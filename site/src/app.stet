@@ -10,6 +10,7 @@ import ./listener_view { ListenerSeat }
 import ./shelf
 import ./sitting { Sitting, resume }
 import ./table_view { TellerSeat }
+import ./week_view { WeekReview }
 
 // Whichever handler it is, it makes a move through these, whose claims say just what the move does.
 claim never uses Sitting.make except [breakfast.choose, breakfast.accept, breakfast.refuse]
@@ -25,7 +26,9 @@ claim never uses Storage.set except [shelf.keep]
 view Page() {
   <div class="page light">
     <TopBar/>
-    if breakfast.is_comparing {
+    if breakfast.finished_week is some(week) {
+      <WeekReview key={week} week={week}/>
+    } else if breakfast.is_comparing {
       <Ending key={breakfast.telling} telling={breakfast.telling}/>
     } else {
       <Kitchen key={(breakfast.title, breakfast.day)}/>

@@ -15,6 +15,7 @@ const dream_count = 99_999
 var entry = shelf.recall(title_in_address() else :dream(random_number()))
 pub live title = @entry.title()
 pub live day = @entry.day()
+pub live finished_week = @entry.finished_week()
 pub live conversation = @entry.sitting.conversation
 pub live telling = @conversation.telling
 pub live is_comparing = @entry.sitting.progress.is_comparing
@@ -135,6 +136,12 @@ pub fn tell_again() {
   if catch_up() { return }
   @entry.tell_again()
   look_away()
+  keep()
+}
+
+pub fn start_week_over() {
+  if catch_up() or @entry.finished_week() is none { return }
+  take_up(Entry(@title))
   keep()
 }
 

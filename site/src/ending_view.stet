@@ -3,7 +3,7 @@ import browser
 import widgets/toasts
 import ./best_telling { best_telling }
 import ./breakfast
-import ./comparison { details, fate_of, tally }
+import ./comparison { Tally, details, fate_of, tally }
 import ./ending_pictures { paint_dream_had, paint_dream_told }
 import ./surface { next_surface }
 import ./telling { Telling }
@@ -19,21 +19,29 @@ pub view Ending(telling: Telling) {
       if breakfast.day is some(day) { <p class="when">{day.title}</p> }
       <h2 tabindex="-1" autofocus>{headline(@counted)}</h2>
       <p class="heart">{heart_text(telling)}</p>
-      <ul class="tally">
-        <li class="saved">"{@counted.saved} saved"</li>
-        <li class="lost">"{@counted.lost} lost"</li>
-        <li class="hers">"{@counted.hers} hers"</li>
-      </ul>
+      <TallyList counted={@counted}/>
       <div class="again">
         <p>{challenge(@counted, @unaided, is_met: met_before_echo(telling, @unaided))}</p>
         <button on.click={breakfast.tell_again()}>"Tell it again"</button>
-        <button on.click={copy_link()}>"Copy a link to it"</button>
+        <CopyLink/>
         <button class="primary" on.click={breakfast.go_back_to_sleep()}>"Go back to sleep"</button>
       </div>
     </header>
     <DreamHad telling={telling}/>
     <DreamTold telling={telling}/>
   </main>
+}
+
+pub view TallyList(counted: Tally) {
+  <ul class="tally">
+    <li class="saved">"{counted.saved} saved"</li>
+    <li class="lost">"{counted.lost} lost"</li>
+    <li class="hers">"{counted.hers} hers"</li>
+  </ul>
+}
+
+pub view CopyLink() {
+  <button on.click={copy_link()}>"Copy a link to it"</button>
 }
 
 action copy_link() {
@@ -80,7 +88,7 @@ view DreamHad(telling: Telling) {
 view DreamTold(telling: Telling) {
   <section class="told">
     <h3>"The dream you told"</h3>
-    <canvas aria-hidden="true" on.mount={await reveal_credit(element, telling)}></canvas>
+    <PictureOfTold telling={telling}/>
     <ol>
       for i, detail in details(telling) key i {
         <li class={if detail.credit == :dream { "saved" } else { "hers" }}>
@@ -90,6 +98,10 @@ view DreamTold(telling: Telling) {
       }
     </ol>
   </section>
+}
+
+pub view PictureOfTold(telling: Telling) {
+  <canvas aria-hidden="true" on.mount={await reveal_credit(element, telling)}></canvas>
 }
 
 fn reveal_credit(canvas: HTMLCanvasElement, telling: Telling) {

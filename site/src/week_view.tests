@@ -1,0 +1,48 @@
+import test_tabs { css, wait }
+import ./days { Day }
+import ./spots { Spot }
+import ./visits { at_rest, color_at_spot, open_week, tell_morning }
+
+with test_tabs
+
+test "closing Friday shows the week, and only there can it be started over" {
+  set_time_limit(3m)
+  tab = open_week()
+  fresh = at_rest(tab)
+  for day in Day.all {
+    tell_morning(tab, day)
+    expect not tab.is_visible("Start the week over")
+    tab.click("Go back to sleep")
+  }
+
+  expect tab.texts(css("header .tally li")) == ["40 saved", "45 lost", "5 hers"]
+  expect tab.is_visible("You saved 3 hearts.") and not tab.is_visible("Tell it again")
+  expect tab.texts(css(".morning h3")) == ["Monday", "Tuesday", "Wednesday", "Thursday", "Friday"]
+  expect tab.texts(css(".morning .tally li")).chunks(3).map(tally => tally.join(", ")) == [
+    "9 saved, 9 lost, 2 hers",
+    "10 saved, 6 lost, 1 hers",
+    "9 saved, 8 lost, 1 hers",
+    "5 saved, 12 lost, 1 hers",
+    "7 saved, 10 lost, 0 hers",
+  ]
+  expect tab.texts(css(".details li"))
+    == ["The car horn on Monday, Tuesday, Wednesday and Thursday", "The waiting room on Monday"]
+
+  // On Monday the owl is at 8 and her car horn at 18. On Tuesday the car horn is at 10.
+  wait(4s)
+  spots: List<(Int, Spot)> = [(0, 8), (0, 18), (1, 10)]
+  colors = spots.map(((i, spot)) => {
+    color_at_spot(tab, ".morning:nth-child({i + 1}) canvas", spot, dream: 7 + i)
+  })
+
+  expect colors.all(color => color.r > 200)
+  expect colors.map(color => color.g < 190) == [false, true, true]
+
+  review = at_rest(tab)
+  tab.reload()
+  expect at_rest(tab) == review
+  tab.resize(320, 640)
+  expect not tab.overflows_horizontally(css("html"))
+  tab.click("Start the week over")
+  expect at_rest(tab) == fresh and tab.stored_keys(:local).is_empty()
+}

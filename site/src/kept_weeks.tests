@@ -1,0 +1,115 @@
+// Leaving a week and coming back to it, alone or in two tabs.
+import test_tabs { BrowserTab, css, open_blank_tab }
+import ./days { Day }
+import ./visits {
+  at_rest, day_shown, fragment, live_through, open_dream, open_week, state_of, tally_shown,
+  tell_all, tell_morning,
+}
+
+with test_tabs
+
+const key = "telling-week-7"
+
+// Browsers hold texts like these, so a change that fails here would lose people's weeks.
+const monday = `[{"tell":8},{"tell":11},{"tell":14},"accept",{"tell":20},"refuse",{"tell":19},`
+  + `"refuse",{"tell":3},"refuse",{"tell":7},"refuse",{"tell":17},"refuse",{"tell":15},"refuse"]`
+
+const at_tuesday = `{"closed":[` + monday + `],"today":{"moves":[],"is_comparing":false}}`
+
+fn open_with_kept(text: Str) -> BrowserTab {
+  tab = open_blank_tab()
+  tab.store(:local, key, text)
+  tab.visit("/?week=7")
+  tab.set_frame_rate(1)
+  tab
+}
+
+fn is_tuesday_morning(tab: BrowserTab) -> Bool {
+  day_shown(tab) == "Tuesday"
+    and tab.is_visible("11 sentences left")
+    and state_of(tab, "car horn").starts_with("car horn, vividness 5")
+}
+
+test "a week that an earlier visit kept still opens" {
+  expect is_tuesday_morning(open_with_kept(at_tuesday))
+}
+
+test "nonsense, or a week that the rules don't allow, starts on Monday" {
+  set_time_limit(2m)
+  tab = open_with_kept(
+    each("nonsense", at_tuesday[..40], at_tuesday.replace(`"accept"`, `"refuse"`))
+  )
+
+  expect day_shown(tab) == "Monday" and tab.has_text(css(".spoken"), "an orange")
+  tell_all(tab, ["owl"])
+  tab.reload()
+  expect tab.is_visible("10 sentences left")
+}
+
+test "a week and the single dreams that it's made from never affect each other" {
+  set_time_limit(2m)
+  tab = open_with_kept(at_tuesday)
+  for number in [7, 8] {
+    tab.visit("/?dream={number}")
+    expect tab.is_visible("11 sentences left") and tab.count(fragment("car horn")) == 0
+    tell_all(tab, ["bat"])
+  }
+
+  tab.visit("/?week=7")
+  expect is_tuesday_morning(tab)
+  tell_morning(tab, :tuesday)
+  tab.click("Tell it again")
+  for number in [7, 8] { expect open_dream(number).is_visible("10 sentences left") }
+}
+
+test "with the storage full, a week goes on, and is all kept once there's room" {
+  set_time_limit(2m)
+  tab = open_week()
+  if each(false, true) { tell_all(tab, ["owl"]) }
+  tab.set_storage_full(true)
+  live_through(tab, [:monday])
+  tab.click("New dream")
+  tab.back()
+  expect is_tuesday_morning(tab)
+  tab.set_storage_full(false)
+  tell_all(tab, ["snowman"])
+  tab.reload()
+  expect day_shown(tab) == "Tuesday" and tab.is_visible("10 sentences left")
+}
+
+test "two tabs can take turns through a night" {
+  set_time_limit(2m)
+  (first, second) = (open_week(), open_week())
+  tell_morning(first, :monday)
+  expect tally_shown(second) == "9 saved, 9 lost, 2 hers"
+  second.click("Go back to sleep")
+  expect is_tuesday_morning(first) and first.stored(:local, key) == at_tuesday
+  tell_all(first, ["snowman"])
+  expect at_rest(second) == at_rest(first)
+}
+
+test "a tab that missed the closing of a morning can't reopen it, or close another" {
+  set_time_limit(2m)
+  tab = open_week()
+  tell_morning(tab, :monday)
+  tab.store(:local, key, at_tuesday, is_heard: false)
+  tab.click(each("Tell it again", "Go back to sleep"))
+  expect is_tuesday_morning(tab) and tab.stored(:local, key) == at_tuesday
+}
+
+test "a tab that missed the start of a week over doesn't wipe what has been told since" {
+  set_time_limit(3m)
+  tab = open_with_kept(at_tuesday)
+  live_through(tab, Day.all[1..])
+  tab.store(:local, key, at_tuesday, is_heard: false)
+  tab.click("Start the week over")
+  expect is_tuesday_morning(tab) and tab.stored(:local, key) == at_tuesday
+}
+
+test "a double click on going back to sleep closes one morning, and says nothing in the next" {
+  set_time_limit(2m)
+  tab = open_week()
+  tell_morning(tab, :monday)
+  tab.double_click("Go back to sleep")
+  expect is_tuesday_morning(tab)
+}

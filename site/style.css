@@ -223,9 +223,39 @@ button:where(:not(.primary, .ghost, .agree, .fragment)):hover { background: whit
 .agree { border-color: var(--hers); background: var(--hers); color: white }
 .agree:hover { background: #9c3324 }
 
-.help { width: 36rem; background: var(--paper); color: var(--ink) }
-.help h2 { margin-top: 0; font-style: italic; font-weight: 500 }
+.help, .diary { width: 36rem; background: var(--paper); color: var(--ink) }
+.help h2, .diary h2 { margin-top: 0; font-style: italic; font-weight: 500 }
 .help ul { display: grid; gap: 0.7rem; padding: 0; list-style: none; line-height: 1.35 }
+
+.diary ul { margin: 0 0 1rem; padding: 0; list-style: none }
+
+.diary li {
+  display: flex;
+  flex-wrap: wrap;
+  align-items: center;
+  gap: 0.4rem 0.8rem;
+  margin: 0;
+  padding: 0.6rem 0;
+  border-bottom: 1px solid #e3cfae;
+}
+
+.diary .title { color: var(--dream); font-size: 1.05rem; font-weight: 600 }
+.diary .closed { display: flex; flex-wrap: wrap; align-items: center; gap: 0.3rem; width: 100% }
+.diary .closed { color: var(--soft-ink); font-size: 0.9rem; font-style: italic }
+
+/* A morning that's reread has as much room as it had the first time. */
+.rereading {
+  width: 100%;
+  max-width: none;
+  height: 100%;
+  max-height: none;
+  margin: 0;
+  padding: 0;
+  border: 0;
+  border-radius: 0;
+  background: var(--wall);
+  color: var(--ink);
+}
 
 @media (max-height: 44rem) {
   .window { display: none }
@@ -237,7 +267,8 @@ button:where(:not(.primary, .ghost, .agree, .fragment)):hover { background: whit
   html { scrollbar-gutter: stable }
   .page { --bar-height: 2.75rem }
   .page > header { gap: 0; height: var(--bar-height); padding: 0 0.3rem 0 0.8rem }
-  h1 { font-size: 1.2rem }
+  .page > header button { padding-inline: 0.5rem }
+  h1 { font-size: min(1.2rem, 5vw); white-space: nowrap }
 
   .kitchen {
     --seat: 7.5rem;

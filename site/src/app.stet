@@ -3,6 +3,7 @@ import icons { Icon }
 import widgets/toasts
 import ./breakfast
 import ./conversation { Conversation }
+import ./diary_view { Diary }
 import ./dream_view { DreamWeb }
 import ./ending_view { Ending }
 import ./help_view { Help }
@@ -39,11 +40,15 @@ view Page() {
 
 view TopBar() {
   var is_helping = false
+  var is_diary_open = false
 
   <header>
     <h1>"Before the Coffee Cools"</h1>
     <button class="ghost" aria-label="How to play" on.click={@is_helping = true}>
       <Icon name={icons.circle_question_mark}/><span class="wide-only">"How to play"</span>
+    </button>
+    <button class="ghost" aria-label="Diary" on.click={@is_diary_open = true}>
+      <Icon name={icons.book_open}/><span class="wide-only">"Diary"</span>
     </button>
     <button class="ghost" aria-label="Start a week" on.click={breakfast.start_week()}>
       <Icon name={icons.calendar_days}/><span class="wide-only">"Start a week"</span>
@@ -53,6 +58,7 @@ view TopBar() {
     </button>
   </header>
   if @is_helping { <Help on.close={@is_helping = false}/> }
+  if @is_diary_open { <Diary on.close={@is_diary_open = false}/> }
 }
 
 view Kitchen() {

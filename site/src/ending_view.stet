@@ -11,25 +11,34 @@ import ./verdict { challenge, credit_text, fate_text, headline, heart_text, met_
 import ./wording { dream_text, sentence_text }
 
 pub view Ending(telling: Telling) {
+  <main>
+    <Comparison telling={telling} when={breakfast.day?.title}>
+      <button on.click={breakfast.tell_again()}>"Tell it again"</button>
+      <CopyLink/>
+      <button class="primary" on.click={breakfast.go_back_to_sleep()}>"Go back to sleep"</button>
+    </Comparison>
+  </main>
+}
+
+// `children` are the buttons that lead on from it.
+pub view Comparison(telling: Telling, when: Text?, children: view()) {
   live counted = tally(telling)
   live unaided = best_telling(telling.dream).sentences.size
 
-  <main class="ending">
+  <div class="ending">
     <header>
-      if breakfast.day is some(day) { <p class="when">{day.title}</p> }
+      if when is some(day) { <p class="when">{day}</p> }
       <h2 tabindex="-1" autofocus>{headline(@counted)}</h2>
       <p class="heart">{heart_text(telling)}</p>
       <TallyList counted={@counted}/>
       <div class="again">
         <p>{challenge(@counted, @unaided, is_met: met_before_echo(telling, @unaided))}</p>
-        <button on.click={breakfast.tell_again()}>"Tell it again"</button>
-        <CopyLink/>
-        <button class="primary" on.click={breakfast.go_back_to_sleep()}>"Go back to sleep"</button>
+        children()
       </div>
     </header>
     <DreamHad telling={telling}/>
     <DreamTold telling={telling}/>
-  </main>
+  </div>
 }
 
 pub view TallyList(counted: Tally) {

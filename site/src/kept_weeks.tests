@@ -14,7 +14,7 @@ const key = "telling-week-7"
 const monday = `[{"tell":8},{"tell":11},{"tell":14},"accept",{"tell":20},"refuse",{"tell":19},`
   + `"refuse",{"tell":3},"refuse",{"tell":7},"refuse",{"tell":17},"refuse",{"tell":15},"refuse"]`
 
-const at_tuesday = `{"closed":[` + monday + `],"today":{"moves":[],"is_comparing":false}}`
+pub const at_tuesday = `{"closed":[` + monday + `],"today":{"moves":[],"is_comparing":false}}`
 
 fn open_with_kept(text: Str) -> BrowserTab {
   tab = open_blank_tab()

@@ -1,5 +1,6 @@
 // Where the browser keeps each week and each single dream's telling, under a key of its own.
 import ./entry { Entry, Title, from_text }
+import ./week { WeekNumber }
 
 pub const key_prefix = "telling-"
 
@@ -18,6 +19,12 @@ fn key_for(title: Title) -> Text {
     :week(number) => "{key_prefix}week-{number}"
     :dream(number) => "{key_prefix}{number}"
   }
+}
+
+fn title_for(key: Str) -> Title? {
+  name = try key.strip_prefix(key_prefix)
+  number = name.strip_prefix("week-") else return :dream(try name.to_int())
+  :week(try WeekNumber.of(try number.to_int()))
 }
 
 pub fn keep(entry: Entry) {
@@ -39,4 +46,12 @@ pub fn recall(title: Title) -> Entry {
   }
 
   from_text(title, stored)
+}
+
+// Everything that has a key or is being held, even if it turns out to be unreadable.
+pub fn recall_all() -> List<Entry> {
+  titles = Set.of(Storage.keys(:local).filter_map(key => title_for(key)) + @unkept.keys())
+  var entries = List<Entry>()
+  for title in titles { entries.push(recall(title)) }
+  entries
 }

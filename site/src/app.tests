@@ -133,7 +133,7 @@ test "a new dream is another one, even if the old one's number is drawn" {
 test "the help opens and closes without costing a sentence" {
   tab = open_dream()
   tab.click("How to play")
-  expect tab.is_visible("How to tell a dream")
+  expect tab.is_visible("How to tell a dream") and tab.has_text(css(".help"), "five mornings")
   if each(true, false) { tab.press("escape") } else { tab.click("Back to breakfast") }
   expect not tab.is_visible("How to tell a dream") and tab.is_visible("11 sentences left")
 }

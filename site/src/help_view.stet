@@ -26,6 +26,13 @@ pub view Help(on.close) {
         <strong>"The coffee lasts twelve sentences. "</strong>
         "Save what you can, and try to reach the heart, which is the part that mattered."
       </li>
+      <li>
+        <strong>"In a week, she gets into your sleep. "</strong>
+        "A week is five mornings, Monday to Friday. Each detail of hers that you tell comes back in "
+        "the next dream, looking like one of yours, but it never counts as saved. Save the heart, "
+        "and every ring in the next dream has one more dash. Going back to sleep closes a morning "
+        "for good, though you can reread it in the diary."
+      </li>
     </ul>
     <button class="primary" on.click={on.close()}>"Back to breakfast"</button>
   </dialog.Dialog>

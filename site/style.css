@@ -261,8 +261,8 @@ button:where(:not(.primary, .ghost, .agree, .fragment)):hover { background: whit
   .window { display: none }
 }
 
-/* On a narrow screen she moves below the dream. Only the table grows when somebody says something
-   longer, and it grows downward, so that the web doesn't shift. */
+/* On a narrow screen she moves below the dream. Her row and the table grow when somebody says
+   something longer, and they grow downward, so that the web doesn't shift. */
 @media (max-width: 52rem) {
   html { scrollbar-gutter: stable }
   .page { --bar-height: 2.75rem }
@@ -274,15 +274,21 @@ button:where(:not(.primary, .ghost, .agree, .fragment)):hover { background: whit
     --seat: 7.5rem;
     --table-height: 9rem;
     --her-height: 7.25rem;
-    --web-height: max(25.5rem, 100dvh - var(--bar-height) - var(--her-height) - var(--table-height));
+    --least-web: 25.5rem;
+    --web-height: max(var(--least-web), 100dvh - var(--bar-height) - var(--her-height) - var(--table-height));
     grid-template:
       "web web" var(--web-height)
-      "bubble her" var(--her-height)
+      "bubble her" minmax(var(--her-height), max-content)
       "table table" 1fr
       "worries worries" auto / minmax(0, 27rem) minmax(calc(var(--seat) - 0.6rem), 1fr);
     padding: 0;
-    background-position: 0 calc(var(--web-height) + var(--her-height));
-    background-size: 100% 100%;
+    background: none;
+  }
+
+  .kitchen::before {
+    content: "";
+    grid-area: table / table / worries / worries;
+    background: linear-gradient(#e8c79c 0 3px, #f0d5b0 3px, #ecca9e 30rem);
   }
 
   .listener { display: contents }
@@ -290,7 +296,7 @@ button:where(:not(.primary, .ghost, .agree, .fragment)):hover { background: whit
   .window { display: none }
   .worries { grid-area: worries; height: auto; padding: 0 0 0.2rem; font-size: 0.8rem }
 
-  .bubble { grid-area: bubble; align-self: end; margin: 0 0.3rem 0.5rem 0.6rem; padding: 0.5rem 0.7rem }
+  .bubble { grid-area: bubble; align-self: end; margin: -0.9rem 0.3rem 0.5rem 0.6rem; padding: 0.5rem 0.7rem }
   .bubble p { font-size: 0.95rem; line-height: 1.2 }
   .answers { margin-top: 0.35rem }
 
@@ -298,12 +304,38 @@ button:where(:not(.primary, .ghost, .agree, .fragment)):hover { background: whit
   .bubble { border-radius: 0.6rem }
   .tail { inset: calc(50% - 6px) -8px auto auto; width: 12px; height: 12px; rotate: -45deg }
 
-  .teller { align-items: start; gap: 0.6rem; padding: 0.5rem 0.6rem 0 }
+  .teller { --cup-height: 7.2rem; align-items: start; gap: 0.6rem; padding: 0.5rem 0.6rem 0 }
   .words { margin: 0.5rem 0 0.2rem }
-  .coffee { width: 4.5rem; height: 7.2rem }
+  .coffee { width: 4.5rem; height: var(--cup-height) }
   .coffee canvas { bottom: 2.9rem }
   .coffee figcaption { font-size: 0.8rem; line-height: 1.1 }
-  .day { inset: 7.2rem auto auto 0.6rem; width: 4.5rem; padding: 0; border-width: 3px; font-size: 0.75rem; text-align: center }
   .spoken { font-size: 1.02rem; line-height: 1.2 }
   .hint { font-size: 0.85rem; line-height: 1.2 }
+
+  /* The day's card lies under the coffee. */
+  .teller:has(.day) { min-height: calc(var(--cup-height) + 1.5rem) }
+  .day { inset: var(--cup-height) auto auto 0.6rem; width: 4.5rem; padding: 0; border-top-width: 3px }
+  .day { font-size: 0.75rem; line-height: 1.3; text-align: center }
+}
+
+/* A short phone gives up a little of the web and of her, though the web stays taller than it's wide. */
+@media (max-width: 52rem) and (max-height: 44rem) {
+  .kitchen { --seat: 6.25rem; --her-height: 6.5rem; --least-web: clamp(23.5rem, 101vw, 25.5rem) }
+  .bubble p { font-size: 0.9rem }
+  .teller { --cup-height: 6rem }
+  .coffee canvas { bottom: 2.25rem }
+
+  /* A tap's preview comes before the sentence. If it's still too long for the screen, it rides up
+     as far as her buttons, over a spacer that its margin cancels. */
+  .words:has(.tapped) { --ride: 1.75rem; display: flex; flex-direction: column-reverse; margin-top: 0.3rem }
+  .words:has(.tapped)::after { content: ""; height: var(--ride) }
+
+  .hint.tapped {
+    position: sticky;
+    bottom: 0;
+    margin: calc(var(--ride) * -1) -0.3rem 0.3rem;
+    padding: 0.2rem 0.3rem;
+    border-radius: 0.4rem;
+    background: var(--paper);
+  }
 }

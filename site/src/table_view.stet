@@ -23,7 +23,7 @@ pub view TellerSeat() {
       <div role="status">
         <p class="spoken" key={@left}>"“{sentence_text(@telling, @telling.latest())}”"</p>
       </div>
-      <p class="hint">
+      <p class="hint" class.tapped={breakfast.is_awaiting_tap and breakfast.preview is not none}>
         {hint(breakfast.conversation, breakfast.attention, breakfast.is_awaiting_tap)}
       </p>
     </div>

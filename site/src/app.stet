@@ -11,6 +11,7 @@ import ./listener_view { ListenerSeat }
 import ./shelf
 import ./sitting { Sitting, resume }
 import ./table_view { TellerSeat }
+import ./week { Week }
 import ./week_view { WeekReview }
 
 // Whichever handler it is, it makes a move through these, whose claims say just what the move does.
@@ -23,6 +24,9 @@ claim never uses Conversation.refuse except [Sitting.make, resume]
 claim never uses Sitting.make except [breakfast.make]
 claim before shelf.keep(_) { breakfast.catch_up returned false }
 claim never uses Storage.set except [shelf.keep]
+
+// A week only begins as it's taken up from what's kept, or by starting it over once it has ended.
+claim never uses Week.new except [shelf.recall, breakfast.start_week_over]
 
 view Page() {
   <div class="page light">

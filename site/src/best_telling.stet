@@ -12,7 +12,13 @@ pub fn best_telling(dream: Dream) -> Telling {
   claim retold(Telling(dream), result.sentences) == result
   claim result.dream == dream and result.used == dream.echoed()
   claim every sentence in result.sentences { sentence.motif is :dreamt(_) }
-  claim every spot: Spot { not result.can_tell(spot) or dream.echo_at(spot) is not none }
+  claim every spot: Spot {
+    not result.can_tell(spot) or result.traces[spot] is :fading(:hers(_), _)
+  }
+
+  claim every spot: Spot {
+    result.traces[spot] is not :fading(:hers(_), _) or dream.echo_at(spot) is not none
+  }
 
   var promising: List<Telling> = [Telling(dream)]
   loop {
@@ -25,7 +31,13 @@ pub fn best_telling(dream: Dream) -> Telling {
       }
     }
 
-    if longer.is_empty() { return promising[0] }
+    if longer.is_empty() {
+      prove is_repeatable(promising[0], Telling(dream))
+      prove promising[0].dream == dream and promising[0].used == dream.echoed()
+      proof only_echoes_are_hers(promising[0])
+      return promising[0]
+    }
+
     longer.sort_by(telling => -promise_of(telling))
     longer.truncate(breadth)
     promising = longer
@@ -35,7 +47,9 @@ pub fn best_telling(dream: Dream) -> Telling {
 fn next_tellings(telling: Telling) -> List<Telling> {
   claim every next in result { is_next(telling, next) }
   claim every spot: Spot {
-    if telling.can_tell(spot) and telling.dream.echo_at(spot) is none { not result.is_empty() }
+    if telling.can_tell(spot) and telling.traces[spot] is :fading(:dreamt(_), _) {
+      not result.is_empty()
+    }
   }
 
   all_spots.filter_map(spot => {
@@ -65,6 +79,14 @@ proof fn stays_repeatable(telling: Telling, next: Telling, opening: Telling) {
   require is_repeatable(telling, opening), is_next(telling, next)
 
   claim is_repeatable(next, opening)
+}
+
+proof fn only_echoes_are_hers(telling: Telling) {
+  require telling.used == telling.dream.echoed()
+
+  claim every spot: Spot {
+    telling.traces[spot] is not :fading(:hers(_), _) or telling.dream.echo_at(spot) is not none
+  }
 }
 
 // What's in reach is worth more than what may fade before it can be reached.

@@ -129,17 +129,29 @@ fn number_besides(taken: Int) -> Int {
 }
 
 pub fn tell_again() {
-  claim if catch_up returned false {
-    @entry.sitting.conversation.telling == Telling(old @entry.sitting.conversation.telling.dream)
+  spec before = old @entry
+  claim if catch_up returned false and before.finished_week() is none {
+    @entry.week == before.week
+      and @entry.sitting.conversation.telling.dream == before.sitting.conversation.telling.dream
+      and @entry.sitting.progress.moves.is_empty()
   }
 
   if catch_up() { return }
-  @entry.tell_again()
-  look_away()
+  var restarted = copy @entry
+  prove identical(restarted, before)
+  prove restarted.week == before.week
+  restarted.tell_again()
+  prove restarted.week == before.week
+  prove before.finished_week() is not none or restarted.sitting.progress.moves.is_empty()
+  take_up(restarted)
+  prove @entry.week == before.week
   keep()
+  prove @entry.week == before.week
 }
 
 pub fn start_week_over() {
+  claim if catch_up returned false and old @entry.finished_week() is none { @entry == old @entry }
+
   if catch_up() or @entry.finished_week() is none { return }
   take_up(Entry(@title))
   keep()

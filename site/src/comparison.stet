@@ -155,13 +155,26 @@ pub fn tally(telling: Telling) -> Tally {
     spot => was_saved_by(telling, telling.sentences.size, spot),
   )
 
+  proof each_is_saved_or_lost(telling, all_spots)
+
   Tally {
     saved: telling.sentences.count(sentence => sentence.motif is :dreamt(_)),
     hers: telling.sentences.count(sentence => sentence.motif is :hers(_)),
-    lost: all_spots.count(spot => {
-      telling.dream.image_at(spot) is not none and fate_of(telling, spot) != :saved
-    }),
+    lost: all_spots.count(spot => is_lost(telling, spot)),
   }
+}
+
+fn is_lost(telling: Telling, spot: Spot) -> Bool {
+  claim result == (telling.dream.image_at(spot) is not none and not was_saved(telling, spot))
+
+  telling.dream.image_at(spot) is not none and fate_of(telling, spot) != :saved
+}
+
+proof fn each_is_saved_or_lost(telling: Telling, spots: [Spot]) {
+  claim spots.count(spot => was_saved(telling, spot)) + spots.count(spot => is_lost(telling, spot))
+    == spots.count(spot => telling.dream.image_at(spot) is not none)
+
+  if spots.size > 0 { each_is_saved_or_lost(telling, spots[..spots.size - 1]) }
 }
 
 spec fn was_saved_by(telling: Telling, spoken: Int, spot: Spot) -> Bool {

@@ -25,6 +25,14 @@ pub type Conversation {
       and @listener.refused.starts_with(old @listener.refused)
   }
 
+// She never offers what came back in the night, even once it has faded, nor guesses at its gap.
+pub proof fn leaves_echoes_alone(conversation: Conversation, spot: Spot) {
+  claim if conversation.guess is some(guess)
+      and conversation.telling.dream.echo_at(spot) is some(echo) {
+    guess.gap != spot and guess.notion != echo.notion and guess.invention?.notion != echo.notion
+  }
+}
+
 pub fn Conversation.new(dream: Dream) -> Conversation {
   claim result.telling == Telling(dream) and result.guess is none and result.listener.refused == []
   claim result.listener.worries.size == 2

@@ -5,14 +5,9 @@ import ./review { totals }
 
 // Weeks come first, and then single dreams, each by number.
 pub fn listed(entries: [Entry]) -> List<Entry> {
-  entries.filter(entry => entry.is_begun()).sorted_by(entry => place_of(entry.title()))
-}
-
-fn place_of(title: Title) -> (Int, Int) {
-  match title {
-    :week(number) => (0, number)
-    :dream(number) => (1, number)
-  }
+  entries
+    .filter(entry => entry.is_begun())
+    .sorted_by(entry => (entry.week is none, entry.title().number()))
 }
 
 pub fn title_text(title: Title) -> Text {

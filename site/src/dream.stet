@@ -79,6 +79,7 @@ const steps_to_heart = 5
 // The same number always gives the same dream.
 pub fn weave(number: Int) -> Dream {
   claim result.number == number
+  claim every spot: Spot { result.echo_at(spot) is none }
 
   var rng = random.new(number)
   loop {
@@ -88,6 +89,8 @@ pub fn weave(number: Int) -> Dream {
 
 // This gives none if the web falls apart, or would be dull to tell.
 fn try_weaving(number: Int, edit rng: Rng) -> Dream? {
+  claim every spot: Spot { result?.echo_at(spot) is none }
+
   used = rng.sample(all_spots, fragment_count)
   links = spin_links(used, edit rng)
   opening = try used.first_where(spot => spot < 7 and associates(links, spot).size >= 3)
@@ -97,6 +100,8 @@ fn try_weaving(number: Int, edit rng: Rng) -> Dream? {
 
   var fragments = List<Fragment?>.filled(spot_count, none)
   for i, image in pick_images(edit rng) {
+    invariant every fragment in fragments { fragment?.content is not some(:echo(_)) }
+
     // The way to the heart lasts long enough for someone who goes straight there.
     least = max(2, way_to_heart.find(used[i]) else 0)
     vividness = rng.between(least, max_vividness - 1)

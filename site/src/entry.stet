@@ -2,10 +2,18 @@
 import json { Json }
 import ./days { Day }
 import ./dream { weave }
-import ./sitting { Move, Progress, Sitting, no_progress, resume }
+import ./sitting { Move, Progress, Sitting, after_move, no_progress, resume }
 import ./week { Week, WeekNumber, day_count, relive }
+import ./telling
 
 pub type Title = week(WeekNumber) | dream(Int)
+
+pub fn Title.number(self) -> Int {
+  match self {
+    :week(number) => number
+    :dream(number) => number
+  }
+}
 
 // All that has to be kept of a week. Once Friday is closed, `today` has no progress.
 pub data WeekProgress { closed: List<List<Move>>, today: Progress }
@@ -16,8 +24,21 @@ const no_week_progress = WeekProgress { closed: [], today: no_progress }
 
 // In a week, `sitting` is this morning's, and it stays Friday's once that's closed.
 pub type Entry { pub readonly week: Week?, pub readonly sitting: Sitting }
+  claim match @week {
+    none => true
+    some(week) if week.is_over() => @sitting == week.closed[day_count - 1]
+    some(week) => @sitting.conversation.telling.dream == week.todays_dream()
+  }
+  // Nothing changes a closed morning, or turns one week or dream into another.
+  claim every method {
+    @title() == old @title()
+      and (old @week is not some(was)
+        or (@week is some(now) and now.closed.starts_with(was.closed)))
+  }
 
 pub fn Entry.new(title: Title) -> Entry {
+  claim result.title() == title
+
   match title {
     :week(number) => Entry { week: Week(number), sitting: Sitting(weave(number)) }
     :dream(number) => single(Sitting(weave(number)))
@@ -40,16 +61,36 @@ pub fn Entry.finished_week(self) -> read Week? {
 
 pub fn Entry.is_begun(self) -> Bool { @to_text() is not none }
 
-pub fn Entry.make(edit self, move: Move) { @sitting.make(move) }
+pub fn Entry.make(edit self, move: Move) {
+  claim @week == old @week
+  claim @sitting.conversation
+    == (after_move(old @sitting.conversation, move) else old @sitting.conversation)
+
+  @sitting.make(move)
+}
 
 pub fn Entry.compare(edit self) { @sitting.compare() }
 
 pub fn Entry.tell_again(edit self) {
+  claim @week == old @week
+  claim if old @finished_week() is none {
+    @sitting.conversation.telling == telling.Telling(old @sitting.conversation.telling.dream)
+      and @sitting.progress == no_progress
+  }
+
   if @finished_week() is none { @sitting = Sitting(copy @sitting.conversation.telling.dream) }
 }
 
 // This does nothing unless it's a morning of a week, at its comparison.
 pub fn Entry.close_morning(edit self) {
+  claim if old @week is some(was) and not was.is_over() and old @sitting.progress.is_comparing {
+    @week is some(now)
+      and now.closed == was.closed + [old @sitting]
+      and (now.is_over() or @sitting == Sitting(now.todays_dream()))
+  } else {
+    self == old self
+  }
+
   if edit @week is some(week) and week.close(@sitting) and not week.is_over() {
     @sitting = Sitting(week.todays_dream())
   }
@@ -61,13 +102,31 @@ pub fn Entry.to_text(self) -> Text? {
     return if @sitting.progress == no_progress { none } else { json.encode(@sitting.progress) }
   }
 
-  today = if week.is_over() { no_progress } else { @sitting.progress }
-  progress = WeekProgress { closed: week.moves(), today }
+  progress = progress_of(week, @sitting)
   if progress == no_week_progress { none } else { json.encode(progress) }
+}
+
+fn progress_of(week: Week, morning: Sitting) -> WeekProgress {
+  today = if week.is_over() { no_progress } else { morning.progress }
+  WeekProgress { closed: week.moves(), today }
 }
 
 // It starts afresh unless the text can be read, and the rules allow all of it.
 pub fn from_text(title: Title, text: Str?) -> Entry {
+  claim result.title() == title
+
+  // Leaving and coming back never changes a week, or a dream that was woven from its number.
+  claim every left: Entry {
+    dream = left.sitting.conversation.telling.dream
+    if weave(title.number()) returns woven {
+      if left.to_text() returns left_text {
+        if left.title() == title and left_text == text and (title is :week(_) or dream == woven) {
+          result == left
+        }
+      }
+    }
+  }
+
   kept = text else return Entry(title)
   match title {
     :week(number) => {
@@ -82,12 +141,26 @@ pub fn from_text(title: Title, text: Str?) -> Entry {
 }
 
 fn resume_week(number: WeekNumber, progress: WeekProgress) -> Entry? {
+  claim if result is some(entry) {
+    entry.week is some(week)
+      and week.number == number
+      and progress_of(week, entry.sitting) == progress
+  }
+
+  claim every left: Entry {
+    if left.week is some(week)
+        and week.number == number
+        and progress_of(week, left.sitting) == progress {
+      result == left
+    }
+  }
+
   week = try relive(number, progress.closed)
   if week.is_over() {
     if progress.today != no_progress { return none }
     return Entry { week, sitting: week.closed[day_count - 1] }
   }
 
-  sitting = resume(week.todays_dream(), progress.today)
-  if sitting.progress == progress.today { Entry { week, sitting } } else { none }
+  morning = resume(week.todays_dream(), progress.today)
+  if morning.progress == progress.today { Entry { week, sitting: morning } } else { none }
 }

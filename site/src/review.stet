@@ -6,6 +6,11 @@ import ./sitting { Sitting }
 import ./week { Week }
 
 pub fn totals(week: Week) -> Tally {
+  // Nothing of hers counts as saved, on any morning.
+  claim result.saved
+    == week.closed.sum(morning => motifs_told(morning).count(it => it is :dreamt(_)))
+  claim result.hers == week.closed.sum(morning => motifs_told(morning).count(it => it is :hers(_)))
+
   Tally {
     saved: week.closed.sum(morning => tally(morning.conversation.telling).saved),
     hers: week.closed.sum(morning => tally(morning.conversation.telling).hers),

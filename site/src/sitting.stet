@@ -64,6 +64,7 @@ pub fn Sitting.new(dream: Dream) -> Sitting {
 
 // The dream starts afresh unless the rules allow all of `progress`.
 pub fn resume(dream: Dream, progress: Progress) -> Sitting {
+  claim result.conversation.telling.dream == dream
   claim if replayed(dream, progress.moves) is some(left)
       and (left.is_over() or not progress.is_comparing) {
     result.conversation == left and result.progress == progress

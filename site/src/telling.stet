@@ -53,6 +53,12 @@ pub type Telling {
   claim every trace in @traces {
     trace.motif() is not some(:hers(notion)) or @used.has(notion)
   }
+  // What came back in the night is never at any spot but its own.
+  claim every spot in 0..spot_count {
+    @traces[spot].motif() is not some(:hers(notion))
+      or @dream.motif_at(spot) == :hers(notion)
+      or not @dream.echoed().has(notion)
+  }
   // Nothing is in the web twice, whether it's the dream's or hers.
   claim every one in 0..spot_count {
     every other in 0..spot_count {

@@ -11,8 +11,20 @@ pub type WeekNumber = Int where it <= Int.max_value() - (day_count - 1)
 
 pub type Week { pub readonly number: WeekNumber, pub readonly closed: List<Sitting> = [] }
   where closed.size <= day_count
+  // A morning's dream depends only on the week's number and the mornings that were closed before
+  // it.
+  claim every i, morning in @closed {
+    morning.progress.is_comparing
+      and morning.conversation.telling.dream == dream_after(@number, @closed[..i])
+  }
+  // A closed morning never changes.
+  claim every method { @number == old @number and @closed.starts_with(old @closed) }
 
-pub fn Week.new(number: WeekNumber) -> Week { Week { number } }
+pub fn Week.new(number: WeekNumber) -> Week {
+  claim result.number == number and result.closed.is_empty()
+
+  Week { number }
+}
 
 pub fn Week.is_over(self) -> Bool { @closed.size == day_count }
 
@@ -35,6 +47,12 @@ fn dream_after(number: WeekNumber, closed: [Sitting]) -> Dream {
 
 // Returns false, and changes nothing, unless this is today's dream and its comparison is open.
 pub fn Week.close(edit self, morning: Sitting) -> Bool {
+  claim result
+    == (not old @is_over()
+      and morning.progress.is_comparing
+      and morning.conversation.telling.dream == old @todays_dream())
+  claim if result { @closed == old @closed + [morning] } else { self == old self }
+
   if @is_over() or not morning.progress.is_comparing { return false }
   if morning.conversation.telling.dream != @todays_dream() { return false }
   @closed.push(morning)
@@ -43,8 +61,18 @@ pub fn Week.close(edit self, morning: Sitting) -> Bool {
 
 // The week that these mornings' moves lead to, or none if the rules don't allow them.
 pub fn relive(number: WeekNumber, mornings: [List<Move>]) -> Week? {
+  claim if result is some(week) { week.number == number and week.moves() == mornings }
+  claim every left: Week {
+    if left.number == number and left.moves() == mornings { result == left }
+  }
+
   var week = Week(number)
-  for moves in mornings {
+  for at, moves in mornings {
+    invariant week.number == number and week.moves() == mornings[..at]
+    invariant every left: Week {
+      if left.number == number and left.moves() == mornings { week.closed == left.closed[..at] }
+    }
+
     if week.is_over() { return none }
     morning = resume(week.todays_dream(), Progress { moves, is_comparing: true })
     if not week.close(morning) { return none }

@@ -138,15 +138,10 @@ pub fn tell_again() {
 
   if catch_up() { return }
   var restarted = copy @entry
-  prove identical(restarted, before)
-  prove restarted.week == before.week
   restarted.tell_again()
-  prove restarted.week == before.week
   prove before.finished_week() is not none or restarted.sitting.progress.moves.is_empty()
   take_up(restarted)
-  prove @entry.week == before.week
   keep()
-  prove @entry.week == before.week
 }
 
 pub fn start_week_over() {

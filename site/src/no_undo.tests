@@ -1,6 +1,7 @@
 // A fully faded fragment never returns. No claim stops breakfast.stet from assigning an earlier
 // sitting, so these find every control on the page, whatever it's called, and press it.
-import test_tabs { BrowserTab, css, open_tab }
+import test_tabs { BrowserTab, css, open_blank_tab, open_tab }
+import ./kept_weeks { at_tuesday }
 import ./visits { fragment }
 
 with test_tabs
@@ -109,4 +110,33 @@ test "nor does pressing what's been told or lost, or a key that often undoes" {
     here.tab.press(key)
     here.expect_nothing_undone()
   }
+}
+
+// This follows a press twice more, which reaches a morning that's being reread in the diary.
+fn press_each_in_week(presses: [Text], browser: Str) {
+  tab = open_blank_tab(browser: browser)
+  tab.store(:local, "telling-week-7", at_tuesday)
+  tab.visit("/?week=7")
+  tab.set_frame_rate(1)
+  tab.click(fragment("snowman"))
+
+  var earlier = List<Text>()
+  for control in presses {
+    earlier = controls_in(tab).map(it => tab.name_of(it))
+    tab.click(control)
+    if tab.address() != "/?week=7" { tab.back() }
+  }
+
+  closed_monday = at_tuesday.cut_text("]]").0
+  expect tab.stored(:local, "telling-week-7")?.starts_with("{closed_monday}]") == true
+  expect not tab.has_text(css(".day, main .when"), "Monday")
+  opened = controls_in(tab).filter(it => not earlier.has(tab.name_of(it)))
+  tab.close()
+  if presses.size == 3 { return }
+  for i, control in opened { press_each_in_week(presses + [control], "{browser}-{i}") }
+}
+
+test "no button at Tuesday's table changes or reopens Monday" {
+  set_time_limit(5m)
+  press_each_in_week([], "browser")
 }

@@ -4,7 +4,7 @@ You've woken from a dream, and you have twelve sentences to tell it before the c
 dream hangs over the breakfast table as a web of eighteen drawn fragments. Each sentence saves one,
 refreshes its associates and lets the rest fade. When you come to a gap, your listener guesses what
 was in it, from whatever is on her own mind. At the end, the dream you told is shown beside the dream
-you had.
+you had. Over a week of breakfasts, her guesses get into your sleep, and a diary keeps it all.
 
 It's a web page that draws on a 2D canvas, written in Stet. Stet's pages are experimental, and this
 one has only been tried in Chromium.
@@ -70,6 +70,17 @@ worries. The table shows the day. The rules above hold within each morning, exce
 - Closing Friday shows the week: each morning's picture and tally, the totals, the hearts saved, and
   each detail of hers with the days that you told it. Only there can the week be started over.
 
+Where the ticket for weeks left it open:
+
+- **What came back passes for yours, even with her.** Her paths may lead to it, and she doesn't say
+  that she was just thinking about it.
+- **It can't be refused.** If it's all that's in reach, you have to tell it to finish. So the score to
+  beat is what can be saved before telling anything of hers, and you've met it if you save that many
+  first. Week 7's Tuesday needs this, since its 11 leaves something of hers in reach.
+- **The day it came in** is the day that you agreed to it or it slipped in. If it drops out and she
+  brings it up again, that's a new day.
+- **A week is begun by its first move.** A number too large to have a Friday names no week.
+
 These must always hold:
 
 - A detail that began as hers is credited to her on every morning that it's told, and never counts
@@ -82,7 +93,8 @@ These must always hold:
 
 "Diary" lists every week and then every single dream that has a kept telling, by number. Each shows
 how far it has got, or its tally if it's finished, and opens as it was left. A week's closed mornings
-can be reread there as their comparisons, but not changed.
+can be reread there as their comparisons, but not changed. A dream is finished once nothing more can
+be told, and a week once Friday is closed. What has been started over, or can't be read, isn't listed.
 
 ## What's kept
 
@@ -94,10 +106,13 @@ can be reread there as their comparisons, but not changed.
   reloaded. After that the dream is as the browser last kept it, which may be at its opening.
 - A press in a tab that has missed another tab's move only brings it up to date. If two tabs move
   within a few milliseconds, both end up with the later move.
-- A week is kept by the same rules, as a whole. Weeks and single dreams never affect each other.
+- A week is kept by the same rules, as a whole. So if any of it can't be read it starts on Monday, and a
+  morning that's closed while the storage is full stays closed only as long as that page's telling
+  lasts. Weeks and single dreams never affect each other.
 
-It's the moves that are kept, in local storage under a key such as `telling-7`, and coming back replays
-them. So a change to how dreams are woven, or to how she guesses, changes or drops people's tellings.
+It's the moves that are kept, in local storage under a key such as `telling-7` or `telling-week-7`, and
+coming back replays them. So a change to how dreams are woven, to how she guesses or to what a night
+does, changes or drops people's tellings and weeks.
 
 ## The rules, and how they're checked
 
@@ -119,8 +134,8 @@ them. So a change to how dreams are woven, or to how she guesses, changes or dro
   hat". Any guess that she offers has that outline, comes from one of her worries, hasn't been
   refused, and can be accepted.
 - **She does guess.** After you tell a fragment, she has a guess if there's coffee left and something
-  told leads to a gap in the dream, so long as she has a fitting idea that's neither used nor refused,
-  and a true fragment is still fading within two spots of the gap with no link to it. Saying no
+  told leads to a dreamt image's gap, so long as she has a fitting idea that's neither used nor refused,
+  and a fragment of the dream is still fading within two spots of the gap with no link to it. Saying no
   refuses just the guess on offer, and no other move refuses anything.
 - **Accepting a guess opens paths that were never there.** Each is new, and ends at a fragment
   that's still fading once you've agreed. At least one leaves the gap, and you can follow any that
@@ -129,32 +144,46 @@ them. So a change to how dreams are woven, or to how she guesses, changes or dro
   gap. It comes from the same worry, and isn't the guess over again. Nothing else appears.
 - **Every detail is credited to the dream or to her.** A detail is a fragment that you told. It's
   credited to the dream exactly when the dream had that image at that spot. Otherwise it's hers,
-  with the image that it replaced, if any, and a worry that really was on her mind. It came by a
-  path of hers exactly when the link that it followed is one that she added.
+  with the image that it replaced, if any, and a worry that really was on her mind, or else as
+  something that came back. Nothing of hers is ever credited to the dream. A detail came by a path of
+  hers exactly when the link that it followed is one that she added.
 - **The dream you had agrees with the dream you told.** A fragment is saved exactly when you told
-  that image there, replaced when you told something of hers there, and otherwise lost. "Saved"
-  counts the true sentences and "hers" the others, and saved and lost add up to the whole dream.
+  that image there, replaced when you told something of hers there, and otherwise lost. What came
+  back is none of those, and is hers on both sides. "Saved" counts the true sentences and "hers" the
+  others, in a morning and over a week, and a morning's saved and lost add up to all that was dreamt.
+- **A night brings back just the details of hers that you told.** Each is in the next dream, with the
+  day that it came in, unless no image with its outline is left but the opening and the heart. Every
+  spot keeps its links, its outline and its dashes, with one more dash just if you saved the heart
+  itself. Which of several places a detail takes, and who gets the last one, are only tested.
+- **She leaves what came back alone.** She never offers it, as a guess or a second fragment, nor
+  guesses at its gap. A single dream has nothing of hers in it on waking.
+- **A closed morning never changes, and a morning's dream depends only on the week's number and the
+  closed mornings.** A morning closes just at its comparison, and the next opens untold. Telling it
+  again restarts the open morning alone, with the same dream. Starting the week over does nothing until
+  Friday is closed.
 - **A preview lists exactly what the choice loses and refreshes,** whether it's a fragment or her guess,
   and never lists her second fragment. Pointing at a spot changes nothing of the telling, and nor does
   a first tap choose it.
 - **Replaying what's kept gives the very telling that was left,** with her waiting guess, what was
   refused and whether the comparison was open. Moves that the rules don't allow, or a comparison
-  before the end, give a fresh telling. Every move is handed over to be kept, and a tab saves only
+  before the end, give a fresh telling. A week comes back as it was left too. Every move is handed over to be kept, and a tab saves only
   after it has looked for another tab's changes. Writing to the browser and reading back are only tested.
-- **The score to beat can be matched.** It comes from a finished telling with nothing of hers, and
-  telling the same fragments in the same order gives that telling. The search isn't exhaustive, so
-  it can sometimes be beaten too.
+- **The score to beat can be matched.** It comes from a telling with nothing of hers, which has nothing
+  left in reach but what came back. Telling the same fragments in the same order gives that telling.
+  The search isn't exhaustive, so it can sometimes be beaten too.
 
 **Where the proofs stop.** They reach as far as the functions in breakfast.stet, and there they rest
 on Stet's experimental model of a page's state. The compiler checks that every handler makes its moves
 through `choose`, `accept` and `refuse`, and that nothing at the table begins a telling, except to
 take up the one that's kept. No claim stops a new function in breakfast.stet from assigning an earlier
-sitting, as an Undo would. That's left to no_undo.tests, which presses every button on the page,
-whatever it's called, and a few likely keys. It would miss an Undo by some other key or gesture.
+entry, as an Undo would. That's left to no_undo.tests, which presses every button on the page,
+whatever it's called, and a few likely keys. In a week it presses those at Tuesday's table and in the
+diary. It would miss an Undo by some other key or gesture.
 No claim covers what a view draws, or which function a button calls and how many times.
 
-**Checked as each dream is made,** with a panic if it's false: its images all differ, and its
-opening, its heart and both ends of each link are fragments. The proofs rely on that.
+**Checked as each dream is made,** with a panic if it's false: its fragments all differ and have
+at most seven dashes, its opening and its heart are dreamt images, and both ends of each link are
+fragments. The proofs rely on that.
 
 **Only tested:**
 
@@ -163,12 +192,17 @@ opening, its heart and both ends of each link are fragments. The proofs rely on 
 - Which gap she asks about, which worry she tries first, where she aims her paths, and that she
   brings a second fragment at all. So is the distance between two spots, which a claim shares with
   the code.
+- That single dreams play and score as they did before weeks, by a fingerprint of sixty tellings.
+- Where each detail comes back, against a slow model of the ticket's words. That each morning is made
+  from the right dream and the morning before, so that a heart's dash doesn't accumulate.
+- The week's total lost, its hearts and its list of her details, all that the diary lists, and that a
+  new week hasn't been begun.
 - That a sentence leads on from the latest one that's linked to it.
 - That each press on the page makes one move, and the right one, and that the ending is offered only
   once the telling is over.
-- That a reload, Back, a link and a second tab each find the right dream's telling, and that play goes
+- That a reload, Back, a link and a second tab each find the right telling or week, and that play goes
   on when what's kept is nonsense or the storage is full.
-- Which presses count as a finger's, and that a tap's preview stays.
+- Which presses count as a finger's, and that a tap's preview stays, and fits at 360 by 640.
 - That each button lies over its fragment, that long sentences can be read on a phone, that her
   bubble's tail joins its edge, and that the keyboard gets every hint that the pointer does.
 - All the words and pictures, including the preview's and the ending's. Page tests play whole
@@ -181,15 +215,15 @@ It's all in site/src.
 
 | Part | Files |
 |-|-|
-| The rules, with no vars or views | motifs, spots, dream, traces, **telling**, listener, conversation, preview, sitting, comparison, best_telling |
-| The words | twists, wording, remarks, hints, verdict |
+| The rules, with no vars or views | motifs, spots, dream, traces, **telling**, listener, conversation, preview, sitting, comparison, best_telling, days, **night**, week, entry, review |
+| The words | twists, wording, remarks, hints, verdict, diary |
 | The state | breakfast, shelf |
 | The views | app, and each `_view` |
 | The drawing | surface, layout, sky, medallions, flourishes, and the pictures and sketches |
 
 The page uses Stet's look, icons, dialog, toasts and list_keys. It leaves three parts that might have
-fitted. The comparison is two passages of prose with nothing to sort, so it isn't an
-extra/data_table. A tooltip would cover the neighbors that you're choosing among, so hints have a
+fitted. The comparison is two passages of prose, and the diary and the week's details are lists in one
+fixed order, so none is an extra/data_table. A tooltip would cover the neighbors that you're choosing among, so hints have a
 line of their own. And keys only move the focus or press what has it, so widgets/shortcuts has
 nothing to do. It uses `Storage` and not `storage.slot`, since a slot has one key for life, and the
 dream changes with the address.

@@ -45,6 +45,28 @@ Three more rules:
 - **She needn't have a guess for every gap.** She has two ideas for each outline, and needs somewhere
   to lead. She never guesses at the gap left by a fragment of her own.
 
+## Shutting your eyes
+
+"Shut your eyes" gives a dash back to each fragment that lost one to your latest sentence, whether it's
+in reach or not, and yours or hers. What that sentence refreshed stays as it is. Agreeing with her
+counts as a sentence, and saying no since then makes no difference.
+
+- It can be used from your first chosen sentence until the telling is over, and at other times the
+  button is disabled. It takes one press or tap, and is kept like any other move.
+- It takes no sentence. A guess that's waiting stays just as it is, and she makes no new one. With no
+  guess waiting, she says "Take your time."
+- The score to beat doesn't use it, and the comparison doesn't mention it.
+- **A fragment that lost its last dash stays gone.** The ticket says that each fragment gets its dash
+  back, but the spec's rule that a fully faded fragment never returns comes first.
+
+These must always hold:
+
+- You can shut your eyes only once in a telling, however you leave it and come back. "Tell it again"
+  and each new morning begin another telling.
+- Shutting your eyes never changes what you've told, or how many sentences are left.
+- Tellings and weeks that were kept before there was such a move open as they were left, and a telling
+  that doesn't use it plays as it did.
+
 ## A week
 
 "Start a week" draws a week that hasn't been begun, with five mornings from Monday to Friday. The
@@ -76,7 +98,9 @@ Where the ticket for weeks left it open:
   that she was just thinking about it.
 - **It can't be refused.** If it's all that's in reach, you have to tell it to finish. So the score to
   beat is what can be saved before telling anything of hers, and you've met it if you save that many
-  first. Week 7's Tuesday needs this, since its 11 leaves something of hers in reach.
+  first. Week 7's Tuesday needs this, since its 11 leaves something of hers in reach. If you've met it,
+  and the first thing of hers that you then tell is one that came back, the comparison says "It's hard
+  to get further without something of hers."
 - **The day it came in** is the day that you agreed to it or it slipped in. If it drops out and she
   brings it up again, that's a new day.
 - **A week is begun by its first move.** A number too large to have a Friday names no week.

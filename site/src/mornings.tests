@@ -123,6 +123,30 @@ test "with nothing of hers and no heart, Tuesday is just dream 8" {
   expect at_rest(tab).replace("Tuesday\n", "") == at_rest(open_dream(8))
 }
 
+test "meeting the score and then telling what came back isn't praised, then or in the diary" {
+  set_time_limit(3m)
+  tab = open_week(25)
+  tell_all(tab, ["king", "theater"])
+  expect state_of(tab, "horse") == "horse, her guess"
+  tab.click("No")
+  tell_all(tab, ["gramophone", "ring", "staircase", "steering wheel", "examiner", "dove", "drum"])
+  tell_all(tab, ["fairy lights", "fountain"])
+  tab.click("See what you really dreamt")
+  tab.click("Go back to sleep")
+
+  tell_all(tab, ["fairy lights", "drum", "fountain", "dove", "library", "sheep", "steering wheel"])
+  expect state_of(tab, "mouse") == "mouse, her guess"
+  tab.click("No")
+  tab.click("See what you really dreamt")
+  verdict = "It’s hard to get further without something of hers."
+  expect tally_shown(tab) == "2 saved, 10 lost, 6 hers" and tab.texts(css(".again p")) == [verdict]
+
+  tab.click("Go back to sleep")
+  tab.click("Diary")
+  tab.click("Reread Week 25, Tuesday")
+  expect tally_shown(tab) == "2 saved, 10 lost, 6 hers" and tab.texts(css(".again p")) == [verdict]
+}
+
 test "a week wins over a dream's number, and its link has only the week's" {
   set_time_limit(2m)
   tab = open_tab(each("/?week=7&dream=3", "/?dream=3&week=7"))

@@ -26,7 +26,7 @@ pub fn heart_text(telling: Telling) -> Text {
 
 // `unaided` is the most that a search could save without her, which may not be the most possible.
 pub fn challenge(tally: Tally, unaided: Int, is_met: Bool = false) -> Text {
-  if is_met { return "That’s hard to beat." }
+  if is_met { return "It’s hard to get further without something of hers." }
   if unaided > tally.saved or (unaided == tally.saved and tally.hers > 0) {
     return "There’s a way to save {unaided} without her help."
   }

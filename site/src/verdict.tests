@@ -63,8 +63,10 @@ test "the challenge is met by someone who saves that many, and is then left with
   var patient = Telling(small_dream_with(:wheel, 2)), hasty = Telling(small_dream_with(:wheel, 2))
   for spot in [3, 7, 1, 8, 2] { expect patient.tell(spot) }
   for spot in [3, 7, 1, 2, 8] { expect hasty.tell(spot) }
-  expect [patient, hasty].map(it => challenge(tally(it), 5, is_met: met_before_echo(it, 5)))
-    == ["That’s hard to beat.", "There’s a way to save 5 without her help."]
+  expect [patient, hasty].map(it => challenge(tally(it), 5, is_met: met_before_echo(it, 5))) == [
+    "It’s hard to get further without something of hers.",
+    "There’s a way to save 5 without her help.",
+  ]
 
   // A guess could have been refused.
   var helped = telling_with_a_gap()

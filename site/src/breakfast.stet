@@ -7,7 +7,7 @@ import ./preview { preview_of }
 import ./shelf
 import ./sitting { Move, Sitting, after_move }
 import ./spots { Spot, spot_count }
-import ./telling { Telling, is_one_move_on, on_accepting }
+import ./telling { Telling, is_one_sentence_on, on_accepting }
 import ./week { WeekNumber }
 
 const dream_count = 99_999
@@ -182,7 +182,7 @@ pub fn answer(agrees: Bool) {
 // Pressing the gap that she's guessing at is one way to agree with her.
 pub fn choose(spot: Spot) {
   spec before = old @entry.sitting.conversation
-  claim is_one_move_on(before.telling, @entry.sitting.conversation.telling)
+  claim is_one_sentence_on(before.telling, @entry.sitting.conversation.telling)
   claim if before.guess is some(shown) and shown.gap == spot {
     @entry.sitting.conversation.telling == on_accepting(before.telling, shown)
   } else if before.telling.after(spot) is some(preview) {
@@ -209,7 +209,7 @@ pub fn choose(spot: Spot) {
 
 pub fn accept() {
   spec before = old @entry.sitting.conversation
-  claim is_one_move_on(before.telling, @entry.sitting.conversation.telling)
+  claim is_one_sentence_on(before.telling, @entry.sitting.conversation.telling)
   claim if before.guess is some(shown) {
     @entry.sitting.conversation.telling == on_accepting(before.telling, shown)
   } else {

@@ -4,7 +4,7 @@ import ./listener { Listener }
 import ./spots { Spot, all_spots, are_linked }
 import ./telling { Guess, Telling, is_one_move_on, on_accepting, on_telling }
 
-pub type Mood = listening | guessing | pleased | sorry
+pub type Mood = listening | guessing | pleased | sorry | patient
 
 pub type Conversation {
   pub readonly telling: Telling,
@@ -88,6 +88,16 @@ pub fn Conversation.refuse(edit self) {
   guess = @guess.take() else return
   @listener.refused.push(guess.notion)
   @reaction = :sorry
+}
+
+pub fn Conversation.can_shut_eyes(self) -> Bool { @telling.can_shut_eyes() and not @is_over() }
+
+// She waits, with whatever guess she had.
+pub fn Conversation.shut_eyes(edit self) -> Bool {
+  if not @can_shut_eyes() { return false }
+  _ = @telling.shut_eyes()
+  @reaction = :patient
+  true
 }
 
 // How the telling would stand after choosing this spot, which may be where her guess is.

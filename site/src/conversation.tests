@@ -103,3 +103,39 @@ test "nothing that has faded comes back at any spot, even if it was hers" {
     }
   }
 }
+
+// This goes by how each ring changed, where the code goes by the links.
+test "shutting your eyes gives back what the latest sentence took, once, and changes no more" (
+  number: Int,
+  moves: [Move; 24],
+) {
+  var conversation = Conversation(weave(number)), is_used = false
+  var before_sentence = copy conversation.telling
+  for move in moves {
+    before = conversation
+    play(edit conversation, move)
+    (was, now) = (before.telling, conversation.telling)
+    if move != :shut_eyes {
+      if now.sentences != was.sentences { before_sentence = was }
+    } else if is_used or was.sentences.size == 1 or before.is_over() {
+      expect conversation == before
+    } else {
+      is_used = true
+      for spot, trace in was.traces {
+        earlier = before_sentence.traces[spot]
+        has_lost_a_dash = 0 < trace.vividness() < earlier.vividness()
+        expect now.traces[spot] == if has_lost_a_dash { earlier } else { trace }
+      }
+
+      expect now.sentences == was.sentences and now.links == was.links
+      expect conversation.guess == before.guess and conversation.listener == before.listener
+    }
+  }
+}
+
+test "you can shut your eyes while only her guess is left, but not once it's over" {
+  var conversation = at_the_gap()
+  expect conversation.tell(2) and conversation.tell(5) and conversation.can_shut_eyes()
+  conversation.refuse()
+  expect not conversation.shut_eyes()
+}

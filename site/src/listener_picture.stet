@@ -32,6 +32,7 @@ pub table tilt_for(mood: Mood) -> F64 {
   :guessing  => 0.13
   :pleased   => -0.12
   :sorry     => 0.03
+  :patient   => 0.07
 }
 
 fn paint_body(pen: Pen) {
@@ -55,6 +56,7 @@ table expression(mood: Mood) -> (Str, Str) {
   :guessing  => ("M119 104q7-4 14-2M155 97q7-6 14 1", "M145 139a4 4.5 0 1 0 .1 0z")
   :pleased   => ("M119 103q7-5 14-2M155 100q7-4 14 2", "M131 138q14 15 29-1z")
   :sorry     => ("M119 106q8-1 14-6M155 100q6 5 14 6", "M137 144q8-3 17-1")
+  :patient   => ("M119 105q7-3 14-3M155 102q7-1 14 3", "M137 142q8 4 17-1")
 }
 
 fn paint_face(pen: Pen, mood: Mood, is_blinking: Bool) {

@@ -10,7 +10,7 @@ pub fn remark(conversation: Conversation) -> Text {
   if has_more_to_say { "{at_the_heart} {reply(conversation)}" } else { at_the_heart }
 }
 
-// Once she has had an answer, the moment has passed.
+// Once she has had an answer, or is only waiting for you, the moment has passed.
 fn has_just_reached_heart(conversation: Conversation) -> Bool {
   conversation.telling.latest().spot == conversation.telling.dream.heart
     and conversation.mood() is :listening | :guessing
@@ -24,6 +24,7 @@ fn reply(conversation: Conversation) -> Text {
 
   latest = telling.latest()
   if conversation.mood() == :sorry { return "No? Sorry, I’m interrupting. Go on." }
+  if conversation.mood() == :patient { return "Take your time." }
   if latest.after is none {
     return "Oh, a dream! Quick, before you lose it. What came next?"
   }

@@ -29,6 +29,12 @@ test "she says it just once, as the heart is saved" (number: Int, moves: [Move; 
     before = conversation
     play(edit conversation, move)
     if conversation == before { continue }
+    if move == :shut_eyes {
+      expect remark(conversation)
+        == if before.guess is none { "Take your time." } else { remark(before) }
+      continue
+    }
+
     is_just_saved = before.telling.traces[dream.heart] is :fading(_, _)
       and conversation.telling.traces[dream.heart] is :told(_)
     expect remark(conversation).starts_with(at_the_heart) == is_just_saved
@@ -37,4 +43,13 @@ test "she says it just once, as the heart is saved" (number: Int, moves: [Move; 
 
 test "what came back passes for one of yours, even with her" {
   expect remark(after_telling(small_dream_with(:sheep, 1), [1])) == "Of course, the sheep. Go on."
+}
+
+test "if you shut your eyes at the heart, she waits, or goes on asking what she was" {
+  var quiet = after_telling(Dream { ..small_dream(), heart: 2 }, [1, 2])
+  expect quiet.shut_eyes() and remark(quiet) == "Take your time."
+
+  var asking = after_telling(small_dream(), [1, 3, 2, 5])
+  asked = remark(asking)
+  expect asking.shut_eyes() and remark(asking) == asked
 }

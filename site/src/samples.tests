@@ -45,7 +45,7 @@ pub fn bulb_guess() -> Guess {
   Guess { gap: 7, notion: :bulb, paths, invention: Invention { spot: 4, notion: :roofer } }
 }
 
-pub type Move = tell(choice: u8) | accept | refuse
+pub type Move = tell(choice: u8) | accept | refuse | shut_eyes
 
 // A move that isn't possible is passed over.
 pub fn play(edit conversation: Conversation, move: Move) {
@@ -56,6 +56,7 @@ pub fn play(edit conversation: Conversation, move: Move) {
     }
     :accept => conversation.accept()
     :refuse => conversation.refuse()
+    :shut_eyes => _ = conversation.shut_eyes()
   }
 }
 

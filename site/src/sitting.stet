@@ -5,7 +5,7 @@ import ./dream { Dream }
 import ./spots { Spot }
 import ./telling { carries_on }
 
-pub type Move = tell(Spot) | accept | refuse
+pub type Move = tell(Spot) | accept | refuse | shut_eyes
 
 // All that has to be kept of a telling. The rest follows from the dream and the rules.
 pub data Progress { moves: List<Move>, is_comparing: Bool }
@@ -42,8 +42,11 @@ proof fn allowed_from_the_start(dream: Dream, moves: [Move], count: Int) {
 }
 
 pub fn after_move(before: Conversation, move: Move) -> Conversation? {
-  claim (result is not none)
-    == if move is :tell(spot) { before.telling.can_tell(spot) } else { before.guess is not none }
+  claim (result is not none) == match move {
+    :tell(spot) => before.telling.can_tell(spot)
+    :accept | :refuse => before.guess is not none
+    :shut_eyes => before.can_shut_eyes()
+  }
 
   var after = copy before
   match move {
@@ -51,6 +54,7 @@ pub fn after_move(before: Conversation, move: Move) -> Conversation? {
     :accept | :refuse if before.guess is none => return none
     :accept => after.accept()
     :refuse => after.refuse()
+    :shut_eyes => if not after.shut_eyes() { return none }
   }
 
   after

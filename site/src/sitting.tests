@@ -22,6 +22,7 @@ test "a sitting is taken up just where the conversation was left" (
       :tell(_) => sitting.make(:tell(conversation.telling.latest().spot))
       :accept => sitting.make(:accept)
       :refuse => sitting.make(:refuse)
+      :shut_eyes => sitting.make(:shut_eyes)
     }
 
     expect sitting.conversation == conversation
@@ -44,4 +45,10 @@ test "the comparison can't be open before the telling is over" {
   var sitting = resumed(to_her_guess)
   sitting.compare()
   expect sitting == resumed(to_her_guess)
+}
+
+test "what's kept can't shut your eyes twice, or before a sentence has been chosen" {
+  expect resumed([:tell(8), :shut_eyes, :tell(11)]).conversation.telling.has_shut_eyes
+  wrong: List<Move> = each([:shut_eyes], [:tell(8), :shut_eyes, :tell(11), :shut_eyes])
+  expect resumed(wrong) == Sitting(weave(7))
 }

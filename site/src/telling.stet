@@ -1,5 +1,5 @@
 // The rules of telling a dream. Only this file can change a Telling, so its claims always hold.
-import ./dream { Dream }
+import ./dream { Dream, max_vividness }
 import ./motifs { Motif, Notion }
 import ./spots { Link, Spot, are_linked, spot_count }
 import ./traces { Trace, on_waking }
@@ -28,6 +28,7 @@ pub type Telling {
   pub readonly links: List<Link>,
   pub readonly sentences: List<Sentence>,
   pub readonly used: List<Notion>,
+  pub readonly has_shut_eyes: Bool = false,
 } where traces.size == spot_count and 1 <= sentences.size <= max_sentences
   // A fragment is only ever reached through a link from something that was told before it.
   claim @sentences[0].spot == @dream.opening and @sentences[0].after is none
@@ -64,6 +65,12 @@ pub type Telling {
     every other in 0..spot_count {
       one == other or @traces[one].motif() is none or @traces[one].motif() != @traces[other].motif()
     }
+  }
+  // A ring that the latest sentence didn't refresh has room for the dash that it lost.
+  claim every spot in 0..spot_count {
+    @has_shut_eyes
+      or are_linked(@links, @sentences[@sentences.size - 1].spot, spot)
+      or @traces[spot].vividness() < max_vividness
   }
   claim every method { is_one_move_on(old self, self) }
 
@@ -103,18 +110,30 @@ spec fn nothing_returns(before: Telling, after: Telling) -> Bool {
     })
 }
 
-// It's the same telling of the same dream, and nothing has been unsaid, cut or brought back.
+// It's the same telling of the same dream, and nothing has been unsaid, cut or brought back, not
+// even the chance to shut your eyes.
 pub spec fn carries_on(before: Telling, after: Telling) -> Bool {
   after.dream == before.dream
     and after.sentences.starts_with(before.sentences)
     and after.links.starts_with(before.links)
     and nothing_returns(before, after)
+    and (after.has_shut_eyes or not before.has_shut_eyes)
 }
 
-// A move carries the telling on by one sentence, or else leaves it just as it was.
-pub spec fn is_one_move_on(before: Telling, after: Telling) -> Bool {
+// The telling is carried on by one sentence, or else left just as it was.
+pub spec fn is_one_sentence_on(before: Telling, after: Telling) -> Bool {
   carries_on(before, after)
+    and after.has_shut_eyes == before.has_shut_eyes
     and (after.sentences.size == before.sentences.size + 1 or after == before)
+}
+
+// The only other move is to shut your eyes, for the first time and without a word.
+pub spec fn is_one_move_on(before: Telling, after: Telling) -> Bool {
+  is_one_sentence_on(before, after)
+    or (carries_on(before, after)
+      and after.sentences == before.sentences
+      and after.has_shut_eyes
+      and not before.has_shut_eyes)
 }
 
 // So what holds across one move holds across any number of them.
@@ -139,7 +158,7 @@ pub proof fn what_faded_stays_gone(motif: Motif, once: Telling, now: Telling, la
 // A telling begins with the dream's opening already spoken.
 pub fn Telling.new(dream: Dream) -> Telling {
   claim result.dream == dream and result.links == dream.links and result.sentences.size == 1
-  claim result.used == dream.echoed()
+  claim result.used == dream.echoed() and not result.has_shut_eyes
   claim every spot: Spot {
     is_associate = are_linked(dream.links, dream.opening, spot)
     spot == dream.opening
@@ -367,3 +386,20 @@ pub fn Telling.accept(edit self, guess: Guess) -> Bool {
   @sentences.push(sentence)
   true
 }
+
+// Returns false, and changes nothing, if it has been done already or no sentence has been chosen.
+pub fn Telling.shut_eyes(edit self) -> Bool {
+  claim result == old @can_shut_eyes()
+  claim if result { @has_shut_eyes } else { identical(self, old self) }
+
+  if not @can_shut_eyes() { return false }
+  latest = @latest().spot
+  @traces = List.filled_by(spot_count, spot => {
+    @traces[spot].with_dash_back(are_linked(@links, latest, spot))
+  })
+
+  @has_shut_eyes = true
+  true
+}
+
+pub fn Telling.can_shut_eyes(self) -> Bool { not @has_shut_eyes and @sentences.size > 1 }

@@ -135,3 +135,23 @@ test "a fragment of hers that has faded can't come back with a later guess" {
   // Nor can a path lead to where it was.
   expect not telling.can_accept(Guess { ..ring, paths: paths + [Link { from: 2, to: 4 }] })
 }
+
+test "shutting your eyes gives back the latest sentence's dashes, but not a fragment's last" {
+  var telling = Telling(small_dream())
+  expect not telling.shut_eyes() and telling.tell(1)
+  expect vividness(telling) == [0, 5, 5, 2, 0, 4]
+  expect telling.shut_eyes()
+  expect vividness(telling) == [0, 5, 6, 3, 0, 5] and telling.traces[7] == :gap(:glowing)
+  expect not telling.shut_eyes() and telling.tell(2) and not telling.shut_eyes()
+  expect vividness(telling) == [0, 0, 7, 2, 0, 4]
+}
+
+test "what her paths refreshed gets nothing back, and her own fragment gets what it lost" {
+  var agreed = telling_with_a_gap()
+  expect agreed.accept(bulb_guess())
+  var later = copy agreed
+  expect agreed.shut_eyes() and vividness(agreed) == [0, 4, 6, 0, 0, 5]
+  expect agreed.traces[4].vividness() == 5
+  expect later.tell(8) and later.traces[4].vividness() == 4
+  expect later.shut_eyes() and later.traces[4].vividness() == 5
+}

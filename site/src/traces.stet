@@ -52,3 +52,14 @@ pub fn Trace.after_sentence(self, is_associate: Bool) -> Trace {
     else => self
   }
 }
+
+// What's there after shutting your eyes. `is_associate` is as it was for the latest sentence. A gap
+// lost a dash too, but a fully faded fragment never returns.
+pub fn Trace.with_dash_back(self, is_associate: Bool) -> Trace {
+  proved require is_associate or @vividness() < max_vividness
+
+  match self {
+    :fading(motif, vividness) if not is_associate => :fading(motif, vividness + 1)
+    else => self
+  }
+}

@@ -115,6 +115,19 @@ button:where(:not(.primary, .ghost, .agree, .fragment)):hover { background: whit
   font-weight: 600;
 }
 
+/* This stands at the far edge too, so that it takes no room from the words. It has the dream's color,
+   so that it isn't taken for something that she says. */
+.shut-eyes {
+  position: absolute;
+  left: 10rem;
+  bottom: calc(100% - 0.3rem);
+  border: 1px solid var(--paper);
+  border-radius: 1.1rem;
+  font-size: 1rem;
+}
+
+.shut-eyes:disabled { background: #ddd0cf; color: #86788a; opacity: 1 }
+
 .words { flex: 1; min-width: 0 }
 .spoken { margin: 0; font-size: clamp(1rem, 1.7vw, 1.35rem); line-height: 1.25; animation: arrive 0.6s }
 
@@ -311,6 +324,17 @@ button:where(:not(.primary, .ghost, .agree, .fragment)):hover { background: whit
   .coffee figcaption { font-size: 0.8rem; line-height: 1.1 }
   .spoken { font-size: 1.02rem; line-height: 1.2 }
   .hint { font-size: 0.85rem; line-height: 1.2 }
+
+  /* The table is full, so this goes in the corner between the dream and her head. */
+  .shut-eyes {
+    inset: auto 0.2rem calc(100% + var(--seat) * 0.82) auto;
+    width: calc(var(--seat) - 0.7rem);
+    min-height: 2rem;
+    padding: 0 0.2rem;
+    font-size: 0.8rem;
+    line-height: 1;
+    white-space: normal;
+  }
 
   /* The day's card lies under the coffee. */
   .teller:has(.day) { min-height: calc(var(--cup-height) + 1.5rem) }

@@ -15,10 +15,17 @@ import ./week { Week }
 import ./week_view { WeekReview }
 
 // Whichever handler it is, it makes a move through these, whose claims say just what the move does.
-claim never uses Sitting.make except [breakfast.choose, breakfast.accept, breakfast.refuse]
+claim never uses Sitting.make except [
+  breakfast.choose,
+  breakfast.accept,
+  breakfast.refuse,
+  breakfast.shut_eyes,
+]
+
 claim never uses Conversation.tell except [Sitting.make, resume]
 claim never uses Conversation.accept except [Sitting.make, resume]
 claim never uses Conversation.refuse except [Sitting.make, resume]
+claim never uses Conversation.shut_eyes except [Sitting.make, resume]
 
 // Every move is kept, and a tab that's behind never saves over what another has told.
 claim never uses Sitting.make except [breakfast.make]

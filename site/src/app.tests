@@ -134,6 +134,7 @@ test "the help opens and closes without costing a sentence" {
   tab = open_dream()
   tab.click("How to play")
   expect tab.is_visible("How to tell a dream") and tab.has_text(css(".help"), "five mornings")
+  expect tab.has_text(css(".help"), "“Shut your eyes” gives a dash back")
   if each(true, false) { tab.press("escape") } else { tab.click("Back to breakfast") }
   expect not tab.is_visible("How to tell a dream") and tab.is_visible("11 sentences left")
 }

@@ -234,6 +234,11 @@ pub fn refuse() {
   make(:refuse)
 }
 
+pub fn shut_eyes() {
+  if catch_up() { return }
+  make(:shut_eyes)
+}
+
 pub fn make(move: Move) {
   claim @entry.sitting.conversation
     == (after_move(old @entry.sitting.conversation, move) else old @entry.sitting.conversation)
@@ -245,7 +250,7 @@ pub fn make(move: Move) {
   keep()
 }
 
-// An answer's button goes once it's pressed, which would leave the keyboard nowhere.
+// A button that goes or is disabled once it's pressed would leave the keyboard nowhere.
 pub fn return_focus() {
   if not @conversation.is_over() { Window.focus("spot-{@telling.latest().spot}") }
 }

@@ -23,6 +23,12 @@ pub view Help(on.close) {
         "gap and opens new paths. Not everything that you find along them is yours."
       </li>
       <li>
+        <strong>"Shut your eyes for a moment. "</strong>
+        "Once in a telling, after you’ve chosen a sentence, “Shut your eyes” gives a dash back to "
+        "each ring that lost one to your latest sentence. It takes no sentence, and her guess can "
+        "wait. What’s gone stays gone."
+      </li>
+      <li>
         <strong>"The coffee lasts twelve sentences. "</strong>
         "Save what you can, and try to reach the heart, which is the part that mattered."
       </li>

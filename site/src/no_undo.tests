@@ -38,7 +38,7 @@ fn sentences_said(tab: BrowserTab) -> Int {
 }
 
 // A page that has got to some point of dream 7 without a reload, so that it could remember the way.
-data Visit { tab: BrowserTab, faded: List<Text>, said: Int }
+data Visit { tab: BrowserTab, faded: List<Text>, said: Int, has_shut_eyes: Bool }
 
 fn visit(steps: [Text], browser: Str) -> Visit {
   tab = open_tab("/?dream=7", browser: browser)
@@ -50,13 +50,15 @@ fn visit(steps: [Text], browser: Str) -> Visit {
     if tab.count(css(".web")) == 1 { left = in_the_web(tab) }
   }
 
-  Visit { tab, faded: on_waking.filter(name => not left.has(name)), said: sentences_said(tab) }
+  faded = on_waking.filter(name => not left.has(name))
+  Visit { tab, faded, said: sentences_said(tab), has_shut_eyes: steps.has("Shut your eyes") }
 }
 
 fn Visit.expect_nothing_undone(self) {
   expect @faded.has("gramophone")
   expect in_the_web(@tab).filter(name => @faded.has(name)) == []
   expect sentences_said(@tab) >= @said
+  if @has_shut_eyes { expect @tab.is_disabled("Shut your eyes") }
 }
 
 // This follows a press into what it opens, such as a dialog that asks whether you're sure.
@@ -80,7 +82,8 @@ fn press_each(steps: [Text], presses: [Text], browser: Str) {
   for i, control in opened { press_each(steps, presses + [control], "{browser}-{i}") }
 }
 
-// These end after a sentence, at her guess, after each answer, and when there's no more to tell.
+// These end after a sentence, at her guess, after each answer, after shutting your eyes, and when
+// there's no more to tell.
 fn steps_to(point: Int) -> List<Text> {
   to_her_guess = ["owl", "elephant", "tortoise"].map(fragment)
   match point {
@@ -88,14 +91,15 @@ fn steps_to(point: Int) -> List<Text> {
     1 => to_her_guess
     2 => to_her_guess + ["Yes, that’s it"]
     3 => to_her_guess + ["No"]
+    4 => to_her_guess + ["Shut your eyes"]
     else =>
       ["bat", "sailor", "bright door", "telephone", "greenhouse", "owl"].map(fragment) + ["No"]
   }
 }
 
-test "no button brings back what has faded, or unsays a sentence" {
+test "no button brings back what has faded, unsays a sentence or lets you shut your eyes again" {
   set_time_limit(5m)
-  press_each(steps_to(each(0..5)), [], "browser")
+  press_each(steps_to(each(0..6)), [], "browser")
 }
 
 test "nor does pressing what's been told or lost, or a key that often undoes" {

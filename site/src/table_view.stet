@@ -1,4 +1,4 @@
-// The teller's side of the table: the coffee, the latest sentence and a hint.
+// The teller's side of the table: the coffee, the latest sentence, a hint and a moment to stop.
 import browser
 import ./breakfast
 import ./cup_picture { paint_cup }
@@ -27,6 +27,16 @@ pub view TellerSeat() {
         {hint(breakfast.conversation, breakfast.attention, breakfast.is_awaiting_tap)}
       </p>
     </div>
+    <button
+      class="primary shut-eyes"
+      disabled={not breakfast.conversation.can_shut_eyes()}
+      on.click={
+        breakfast.shut_eyes()
+        breakfast.return_focus()
+      }
+    >
+      "Shut your eyes"
+    </button>
   </section>
 }
 

@@ -231,7 +231,7 @@ test "a long preview of agreeing stays on the table too" {
 
 fn is_readable(tab: BrowserTab) -> Bool {
   (words, table) = (tab.bounding_box(css(".words")), tab.bounding_box(css(".teller")))
-  others = tab.bounding_boxes(css(".web, .bubble, .listener canvas, .worries, .coffee"))
+  others = tab.bounding_boxes(css(".web, .bubble, .listener canvas, .worries, .coffee, .shut-eyes"))
   words.y + words.height <= table.y + table.height and not others.any(box => box.overlaps(words))
 }
 
@@ -258,7 +258,8 @@ test "at 360 by 640, a tap's preview shows without scrolling, and covers nothing
 
   preview = tab.bounding_box(css(".hint"))
   expect tab.bounding_box(css(".web")) == web and preview.y + preview.height <= 640.0
-  expect not tab.bounding_boxes(css(".web, .bubble, .coffee")).any(box => box.overlaps(preview))
+  expect not tab.bounding_boxes(css(".web, .bubble, .coffee, .shut-eyes"))
+    .any(box => box.overlaps(preview))
 }
 
 test "on a phone, her line for the heart and a guess together cover no fragment" {

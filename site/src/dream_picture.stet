@@ -17,7 +17,7 @@ import ./web_picture { Thread, at_spot, paint_hint, paint_label, paint_link }
 
 const seconds_to_change = 0.9
 
-// The picture moves from `before` to `now`, and `age` is the seconds since the latest sentence.
+// The picture moves from `before` to `now`, and `age` is the seconds since the telling changed.
 // `preview` is what would follow from the spot that the teller is thinking of choosing.
 pub data Scene {
   before: Telling,
@@ -29,8 +29,14 @@ pub data Scene {
 
 fn Scene.progress(self) -> F64 { ease(@age / seconds_to_change) }
 
+fn Scene.is_shutting_eyes(self) -> Bool {
+  @now.has_shut_eyes and not @before.has_shut_eyes and @now.sentences == @before.sentences
+}
+
 // Her guess appears a moment after the sentence that prompted it.
-fn Scene.guess_opacity(self) -> F64 { ease((@age - 0.4) / seconds_to_change) }
+fn Scene.guess_opacity(self) -> F64 {
+  if @is_shutting_eyes() { 1.0 } else { ease((@age - 0.4) / seconds_to_change) }
+}
 
 pub fn paint_dream(surface: Surface, scene: Scene) {
   (pen, now) = (surface.pen, scene.now)
@@ -50,6 +56,7 @@ fn paint_flourishes(pen: Pen, layout: Layout, scene: Scene) {
   told = scene.now.latest().spot
   for spot in all_spots {
     at_spot(pen, layout, spot, () => match (scene.before.traces[spot], scene.now.traces[spot]) {
+      (was, now) if scene.is_shutting_eyes() => if now != was { paint_ripple(pen, mint, scene.age) }
       (:fading(_, _), :gap(_)) => paint_scattering(pen, seed: spot, age: scene.age)
       (_, :told(_)) if spot == told => paint_ripple(pen, gold, scene.age)
       (_, :fading(_, _)) if are_linked(scene.now.links, told, spot) => {

@@ -176,3 +176,33 @@ test "what's in reach is lit, and the heart is marked on the bridge" {
 
   expect marked == [20]
 }
+
+// Whether a green ring is spreading out from each of these spots just now.
+fn ripples(tab: BrowserTab, spots: [Spot]) -> List<Bool> {
+  layout = layout_in(tab)
+  spots.map(spot => {
+    ray = List.filled_by(
+      20,
+      i => layout.centers[spot] + vec2(1.1 + 0.04 * F64(i), 0.0) * layout.radius,
+    )
+    ray.any(point => color_at(tab, point).g > color_at(tab, point).r + 40)
+  })
+}
+
+test "shutting your eyes draws the dashes that come back, and leaves her guess where it is" {
+  set_time_limit(2m)
+  tab = open_dream()
+  tell_all(tab, ["owl", "elephant", "tortoise"])
+  wait(4s)
+
+  // The bridge lost a dash to the tortoise, the candle at 15 was refreshed, and her guess is at 18.
+  expect [ring(tab, 20), ring(tab, 15)] == ["##.....", "#######"]
+  guess = color_at_spot(tab, ".web canvas", 18)
+  tab.click("Shut your eyes")
+  wait(250ms)
+  expect guess.r > guess.b and color_at_spot(tab, ".web canvas", 18) == guess
+  wait(250ms)
+  expect ripples(tab, [20, 15]) == [true, false]
+  wait(2s)
+  expect [ring(tab, 20), ring(tab, 15)] == ["###....", "#######"]
+}

@@ -10,7 +10,7 @@ const breadth = 120
 pub fn best_telling(dream: Dream) -> Telling {
   // A player who tells the same fragments in the same order gets this very telling.
   claim retold(Telling(dream), result.sentences) == result
-  claim result.dream == dream and result.used == dream.echoed()
+  claim result.dream == dream and result.used == dream.echoed() and not result.has_shut_eyes
   claim every sentence in result.sentences { sentence.motif is :dreamt(_) }
   claim every spot: Spot {
     not result.can_tell(spot) or result.traces[spot] is :fading(:hers(_), _)
@@ -72,6 +72,7 @@ spec fn is_repeatable(telling: Telling, opening: Telling) -> Bool {
   retold(opening, telling.sentences) == telling
     and telling.dream == opening.dream
     and telling.used == opening.used
+    and not telling.has_shut_eyes
     and (every sentence in telling.sentences { sentence.motif is :dreamt(_) })
 }
 

@@ -7,7 +7,7 @@ import ./preview { preview_of }
 import ./shelf
 import ./sitting { Move, Sitting, after_move }
 import ./spots { Spot, spot_count }
-import ./telling { Telling, is_one_sentence_on, on_accepting }
+import ./telling { Telling, is_one_sentence_on, on_accepting, on_shutting_eyes }
 import ./week { WeekNumber }
 
 const dream_count = 99_999
@@ -235,6 +235,17 @@ pub fn refuse() {
 }
 
 pub fn shut_eyes() {
+  spec before = old @entry.sitting.conversation
+  claim if catch_up returned false {
+    if before.can_shut_eyes() {
+      @entry.sitting.conversation.telling == on_shutting_eyes(before.telling)
+        and @entry.sitting.conversation.guess == before.guess
+        and @entry.sitting.conversation.listener == before.listener
+    } else {
+      @entry.sitting.conversation == before
+    }
+  }
+
   if catch_up() { return }
   make(:shut_eyes)
 }

@@ -2,7 +2,7 @@
 import ./dream { Dream }
 import ./listener { Listener }
 import ./spots { Spot, all_spots, are_linked }
-import ./telling { Guess, Telling, is_one_move_on, on_accepting, on_telling }
+import ./telling { Guess, Telling, is_one_move_on, on_accepting, on_shutting_eyes, on_telling }
 
 pub type Mood = listening | guessing | pleased | sorry | patient
 
@@ -90,10 +90,20 @@ pub fn Conversation.refuse(edit self) {
   @reaction = :sorry
 }
 
-pub fn Conversation.can_shut_eyes(self) -> Bool { @telling.can_shut_eyes() and not @is_over() }
+pub fn Conversation.can_shut_eyes(self) -> Bool {
+  claim result == (not @telling.has_shut_eyes and @telling.sentences.size > 1 and not @is_over())
+
+  @telling.can_shut_eyes() and not @is_over()
+}
 
 // She waits, with whatever guess she had.
 pub fn Conversation.shut_eyes(edit self) -> Bool {
+  claim never panics
+  claim result == old @can_shut_eyes()
+  claim if result { @telling == on_shutting_eyes(old @telling) } else { self == old self }
+  claim @guess == old @guess and @listener == old @listener
+  claim @is_over() == old @is_over()
+
   if not @can_shut_eyes() { return false }
   _ = @telling.shut_eyes()
   @reaction = :patient
@@ -126,6 +136,25 @@ pub fn Conversation.after(self, spot: Spot) -> Telling? {
   }
 
   @telling.after(spot)
+}
+
+// Whether the sentence was a fragment or her guess, this goes by how it changed each ring, while
+// the code goes by the links.
+pub proof fn gives_back_what_was_lost(
+  before: Conversation,
+  chosen: Spot,
+  now: Telling,
+  spot: Spot,
+) {
+  require not before.telling.has_shut_eyes, before.after(chosen) == now
+
+  spec was = before.telling.traces[spot]
+  spec has_lost_a_dash = now.traces[spot] is :fading(_, dashes) and dashes < was.vividness()
+
+  claim on_shutting_eyes(now).traces[spot] == if has_lost_a_dash { was } else { now.traces[spot] }
+
+  prove not now.has_shut_eyes and now.sentences.size > 1 and now.latest().spot == chosen
+  prove was != :empty or now.traces[spot] == :empty or are_linked(now.links, chosen, spot)
 }
 
 pub fn Conversation.mood(self) -> Mood {

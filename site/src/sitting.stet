@@ -30,6 +30,16 @@ spec fn replayed(dream: Dream, moves: [Move]) -> Conversation? {
   after_move(try replayed(dream, moves[..moves.size - 1]), last)
 }
 
+// However a telling was arrived at, its eyes were shut once at most, and it knows whether they
+// were.
+pub proof fn eyes_are_shut_once(dream: Dream, moves: [Move]) {
+  claim if replayed(dream, moves) is some(left) {
+    moves.count(move => move == :shut_eyes) == if left.telling.has_shut_eyes { 1 } else { 0 }
+  }
+
+  if moves.size > 0 { eyes_are_shut_once(dream, moves[..moves.size - 1]) }
+}
+
 // If the rules allow all of these moves, they allow the first `count`.
 proof fn allowed_from_the_start(dream: Dream, moves: [Move], count: Int) {
   require 0 <= count <= moves.size

@@ -241,7 +241,7 @@ pub fn Telling.tell(edit self, spot: Spot) -> Bool {
   true
 }
 
-// A claim can't call a method that edits, so these two name what `tell` and `accept` leave.
+// A claim can't call a method that edits, so these three name what each move leaves.
 pub spec fn on_telling(before: Telling, spot: Spot) -> Telling {
   var after = before
   _ = after.tell(spot)
@@ -251,6 +251,12 @@ pub spec fn on_telling(before: Telling, spot: Spot) -> Telling {
 pub spec fn on_accepting(before: Telling, guess: Guess) -> Telling {
   var after = before
   _ = after.accept(guess)
+  after
+}
+
+pub spec fn on_shutting_eyes(before: Telling) -> Telling {
+  var after = before
+  _ = after.shut_eyes()
   after
 }
 
@@ -389,8 +395,22 @@ pub fn Telling.accept(edit self, guess: Guess) -> Bool {
 
 // Returns false, and changes nothing, if it has been done already or no sentence has been chosen.
 pub fn Telling.shut_eyes(edit self) -> Bool {
-  claim result == old @can_shut_eyes()
+  claim result == (not old @has_shut_eyes and old @sentences.size > 1)
   claim if result { @has_shut_eyes } else { identical(self, old self) }
+
+  // Nothing changes but some rings: not what's been told, what has gone or what's in reach.
+  claim @sentences == old @sentences and @links == old @links
+  claim @dream == old @dream and @used == old @used
+  claim every spot: Spot {
+    if (old @traces)[spot] is :fading(motif, dashes) {
+      gains = result and not are_linked(@links, @latest().spot, spot)
+      @traces[spot] is :fading(held, now)
+        and held == motif
+        and now == dashes + (if gains { 1 } else { 0 })
+    } else {
+      @traces[spot] == (old @traces)[spot]
+    }
+  }
 
   if not @can_shut_eyes() { return false }
   latest = @latest().spot

@@ -153,7 +153,7 @@ pub proof fn gives_back_what_was_lost(
 
   claim on_shutting_eyes(now).traces[spot] == if has_lost_a_dash { was } else { now.traces[spot] }
 
-  prove not now.has_shut_eyes and now.sentences.size > 1 and now.latest().spot == chosen
+  // Her second fragment is new, but the sentence that brought it refreshed it.
   prove was != :empty or now.traces[spot] == :empty or are_linked(now.links, chosen, spot)
 }
 

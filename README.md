@@ -21,8 +21,8 @@ one has only been tried in Chromium.
   the arrow keys go through every spot in turn, and Enter presses.
 - A finger's first tap on a lit fragment, or on her guess in the web, shows the preview, and a second
   tap makes the move. The preview stays until you go to another spot or a move is made. "Yes, that's
-  it" and "No" take one tap, and a mouse, a pen and the keyboard choose in one press. At 360 by 640,
-  a tap's preview shows without scrolling.
+  it", "No" and "Shut your eyes" take one tap, and a mouse, a pen and the keyboard choose in one
+  press. At 360 by 640, a tap's preview shows without scrolling.
 - A fragment's ring has up to seven dashes. A sentence gives two to each fragment that's linked to
   the one you told, and takes one from every other. A fragment with none left is gone.
 - Agreeing with a guess takes a sentence, bridges the gap and opens new paths. It often slips in a
@@ -55,7 +55,8 @@ counts as a sentence, and saying no since then makes no difference.
   button is disabled. It takes one press or tap, and is kept like any other move.
 - It takes no sentence. A guess that's waiting stays just as it is, and she makes no new one. With no
   guess waiting, she says "Take your time."
-- The score to beat doesn't use it, and the comparison doesn't mention it.
+- The score to beat doesn't use it, and the comparison doesn't mention it. What you save by it counts.
+- It's used up even if no ring had a dash to get back.
 - **A fragment that lost its last dash stays gone.** The ticket says that each fragment gets its dash
   back, but the spec's rule that a fully faded fragment never returns comes first.
 
@@ -151,6 +152,12 @@ does, changes or drops people's tellings and weeks.
   fragment, takes the guess that's on offer there, or changes nothing. Agreeing tells the very guess
   that's on offer, and saying no leaves the telling as it was. The telling is over just when nothing
   can be told and no guess is waiting, which is always so after twelve sentences.
+- **Shutting your eyes gives back just the dashes that the latest sentence took,** whether that was a
+  fragment or her guess, to each fragment that's still there. It changes nothing else of the web, nor
+  what's been told, the sentences left, her waiting guess or what was refused.
+- **You can shut your eyes once in a telling,** just when a sentence has been chosen and the telling
+  isn't over. No move gives the chance back or uses it up instead, what's kept can't hold it twice, and
+  each new telling has it.
 - **A fully faded fragment never returns.** A gap stays a gap or is filled with something of hers.
   Whatever has gone from the web, the dream's or hers, is never seen at any spot for the rest of that
   telling. Nothing is in the web twice.
@@ -192,17 +199,17 @@ does, changes or drops people's tellings and weeks.
   refused and whether the comparison was open. Moves that the rules don't allow, or a comparison
   before the end, give a fresh telling. A week comes back as it was left too. Every move is handed over to be kept, and a tab saves only
   after it has looked for another tab's changes. Writing to the browser and reading back are only tested.
-- **The score to beat can be matched.** It comes from a telling with nothing of hers, which has nothing
-  left in reach but what came back. Telling the same fragments in the same order gives that telling.
-  The search isn't exhaustive, so it can sometimes be beaten too.
+- **The score to beat can be matched.** It comes from a telling with nothing of hers and no shut eyes,
+  which has nothing left in reach but what came back. Telling the same fragments in the same order gives
+  that telling. The search isn't exhaustive, so it can sometimes be beaten too.
 
 **Where the proofs stop.** They reach as far as the functions in breakfast.stet, and there they rest
 on Stet's experimental model of a page's state. The compiler checks that every handler makes its moves
-through `choose`, `accept` and `refuse`, and that nothing at the table begins a telling, except to
-take up the one that's kept. No claim stops a new function in breakfast.stet from assigning an earlier
-entry, as an Undo would. That's left to no_undo.tests, which presses every button on the page,
-whatever it's called, and a few likely keys. In a week it presses those at Tuesday's table and in the
-diary. It would miss an Undo by some other key or gesture.
+through `choose`, `accept`, `refuse` and `shut_eyes`, and that nothing at the table begins a telling,
+except to take up the one that's kept. No claim stops a new function in breakfast.stet from assigning
+an earlier entry, as an Undo would. That's left to no_undo.tests, which presses every button on the
+page, whatever it's called, and a few likely keys. In a week it presses those at Tuesday's table and in
+the diary. It would miss an Undo by some other key or gesture.
 No claim covers what a view draws, or which function a button calls and how many times.
 
 **Checked as each dream is made,** with a panic if it's false: its fragments all differ and have
@@ -216,14 +223,15 @@ fragments. The proofs rely on that.
 - Which gap she asks about, which worry she tries first, where she aims her paths, and that she
   brings a second fragment at all. So is the distance between two spots, which a claim shares with
   the code.
-- That single dreams play and score as they did before weeks, by a fingerprint of sixty tellings.
+- That single dreams play and score as they did before weeks and shut eyes, by a fingerprint of sixty
+  tellings, and that a telling and a week that were kept then still open.
 - Where each detail comes back, against a slow model of the ticket's words. That each morning is made
   from the right dream and the morning before, so that a heart's dash doesn't accumulate.
 - The week's total lost, its hearts and its list of her details, all that the diary lists, and that a
   new week hasn't been begun.
 - That a sentence leads on from the latest one that's linked to it.
-- That each press on the page makes one move, and the right one, and that the ending is offered only
-  once the telling is over.
+- That each press on the page makes one move, and the right one, that "Shut your eyes" is disabled
+  just when it can't be used, and that the ending is offered only once the telling is over.
 - That a reload, Back, a link and a second tab each find the right telling or week, and that play goes
   on when what's kept is nonsense or the storage is full.
 - Which presses count as a finger's, and that a tap's preview stays, and fits at 360 by 640.

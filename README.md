@@ -156,8 +156,8 @@ does, changes or drops people's tellings and weeks.
   fragment or her guess, to each fragment that's still there. It changes nothing else of the web, nor
   what's been told, the sentences left, her waiting guess or what was refused.
 - **You can shut your eyes once in a telling,** just when a sentence has been chosen and the telling
-  isn't over. No move gives the chance back or uses it up instead, what's kept can't hold it twice, and
-  each new telling has it.
+  isn't over. No other move uses up the chance or gives it back, and each new telling has it. A kept
+  telling that shuts its eyes twice isn't accepted.
 - **A fully faded fragment never returns.** A gap stays a gap or is filled with something of hers.
   Whatever has gone from the web, the dream's or hers, is never seen at any spot for the rest of that
   telling. Nothing is in the web twice.
@@ -169,8 +169,8 @@ does, changes or drops people's tellings and weeks.
   and a fragment of the dream is still fading within two spots of the gap with no link to it. Saying no
   refuses just the guess on offer, and no other move refuses anything.
 - **Accepting a guess opens paths that were never there.** Each is new, and ends at a fragment
-  that's still fading once you've agreed. At least one leaves the gap, and you can follow any that
-  does next, unless agreeing was your twelfth sentence. Any other leads on from her second fragment.
+  that's still fading once you've agreed. At least one starts at the gap, and the rest start there or
+  at her second fragment. You can follow any path from the gap at once, if there's coffee left.
 - **A second fragment that comes with a guess does arrive,** at an empty spot with a path from the
   gap. It comes from the same worry, and isn't the guess over again. Nothing else appears.
 - **Every detail is credited to the dream or to her.** A detail is a fragment that you told. It's
@@ -182,10 +182,12 @@ does, changes or drops people's tellings and weeks.
   that image there, replaced when you told something of hers there, and otherwise lost. What came
   back is none of those, and is hers on both sides. "Saved" counts the true sentences and "hers" the
   others, in a morning and over a week, and a morning's saved and lost add up to all that was dreamt.
-- **A night brings back just the details of hers that you told.** Each is in the next dream, with the
-  day that it came in, unless no image with its outline is left but the opening and the heart. Every
-  spot keeps its links, its outline and its dashes, with one more dash just if you saved the heart
-  itself. Which of several places a detail takes, and who gets the last one, are only tested.
+- **A night brings back just the details of hers that you told.** Each is in the next dream, unless no
+  image with its outline is left but the opening and the heart. One that had come back before keeps the
+  day that it came in. Every spot keeps its links, its outline and its dashes, with one more dash just
+  if you saved the heart itself. It's only tested that a week gives each night the right dream, telling
+  and day, so that a new detail is dated rightly and the heart's dash doesn't accumulate. Which place
+  each detail takes, and which gets the last one, are only tested too.
 - **She leaves what came back alone.** She never offers it, as a guess or a second fragment, nor
   guesses at its gap. A single dream has nothing of hers in it on waking.
 - **A closed morning never changes, and a morning's dream depends only on the week's number and the
@@ -197,20 +199,26 @@ does, changes or drops people's tellings and weeks.
   a first tap choose it.
 - **Replaying what's kept gives the very telling that was left,** with her waiting guess, what was
   refused and whether the comparison was open. Moves that the rules don't allow, or a comparison
-  before the end, give a fresh telling. A week comes back as it was left too. Every move is handed over to be kept, and a tab saves only
-  after it has looked for another tab's changes. Writing to the browser and reading back are only tested.
-- **The score to beat can be matched.** It comes from a telling with nothing of hers and no shut eyes,
-  which has nothing left in reach but what came back. Telling the same fragments in the same order gives
-  that telling. The search isn't exhaustive, so it can sometimes be beaten too.
+  before the end, give a fresh telling. Replaying a week gives the week that was left, too. The page
+  tries to keep the telling each time that you tell, agree, say no or shut your eyes. It's only tested
+  that it does so when you open the comparison, close a morning or start over.
+- **The score to beat can be matched,** by some order of fragments with nothing of hers and no shut
+  eyes. That order goes on until nothing is in reach but what came back. It's only tested that the score
+  is a good one, and it can sometimes be beaten.
 
-**Where the proofs stop.** They reach as far as the functions in breakfast.stet, and there they rest
-on Stet's experimental model of a page's state. The compiler checks that every handler makes its moves
-through `choose`, `accept`, `refuse` and `shut_eyes`, and that nothing at the table begins a telling,
-except to take up the one that's kept. No claim stops a new function in breakfast.stet from assigning
-an earlier entry, as an Undo would. That's left to no_undo.tests, which presses every button on the
-page, whatever it's called, and a few likely keys. In a week it presses those at Tuesday's table and in
-the diary. It would miss an Undo by some other key or gesture.
-No claim covers what a view draws, or which function a button calls and how many times.
+**Where the proofs stop.**
+
+- **At the browser's storage.** Writing to it, reading it back and noticing another tab's move are only
+  tested. If the browser fails to keep a move, a reload takes that move back, and what can't be read
+  starts afresh. Then a faded fragment can return, you can shut your eyes again, and a closed morning
+  can reopen.
+- **At the screen.** No claim covers what's drawn, or which move a button makes and how many times. It's
+  proved that the page makes moves only in the ways above, and that nothing at the table starts a
+  telling over. The proofs about the page rest on Stet's experimental model of one.
+- **At an Undo.** No claim stops someone from adding a button that puts back an earlier telling, or one
+  in the top bar that starts it over. That's left to no_undo.tests, which presses every button on the
+  page, whatever it's called, and a few likely keys. In a week it presses those at Tuesday's table and
+  in the diary. It would miss an Undo by some other key or gesture.
 
 **Checked as each dream is made,** with a panic if it's false: its fragments all differ and have
 at most seven dashes, its opening and its heart are dreamt images, and both ends of each link are
@@ -218,15 +226,15 @@ fragments. The proofs rely on that.
 
 **Only tested:**
 
-- That a dream is one connected web of eighteen images, whose heart can be reached without her help,
-  and that the ending lists them all.
+- That a single dream is one connected web of eighteen images, whose heart can be reached without her
+  help, and that the ending lists them all. Later in a week, the only way to the heart may be through
+  something of hers that came back.
 - Which gap she asks about, which worry she tries first, where she aims her paths, and that she
   brings a second fragment at all. So is the distance between two spots, which a claim shares with
   the code.
 - That single dreams play and score as they did before weeks and shut eyes, by a fingerprint of sixty
   tellings, and that a telling and a week that were kept then still open.
-- Where each detail comes back, against a slow model of the ticket's words. That each morning is made
-  from the right dream and the morning before, so that a heart's dash doesn't accumulate.
+- Where each detail comes back and with which day, against a slow model of the ticket's words.
 - The week's total lost, its hearts and its list of her details, all that the diary lists, and that a
   new week hasn't been begun.
 - That a sentence leads on from the latest one that's linked to it.

@@ -54,3 +54,47 @@ README.md allows each of these, and each was seen. The worst is first.
    her sheep, the fairy lights, which came back, the steep hill and the fountain. Under 8 saved it says
    "There's a way to save 8 without her help." Read literally, the ticket asks for "It's hard to get
    further without something of hers."
+
+## 2027-01-09, a second look, at 516d436
+
+Two small bugs were found, both in how the page looks on a phone, and none in the rules. The code is
+as the review above found it, so its bug and its questions are still open.
+
+**Tried,** on the built site in Chromium, where that review hadn't looked:
+
+- 31 random weeks by keyboard alone, against a model written from README.md, with the links read from
+  the canvas. It agreed on every dash, what was in reach, what came back and where, the heart's dash,
+  each credit and its day, and the week's totals and list.
+- Double presses on Yes, No and "Shut your eyes", and 87 that closed a dialog over something that could
+  be pressed. None made a second move. Also Enter held down, and Escape, Back and scrolling in the diary.
+- About 2,000 tap previews at each of 17 sizes, with tall phones, phones on their side and tablets.
+- 40 tellings at each of four sizes, for names that are covered and threads that cross a fragment. A
+  thread only ever grazed a rim.
+- Dark mode, forced colors, less motion, and 36 tellings in one tab, which left no drawing loops behind.
+
+### Bugs
+
+1. **On a phone, a fragment can be drawn over its neighbor's name.**
+   - Input: open `?dream=21` at 360 by 640.
+   - Right answer: the lit fragment at the top reads "greenhouse". The hints and her questions go by
+     these names, and there's no other text on the fragment.
+   - What it did: it reads "reenhouse", with the snowman over its first letter. Of dreams 1 to 40, five
+     open with 5 pixels or more of a name covered at that size, one at 390 by 750, and none at 1280 by
+     800. Her second fragment does it too: at 360 by 780, the telling of dream 15 below has "ocket watch".
+2. **"Start the week over" opens Monday scrolled to the bottom, on a phone on its side.**
+   - Input: at 667 by 375, finish week 44, scroll down to "Start the week over" and tap it.
+   - Right answer: Monday opens at the top, with its lit fragments in sight, as it does from a link.
+   - What it did: it opened 321 pixels down. It says "Choose a lit fragment", but all three, the opening
+     and the top bar are out of sight until you scroll up. At 844 by 390 it opens 200 pixels down.
+
+### For the owner to decide
+
+1. **A tap's preview can be off the screen on phones other than 360 by 640,** the one size that the
+   ticket and README.md promise. Should it always show? The marks on the web still do.
+   - On a taller phone it's rare, and was seen after the heart's long sentence. At 360 by 780, in dream
+     15, choose the owl, the pocket watch, the bridge, the elephant, her steering wheel and the
+     staircase, and tap the comet once. Only the top 5 pixels of "Tap again to say it…" show. It's the
+     same at 375 by 720, and the last line is cut at 390 by 844. At 360 by 640 it all shows.
+   - At 375 by 553, one preview in five is cut short.
+   - On its side, at 667 by 375 or 844 by 390, no preview's words show from the top of the page, so
+     nothing says to tap again. At 667 by 375 her question and its Yes and No are out of sight too.

@@ -7,7 +7,7 @@
 //        bat          owl ───                 candle                 island
 //         |                                      |                   /
 //       sailor ── bright door ── telephone    balloon ── bridge (the heart)
-import test_tabs { BrowserTab, css, open_tab }
+import test_tabs { BrowserTab, css, open_tab, role }
 import ./days { Day }
 import ./layout { Layout }
 import ./spots { Spot }
@@ -115,6 +115,9 @@ pub fn at_rest(tab: BrowserTab) -> Text {
   tab.hover(css("h1"))
   tab.screen().lines()[1..].join("\n")
 }
+
+// What a screen reader is alerted to.
+pub fn notice(tab: BrowserTab) -> Text { tab.texts(role(:alert)).join("") }
 
 pub fn day_shown(tab: BrowserTab) -> Text { tab.texts(css(".day")).join("") }
 

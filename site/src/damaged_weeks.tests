@@ -1,0 +1,97 @@
+// Coming back to a week of which some can't be read.
+import test_tabs { BrowserTab, css }
+import ./days { Day }
+import ./kept_weeks { key, open_with_kept, with_closed }
+import ./visits { day_shown, fragment, live_through, notice, open_week, tally_shown, tell_all }
+
+with test_tabs
+
+pub const unread = "Some of this week couldn’t be read, so this morning starts afresh."
+
+fn starts_afresh(tab: BrowserTab, day: Str) -> Bool {
+  day_shown(tab) == day and tab.is_visible("11 sentences left") and notice(tab) == unread
+}
+
+// The tally of each morning that the diary has closed.
+fn reread(tab: BrowserTab) -> List<Text> {
+  tab.click("Diary")
+  shown = tab.texts(css(".closed button")).map(day => {
+    tab.click("Reread Week 7, {day}")
+    tally = tally_shown(tab)
+    tab.click("Back to the diary")
+    tally
+  })
+
+  tab.click("Close the diary")
+  shown
+}
+
+const tallies: List<Text> = [
+  "9 saved, 9 lost, 2 hers",
+  "10 saved, 6 lost, 1 hers",
+  "9 saved, 8 lost, 1 hers",
+  "5 saved, 12 lost, 1 hers",
+]
+
+test "a move that the page doesn't know costs Friday alone, and it says so until the next move" {
+  set_time_limit(3m)
+  tab = open_week()
+  live_through(tab, Day.all[..4])
+  tell_all(tab, ["snowman"])
+  sound = tab.stored(:local, key) else panic("the week is kept")
+  damaged = sound.replace(`],"is_comparing"`, `,"hum"],"is_comparing"`)
+  tab.store(:local, key, damaged, is_heard: false)
+  tab.reload()
+  expect starts_afresh(tab, "Friday")
+  expect reread(tab) == tallies and tab.stored(:local, key) == damaged
+
+  tell_all(tab, ["snowman"])
+  expect notice(tab) == "" and tab.stored(:local, key) == sound
+  tab.reload()
+  expect day_shown(tab) == "Friday" and tab.is_visible("10 sentences left") and notice(tab) == ""
+}
+
+test "a morning that the rules don't allow starts afresh, and the later ones go" {
+  set_time_limit(2m)
+  tab = open_with_kept(
+    with_closed(4).replace(`[{"tell":3},`, `[{"tell":3},"shut_eyes","shut_eyes",`)
+  )
+
+  expect starts_afresh(tab, "Wednesday") and tab.has_text(css(".spoken"), "island")
+  expect reread(tab) == tallies[..2]
+}
+
+test "nonsense opens on Monday and says so, but a week that was never begun says nothing" {
+  tab = open_with_kept(each("nonsense", ""))
+  expect starts_afresh(tab, "Monday") and tab.has_text(css(".spoken"), "an orange")
+  tab.visit("/?week=8")
+  expect day_shown(tab) == "Monday" and notice(tab) == ""
+}
+
+test "a press that makes no move, or leaving and coming back, overwrites nothing" {
+  set_time_limit(2m)
+  damaged = with_closed(2).replace(`"moves":[]`, `"moves":["hum"]`)
+  tab = open_with_kept(damaged)
+  tell_all(tab, ["island", "bridge"])
+  tab.tap(fragment("owl"))
+  expect starts_afresh(tab, "Wednesday")
+  tab.click("New dream")
+  expect notice(tab) == ""
+  tab.back()
+  expect starts_afresh(tab, "Wednesday") and tab.stored(:local, key) == damaged
+}
+
+test "an open tab says so when another damages the week, until that one moves" {
+  set_time_limit(2m)
+  tab = open_with_kept(with_closed(2))
+  expect notice(tab) == ""
+  tab.store(:local, key, with_closed(2).replace(`"moves":[]`, `"moves":["hum"]`))
+  expect starts_afresh(tab, "Wednesday")
+  tell_all(open_week(), ["owl"])
+  expect tab.is_visible("10 sentences left") and notice(tab) == ""
+}
+
+test "damage after Friday's closing costs nothing, so no morning is said to start afresh" {
+  tab = open_with_kept(with_closed(5).replace(`"moves":[]`, `"moves":["hum"]`))
+  expect tab.is_visible("That was week 7.") and notice(tab) == ""
+}

@@ -127,6 +127,16 @@ pub fn from_text(title: Title, text: Str?) -> Entry {
     }
   }
 
+  // A morning that was closed by the rules stays, whatever moves are kept after it.
+  claim every sound: Week {
+    if title == :week(sound.number)
+        and text is some(written)
+        and json.try_decode<WeekProgress>(written) is some(progress)
+        and progress.closed.starts_with(sound.moves()) {
+      result.week is some(week) and week.closed.starts_with(sound.closed)
+    }
+  }
+
   kept = text else return Entry(title)
   match title {
     :week(number) => {

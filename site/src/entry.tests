@@ -1,4 +1,4 @@
-import ./samples { told_to_the_end }
+import ./samples { lived_week, told_to_the_end }
 
 // `finish` tells the rest of a morning that hasn't been begun, and opens its comparison.
 type Step = move(Move) | finish([u8; 3]) | compare | tell_again | close_morning
@@ -73,5 +73,48 @@ test "a week starts afresh if any of it is nonsense, or isn't allowed" {
 
   for text in wrong.map(it => json.encode(it)) + ["nonsense", json.encode(no_progress)] {
     expect from_text(:week(7), text) == Entry(:week(7))
+  }
+}
+
+type Damage = cut_short | drop(length: u8) | insert(Text) | insert_piece(choice: u8)
+
+const pieces: List<Text> = [
+  `"hum",`,
+  `{"hum":[1]},`,
+  `"shut_eyes",`,
+  "[",
+  "]",
+  "[],",
+  "]]",
+  "}",
+  `"`,
+]
+
+fn damaged(text: Str, at: Int, damage: Damage) -> Text {
+  rest = match damage {
+    :cut_short => ""
+    :drop(length) => Text(text[min(at + length, text.size)..])
+    :insert(junk) => junk + text[at..]
+    :insert_piece(choice) => pieces[Int(choice) % pieces.size] + text[at..]
+  }
+
+  text[..at] + rest
+}
+
+test "no damage to a week's text costs a morning that was written before it" (
+  number: WeekNumber,
+  choices: [[u8; 7]; 5],
+  place: u16,
+  damage: Damage,
+) {
+  week = lived_week(number, choices[..1 + Int(place) % day_count])
+  text = json.encode(WeekProgress { closed: week.moves(), today: no_progress })
+  for count in 1..=week.closed.size {
+    so_far = json.encode(WeekProgress { closed: week.moves()[..count], today: no_progress })
+    end = so_far.cut_text(`],"today"`).0.size
+    for at in [end, end + 1, end + 2, end + Int(place) % (text.size - end)] {
+      opened = from_text(:week(number), damaged(text, at, damage))
+      expect (opened.week?.closed else []).starts_with(week.closed[..count])
+    }
   }
 }

@@ -119,7 +119,8 @@ These must always hold:
 "Diary" lists every week and then every single dream that has a kept telling, by number. Each shows
 how far it has got, or its tally if it's finished, and opens as it was left. A week's closed mornings
 can be reread there as their comparisons, but not changed. A dream is finished once nothing more can
-be told, and a week once Friday is closed. What has been started over, or can't be read, isn't listed.
+be told, and a week once Friday is closed. What has been started over, or of which nothing can be
+read, isn't listed.
 
 ## What's kept
 
@@ -131,9 +132,19 @@ be told, and a week once Friday is closed. What has been started over, or can't 
   reloaded. After that the dream is as the browser last kept it, which may be at its opening.
 - A press in a tab that has missed another tab's move only brings it up to date. If two tabs move
   within a few milliseconds, both end up with the later move.
-- A week is kept by the same rules, as a whole. So if any of it can't be read it starts on Monday, and a
-  morning that's closed while the storage is full stays closed only as long as that page's telling
-  lasts. Weeks and single dreams never affect each other.
+- A week is kept by the same rules, as a whole. So a morning that's closed while the storage is full
+  stays closed only as long as that page's telling lasts. Weeks and single dreams never affect each other.
+- **A damaged week keeps its closed mornings before the first that can't be read,** or that the rules
+  don't allow. That morning starts afresh, and any later ones go. Until the next move, the page says
+  "Some of this week couldn't be read, so this morning starts afresh." Nothing is overwritten until then,
+  whether by opening the week or the diary, or by a press that makes no move. If all five closed mornings
+  are sound, the week is finished and nothing is said, since no morning starts afresh.
+- **A tab that's still running an earlier version can't be mended.** If it meets a move that it doesn't
+  know, it opens the week on Monday without a word, and its next press overwrites the week. Reload old tabs.
+
+These must always hold:
+
+- Damage to one morning never costs you a morning that you closed before it.
 
 It's the moves that are kept, in local storage under a key such as `telling-7` or `telling-week-7`, and
 coming back replays them. So a change to how dreams are woven, to how she guesses or to what a night

@@ -29,7 +29,28 @@
   padding: 0.6rem 1.5rem 0;
 }
 
-h1 { margin: 0 auto 0 0; font-size: 1.5rem; font-style: italic; font-weight: 500 }
+.page > header button { flex: none }
+h1 { flex: none; margin: 0 auto 0 0; font-size: 1.5rem; font-style: italic; font-weight: 500 }
+
+/* A notice goes in the top bar, where it covers nothing and moves nothing, and the bar then stays in
+   sight. If there isn't room for both, it takes the title's place. */
+.notice { margin: 0 }
+.page > .troubled { position: sticky; top: 0; z-index: 1; background: var(--wall) }
+:root:has(.troubled) { scroll-padding-top: 3rem }
+
+.troubled .notice {
+  margin-right: auto;
+  padding: 0.1rem 0.4rem;
+  border-left: 4px solid #b9770e;
+  border-radius: 3px;
+  background: var(--paper);
+  font-size: clamp(0.72rem, 1.9vw, 0.9rem);
+  line-height: 1.1;
+}
+
+@media (max-width: 72rem) {
+  .troubled h1 { position: absolute; opacity: 0; pointer-events: none }
+}
 
 canvas { display: block }
 

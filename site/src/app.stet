@@ -53,8 +53,9 @@ view TopBar() {
   var is_helping = false
   var is_diary_open = false
 
-  <header>
+  <header class.troubled={breakfast.trouble is not none}>
     <h1>"Before the Coffee Cools"</h1>
+    <p class="notice" role="alert">{breakfast.trouble?.message else ""}</p>
     <button class="ghost" aria-label="How to play" on.click={@is_helping = true}>
       <Icon name={icons.circle_question_mark}/><span class="wide-only">"How to play"</span>
     </button>

@@ -13,6 +13,7 @@ import ./week { WeekNumber }
 const dream_count = 99_999
 
 var entry = shelf.recall(title_in_address() else :dream(random_number()))
+pub var trouble = shelf.trouble_with(@entry)
 pub live title = @entry.title()
 pub live day = @entry.day()
 pub live finished_week = @entry.finished_week()
@@ -45,7 +46,10 @@ pub fn look_away_from(spot: Spot) {
   if @pointed == spot { @pointed = none }
 }
 
-fn keep() { shelf.keep(@entry) }
+fn keep() {
+  shelf.keep(@entry)
+  @trouble = shelf.trouble_with(@entry)
+}
 
 live other_tabs = storage.watch(shelf.key_prefix, on.outside_change: _ = catch_up())
 
@@ -64,6 +68,7 @@ pub fn catch_up() -> Bool {
 
   shelf.forget_what_was_overtaken()
   kept = shelf.recall(@title)
+  @trouble = shelf.trouble_with(kept)
   if kept == @entry { return false }
   take_up(kept)
   true
@@ -154,6 +159,7 @@ pub fn start_week_over() {
 
 fn take_up(take other: Entry) {
   @entry = other
+  @trouble = shelf.trouble_with(@entry)
   look_away()
 }
 

@@ -111,7 +111,8 @@ fn progress_of(week: Week, morning: Sitting) -> WeekProgress {
   WeekProgress { closed: week.moves(), today }
 }
 
-// It starts afresh unless the text can be read, and the rules allow all of it.
+// A dream starts afresh unless the text can be read, and the rules allow all of it. A week does so
+// from its first morning of which that isn't true.
 pub fn from_text(title: Title, text: Str?) -> Entry {
   claim result.title() == title
 
@@ -140,8 +141,9 @@ pub fn from_text(title: Title, text: Str?) -> Entry {
   kept = text else return Entry(title)
   match title {
     :week(number) => {
-      progress = json.try_decode<WeekProgress>(kept) else return Entry(title)
-      resume_week(number, progress) else Entry(title)
+      progress = json.try_decode<WeekProgress>(kept)
+        else WeekProgress { closed: readable_mornings(kept), today: no_progress }
+      resume_week(number, progress)
     }
     :dream(number) => {
       progress = json.try_decode<Progress>(kept) else return Entry(title)
@@ -150,12 +152,24 @@ pub fn from_text(title: Title, text: Str?) -> Entry {
   }
 }
 
-fn resume_week(number: WeekNumber, progress: WeekProgress) -> Entry? {
-  claim if result is some(entry) {
-    entry.week is some(week)
-      and week.number == number
-      and progress_of(week, entry.sitting) == progress
+// The closed mornings before the first that can't be read. The text needn't be JSON after them, so
+// each is cut off at its bracket, which no move has.
+fn readable_mornings(text: Str) -> List<List<Move>> {
+  listed = text.cut_text(`"closed"`).1?.cut('[').1 else return []
+  var mornings = List<List<Move>>()
+  for piece in listed.split(']') {
+    moves = piece.trim().strip_prefix(",") else piece
+    mornings.push(json.try_decode<List<Move>>("{moves}]") else break)
   }
+
+  mornings
+}
+
+fn resume_week(number: WeekNumber, progress: WeekProgress) -> Entry {
+  claim result.week == relive(number, progress.closed)
+  claim progress_of(relive(number, progress.closed), result.sitting) == progress
+    or result.finished_week() is not none
+    or result.sitting.progress == no_progress
 
   claim every left: Entry {
     if left.week is some(week)
@@ -165,12 +179,14 @@ fn resume_week(number: WeekNumber, progress: WeekProgress) -> Entry? {
     }
   }
 
-  week = try relive(number, progress.closed)
-  if week.is_over() {
-    if progress.today != no_progress { return none }
-    return Entry { week, sitting: week.closed[day_count - 1] }
-  }
+  week = relive(number, progress.closed)
+  if week.is_over() { return Entry { week, sitting: week.closed[day_count - 1] } }
+  today = if week.closed.size == progress.closed.size { progress.today } else { no_progress }
+  Entry { week, sitting: resume(week.todays_dream(), today) }
+}
 
-  morning = resume(week.todays_dream(), progress.today)
-  if morning.progress == progress.today { Entry { week, sitting: morning } } else { none }
+// Whether this morning starts afresh because some of the text that it came from was left out.
+pub fn Entry.has_dropped_some_of(self, text: Str) -> Bool {
+  week = @week else return false
+  not week.is_over() and json.try_decode<WeekProgress>(text) != progress_of(week, @sitting)
 }

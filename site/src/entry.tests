@@ -41,6 +41,7 @@ test "whatever is done, it comes back as it was left, and no closed morning chan
     before = entry
     take_step(edit entry, step)
     expect entry.title() == title and from_text(title, entry.to_text()) == entry
+    expect entry.to_text() is not some(text) or not entry.has_dropped_some_of(text)
     expect (entry.week?.closed else []).starts_with(before.week?.closed else [])
     if step != :close_morning {
       expect entry.sitting.conversation.telling.dream == before.sitting.conversation.telling.dream
@@ -62,17 +63,23 @@ test "nothing changes a week that's over" (steps: [Step; 4]) {
   expect entry == over and entry.day() is none and from_text(:week(7), entry.to_text()) == over
 }
 
-test "a week starts afresh if any of it is nonsense, or isn't allowed" {
+test "a week starts afresh from the first morning that's nonsense, or isn't allowed" {
   (two, five) = (week_7_after(2).week?.moves() else [], week_7_after(5).week?.moves() else [])
+  third_begun = Progress { moves: five[2][..1], is_comparing: false }
   wrong = [
-    WeekProgress { closed: two, today: Progress { moves: [:accept], is_comparing: false } },
-    WeekProgress { closed: two, today: Progress { moves: [], is_comparing: true } },
-    WeekProgress { closed: two.reversed(), today: no_progress },
-    WeekProgress { closed: five, today: Progress { moves: five[4], is_comparing: true } },
+    (WeekProgress { closed: two, today: Progress { moves: [:accept], is_comparing: false } }, 2),
+    (WeekProgress { closed: two, today: Progress { moves: [], is_comparing: true } }, 2),
+    (WeekProgress { closed: two.reversed(), today: no_progress }, 0),
+    (WeekProgress { closed: two + [[]], today: third_begun }, 2),
+    (WeekProgress { closed: five, today: Progress { moves: five[4], is_comparing: true } }, 5),
   ]
 
-  for text in wrong.map(it => json.encode(it)) + ["nonsense", json.encode(no_progress)] {
-    expect from_text(:week(7), text) == Entry(:week(7))
+  // A newer version might lay its text out in another way, too.
+  newer = json.pretty(json.encode(wrong[0].0)).replace("false", "0")
+  texts = wrong.map(((progress, count)) => (json.encode(progress), count))
+  for (text, count) in texts + [("nonsense", 0), (json.encode(no_progress), 0), (newer, 2)] {
+    opened = from_text(:week(7), text)
+    expect opened == week_7_after(count) and opened.has_dropped_some_of(text) == (count < 5)
   }
 }
 

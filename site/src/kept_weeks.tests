@@ -51,7 +51,7 @@ test "a week that an earlier visit kept still opens" {
   expect is_tuesday_morning(open_with_kept(at_tuesday))
 }
 
-test "nonsense, or a week that the rules don't allow, starts on Monday" {
+test "nonsense, or a Monday that the rules don't allow, starts on Monday" {
   set_time_limit(2m)
   tab = open_with_kept(
     each("nonsense", at_tuesday[..40], at_tuesday.replace(`"accept"`, `"refuse"`))

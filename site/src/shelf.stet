@@ -29,12 +29,14 @@ fn title_for(key: Str) -> Title? {
 
 pub fn keep(entry: Entry) {
   title = entry.title()
+  _ = @unkept.swap_remove(title)
+
+  // A press that made no move leaves the text alone, with any part of it that couldn't be read.
+  if recall(title) == entry { return }
 
   // Starting over removes the key, which works even when the storage is full.
   text = entry.to_text()
-  if Storage.set(:local, key_for(title), text) {
-    _ = @unkept.swap_remove(title)
-  } else {
+  if not Storage.set(:local, key_for(title), text) {
     @unkept[title] = Unkept { text, stored: Storage.get(:local, key_for(title)) }
   }
 }
@@ -46,6 +48,17 @@ pub fn recall(title: Title) -> Entry {
   }
 
   from_text(title, stored)
+}
+
+pub table Trouble | message: Str {
+  unread | "Some of this week couldn’t be read, so this morning starts afresh."
+}
+
+// What the teller should know about an entry that has just been recalled or kept.
+pub fn trouble_with(entry: Entry) -> Trouble? {
+  if @unkept.has(entry.title()) { return none }
+  stored = try Storage.get(:local, key_for(entry.title()))
+  if entry.has_dropped_some_of(stored) { :unread } else { none }
 }
 
 // Everything that has a key or is being held, even if it turns out to be unreadable.

@@ -7,6 +7,8 @@ import ./telling { carries_on }
 
 pub type Move = tell(Spot) | accept | refuse | shut_eyes
 
+pub Move is Json
+
 // All that has to be kept of a telling. The rest follows from the dream and the rules.
 pub data Progress { moves: List<Move>, is_comparing: Bool }
 

@@ -59,23 +59,27 @@ pub fn Week.close(edit self, morning: Sitting) -> Bool {
   true
 }
 
-// The week that these mornings' moves lead to, or none if the rules don't allow them.
-pub fn relive(number: WeekNumber, mornings: [List<Move>]) -> Week? {
-  claim if result is some(week) { week.number == number and week.moves() == mornings }
-  claim every left: Week {
-    if left.number == number and left.moves() == mornings { result == left }
+// The week that these mornings' moves lead to, up to the first that the rules don't allow.
+pub fn relive(number: WeekNumber, mornings: [List<Move>]) -> Week {
+  claim result.number == number and mornings.starts_with(result.moves())
+  claim every sound: Week {
+    if sound.number == number and mornings.starts_with(sound.moves()) {
+      result.closed.starts_with(sound.closed)
+    }
   }
 
   var week = Week(number)
   for at, moves in mornings {
     invariant week.number == number and week.moves() == mornings[..at]
-    invariant every left: Week {
-      if left.number == number and left.moves() == mornings { week.closed == left.closed[..at] }
+    invariant every sound: Week {
+      if sound.number == number and mornings.starts_with(sound.moves()) {
+        every i in 0..min(at, sound.closed.size) { week.closed[i] == sound.closed[i] }
+      }
     }
 
-    if week.is_over() { return none }
+    if week.is_over() { return week }
     morning = resume(week.todays_dream(), Progress { moves, is_comparing: true })
-    if not week.close(morning) { return none }
+    if not week.close(morning) { return week }
   }
 
   week

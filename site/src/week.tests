@@ -27,12 +27,12 @@ test "the last week that there is has a Friday" {
   expect WeekNumber.of(Int.max_value() - 3) is none
 }
 
-test "a week can't be relived with a morning that's unfinished, illegal or a sixth" {
+test "a week is relived up to a morning that's unfinished, illegal or a sixth" {
   moves = lived_week(7, [[1; 7]; 5]).moves()
-  expect relive(7, moves[..2]) is not none
-  expect relive(7, [moves[0], moves[1][..2].list()]) is none
-  expect relive(7, [moves[0], moves[0]]) is none and relive(7, [[]]) is none
-  expect relive(7, moves + [moves[4]]) is none
+  expect relive(7, moves[..2]).moves() == moves[..2]
+  expect relive(7, [moves[0], moves[1][..2].list(), moves[1]]).moves() == moves[..1]
+  expect relive(7, [moves[0], moves[0]]).moves() == moves[..1] and relive(7, [[]]) == Week(7)
+  expect relive(7, moves + [moves[4]]).moves() == moves
 }
 
 test "a saved heart's dash doesn't accumulate" (number: WeekNumber, choices: [[u8; 7]; 5]) {

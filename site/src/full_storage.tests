@@ -1,0 +1,61 @@
+// The warning that a reload would lose moves.
+import test_tabs { css }
+import ./damaged_weeks { unread }
+import ./kept_weeks { key, open_with_kept, with_closed }
+import ./visits { day_shown, notice, open_dream, open_week, tell_all, tell_morning }
+
+with test_tabs
+
+pub const unkept = "Your latest moves couldn’t be kept. A reload will lose them."
+
+test "the warning shows while a week is ahead of what's kept, and goes once it's kept" {
+  tab = open_week()
+  tell_all(tab, ["owl"])
+  tab.set_storage_full(true)
+  tell_all(tab, ["elephant"])
+  expect notice(tab) == unkept and tab.is_visible("9 sentences left")
+  tab.set_storage_full(false)
+  tell_all(tab, ["tortoise"])
+  expect notice(tab) == ""
+  tab.reload()
+  expect tab.is_visible("8 sentences left") and tab.has_text(css(".bubble"), "a car horn?")
+}
+
+test "the warning belongs to the telling that's on screen" {
+  tab = open_dream(6)
+  tell_all(tab, ["orange"])
+  tab.set_storage_full(true)
+
+  // The orange has been told, so pressing it again is no move.
+  tell_all(tab, ["orange"])
+  expect notice(tab) == ""
+  tab.click("Shut your eyes")
+  expect notice(tab) == unkept
+  tab.click("New dream")
+  expect notice(tab) == ""
+  tab.back()
+  expect notice(tab) == unkept and tab.is_disabled("Shut your eyes")
+}
+
+test "the comparison and the finished week have the warning too" {
+  set_time_limit(2m)
+  tab = open_with_kept(with_closed(4))
+  is_full_early = each(true, false)
+  tab.set_storage_full(is_full_early)
+  tell_morning(tab, :friday)
+  expect notice(tab) == if is_full_early { unkept } else { "" }
+  tab.set_storage_full(true)
+  tab.click("Go back to sleep")
+  expect tab.is_visible("That was week 7.") and notice(tab) == unkept
+  tab.click("Start the week over")
+  expect notice(tab) == "" and tab.stored(:local, key) is none
+}
+
+test "a move that can't be kept in a damaged week swaps one message for the other" {
+  tab = open_with_kept(with_closed(2).replace(`"moves":[]`, `"moves":["hum"]`))
+  tab.set_storage_full(true)
+  tell_all(tab, ["owl"])
+  expect notice(tab) == unkept
+  tab.reload()
+  expect day_shown(tab) == "Wednesday" and notice(tab) == unread
+}

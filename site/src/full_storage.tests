@@ -1,5 +1,6 @@
 // The warning that a reload would lose moves.
-import test_tabs { css }
+import random
+import test_tabs { BrowserTab, css, open_tab }
 import ./damaged_weeks { unread }
 import ./kept_weeks { key, open_with_kept, with_closed }
 import ./visits { day_shown, notice, open_dream, open_week, tell_all, tell_morning }
@@ -58,4 +59,38 @@ test "a move that can't be kept in a damaged week swaps one message for the othe
   expect notice(tab) == unkept
   tab.reload()
   expect day_shown(tab) == "Wednesday" and notice(tab) == unread
+}
+
+// Those that lead on come first.
+const controls: List<Text> = [
+  ".in-reach:not(.in-reach ~ *)",
+  ".answers .primary",
+  ".again .primary",
+  ".agree + button",
+  ".shut-eyes:enabled",
+  ".fragment:not(.fragment ~ *)",
+  ":is(.again, .review footer) button:first-of-type",
+]
+
+fn state_shown(tab: BrowserTab) -> (List<Text>, Int) {
+  (tab.texts(css(".spoken, .bubble p, .coffee, .day, .when, h2")), tab.count(css(":disabled")))
+}
+
+// This presses whatever the page offers, while the storage fills and empties.
+test "after any press, the page warns just if a reload would show something else" {
+  set_time_limit(4m)
+  seed = each(0..3)
+  var rng = random.new(seed)
+  tab = if seed == 0 { open_dream() } else { open_with_kept(with_closed(2 + seed)) }
+  reloaded = open_tab(tab.address())
+  reloaded.set_frame_rate(1)
+  for _ in 0..30 {
+    tab.set_storage_full(rng.chance(0.6))
+    offered = controls.map(it => css(it)).filter(it => tab.count(it) == 1)
+    tab.click(offered[if rng.chance(0.6) { 0 } else { rng.below(offered.size) }])
+
+    // A single dream's going back to sleep opens another.
+    reloaded.visit(tab.address())
+    expect notice(tab) == if state_shown(tab) == state_shown(reloaded) { "" } else { unkept }
+  }
 }

@@ -130,6 +130,10 @@ read, isn't listed.
 - If what's kept can't be read, or isn't a telling that the rules allow, that dream starts afresh.
 - If the browser won't keep anything, play goes on, and the telling lasts until the page is closed or
   reloaded. After that the dream is as the browser last kept it, which may be at its opening.
+- **While the telling or week on screen is ahead of what's kept,** the page says "Your latest moves
+  couldn't be kept. A reload will lose them." That goes for the comparison and the finished week too.
+  Each move tries again, and the warning goes once one is kept. It speaks only of what's on screen, so it
+  goes when you open another dream, and shows again when you come back.
 - A press in a tab that has missed another tab's move only brings it up to date. If two tabs move
   within a few milliseconds, both end up with the later move.
 - A week is kept by the same rules, as a whole. So a morning that's closed while the storage is full
@@ -142,9 +146,13 @@ read, isn't listed.
 - **A tab that's still running an earlier version can't be mended.** If it meets a move that it doesn't
   know, it opens the week on Monday without a word, and its next press overwrites the week. Reload old tabs.
 
+Both messages are alerts for a screen reader. They go in the top bar, which then stays in sight, and they
+take the title's place if there isn't room for both.
+
 These must always hold:
 
 - Damage to one morning never costs you a morning that you closed before it.
+- The page tells you whenever a reload would lose moves of the telling or week on screen.
 
 It's the moves that are kept, in local storage under a key such as `telling-7` or `telling-week-7`, and
 coming back replays them. So a change to how dreams are woven, to how she guesses or to what a night

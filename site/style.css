@@ -39,7 +39,7 @@ h1 { flex: none; margin: 0 auto 0 0; font-size: 1.5rem; font-style: italic; font
 :root:has(.troubled) { scroll-padding-top: 3rem }
 
 .troubled .notice {
-  margin-right: auto;
+  margin: -0.3rem auto 0 0;
   padding: 0.1rem 0.4rem;
   border-left: 4px solid #b9770e;
   border-radius: 3px;
@@ -303,6 +303,7 @@ button:where(:not(.primary, .ghost, .agree, .fragment)):hover { background: whit
   .page > header { gap: 0; height: var(--bar-height); padding: 0 0.3rem 0 0.8rem }
   .page > header button { padding-inline: 0.5rem }
   h1 { font-size: min(1.2rem, 5vw); white-space: nowrap }
+  .troubled .notice { margin-top: 0 }
 
   .kitchen {
     --seat: 7.5rem;

@@ -51,12 +51,13 @@ pub fn recall(title: Title) -> Entry {
 }
 
 pub table Trouble | message: Str {
-  unread | "Some of this week couldn’t be read, so this morning starts afresh."
+  unread          | "Some of this week couldn’t be read, so this morning starts afresh."
+  unkept          | "Your latest moves couldn’t be kept. A reload will lose them."
 }
 
 // What the teller should know about an entry that has just been recalled or kept.
 pub fn trouble_with(entry: Entry) -> Trouble? {
-  if @unkept.has(entry.title()) { return none }
+  if @unkept.has(entry.title()) { return :unkept }
   stored = try Storage.get(:local, key_for(entry.title()))
   if entry.has_dropped_some_of(stored) { :unread } else { none }
 }

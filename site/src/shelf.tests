@@ -1,6 +1,9 @@
 // Leaving a dream and coming back to it.
 import test_tabs { BrowserTab, css, open_blank_tab, wait }
-import ./visits { color_at_spot, fragment, open_dream, state_of, tell_all, tell_with_her_help }
+import ./full_storage
+import ./visits {
+  color_at_spot, fragment, notice, open_dream, state_of, tell_all, tell_with_her_help,
+}
 
 with test_tabs
 
@@ -119,7 +122,7 @@ test "with the storage full, a telling still goes on to its comparison, and can 
   tell_with_her_help(tab)
   tab.click("New dream")
   tab.back()
-  expect tally(tab) == ["9 saved", "9 lost", "2 hers"] and tab.count(css("[role=alert] *")) == 0
+  expect tally(tab) == ["9 saved", "9 lost", "2 hers"] and notice(tab) == full_storage.unkept
   tab.click("Tell it again")
   expect tab.is_visible("11 sentences left")
   tab.reload()

@@ -119,6 +119,15 @@ pub fn at_rest(tab: BrowserTab) -> Text {
 // What a screen reader is alerted to.
 pub fn notice(tab: BrowserTab) -> Text { tab.texts(role(:alert)).join("") }
 
+// Whether all of each match is inside the window, as it's scrolled now.
+pub fn is_in_sight(tab: BrowserTab, target: Str, width: Int, height: Int) -> Bool {
+  boxes = tab.bounding_boxes(target)
+  not boxes.is_empty() and boxes.all(box => {
+    box.x >= 0.0 and box.x + box.width <= F64(width)
+      and box.y >= 0.0 and box.y + box.height <= F64(height)
+  })
+}
+
 pub fn day_shown(tab: BrowserTab) -> Text { tab.texts(css(".day")).join("") }
 
 // Tells a morning of week 7 as the ticket's cases do, and opens its comparison.

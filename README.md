@@ -35,6 +35,7 @@ one has only been tried in Chromium.
   waiting.
 - The address names the dream, as in `?dream=7`, so a friend can tell the same one. It carries
   nothing of your telling, and an address that names no dream draws one.
+- Every screen and dialog opens at its top. The browser's Back still returns to where you had scrolled.
 
 Three more rules:
 

@@ -258,7 +258,7 @@ button:where(:not(.primary, .ghost, .agree, .fragment)):hover { background: whit
 .agree:hover { background: #9c3324 }
 
 .help, .diary { width: 36rem; background: var(--paper); color: var(--ink) }
-.help h2, .diary h2 { margin-top: 0; font-style: italic; font-weight: 500 }
+.help h2, .diary h2 { margin-top: 0; font-style: italic; font-weight: 500; outline: none }
 .help ul { display: grid; gap: 0.7rem; padding: 0; list-style: none; line-height: 1.35 }
 
 .diary ul { margin: 0 0 1rem; padding: 0; list-style: none }

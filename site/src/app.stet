@@ -36,6 +36,13 @@ claim never uses Storage.set except [shelf.keep]
 claim never uses Week.new except [shelf.recall, breakfast.start_week_over]
 
 view Page() {
+  // These are all that choose the screen. Closing Friday changes the day to none.
+  task open_at_top {
+    restart on breakfast.title, breakfast.day, breakfast.is_comparing
+
+    Window.scroll("html", 0, 0)
+  }
+
   <div class="page light">
     <TopBar/>
     if breakfast.finished_week is some(week) {

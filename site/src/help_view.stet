@@ -3,7 +3,8 @@ import widgets/dialog
 
 pub view Help(on.close) {
   <dialog.Dialog class="help" aria-label="How to play" on.close={on.close()}>
-    <h2>"How to tell a dream"</h2>
+    // Otherwise the focus would start at the button, and scroll to it.
+    <h2 tabindex="-1" autofocus>"How to tell a dream"</h2>
     <ul>
       <li>
         <strong>"Say one thing at a time. "</strong>

@@ -57,8 +57,8 @@ test "every screen and dialog opens at its top, however far the last one was scr
     expect_to_be_at_top(tab)
   }
 
-  for press in ["New dream", "back", "Start the week over", "Start a week", "back"] {
-    if press == "back" { tab.back() } else { tab.click(press) }
+  for press in ["Start the week over", "New dream", "Start a week"] {
+    tab.click(press)
     expect_to_be_at_top(tab)
   }
 }

@@ -206,3 +206,32 @@ test "shutting your eyes draws the dashes that come back, and leaves her guess w
   wait(2s)
   expect [ring(tab, 20), ring(tab, 15)] == ["###....", "#######"]
 }
+
+// A name is centered under its fragment, so it's whole if its ink runs as far left as right.
+fn is_name_whole(tab: BrowserTab, spot: Spot) -> Bool {
+  layout = layout_in(tab)
+  foot = layout.centers[spot] + vec2(0.0, layout.radius)
+  reaches = [-1.0, 1.0].map(side => {
+    var inked = 0, x = 0
+    while x < inked + 7 {
+      x += 1
+      if [6.0, 8.0, 10.0].any(y => color_at(tab, foot + vec2(side * F64(x), y)).g > 100) {
+        inked = x
+      }
+    }
+
+    inked
+  })
+
+  reaches[0] >= 20 and (reaches[0] - reaches[1]).abs() <= 2
+}
+
+// The greenhouse is at 1, the snowman at 4 and the telephone at 12.
+test "on a phone, names read whole, and their neighbors' dashes can be counted" {
+  set_time_limit(2m)
+  tab = open_dream(21)
+  tab.resize(360, 640)
+  wait(2s)
+  expect is_name_whole(tab, 1) and is_name_whole(tab, 12)
+  expect ring(tab, 4) == "###...."
+}

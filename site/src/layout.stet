@@ -14,8 +14,8 @@ pub fn share_of(dream_number: Int, spot: Spot) -> (F64, F64) {
   (along, across)
 }
 
-// `radius` is a fragment's.
-pub data Layout { centers: List<Point>, radius: F64 }
+// `radius` is a fragment's, and `name_box` is the size of the room for the name under it.
+pub data Layout { centers: List<Point>, radius: F64, font_size: F64, name_box: Point }
 
 // In a tall box the web runs downward. style.css turns the fragments' buttons by the same rule.
 pub fn Layout.new(dream_number: Int, width: F64, height: F64) -> Layout {
@@ -28,5 +28,11 @@ pub fn Layout.new(dream_number: Int, width: F64, height: F64) -> Layout {
     }
   })
 
-  Layout { centers, radius: min(0.048 * max(width, height), 0.07 * min(width, height)) }
+  radius = min(0.048 * max(width, height), 0.07 * min(width, height))
+  font_size = (0.38 * radius).clamp(11.5, 18.0)
+  Layout { centers, radius, font_size, name_box: vec2(6.0, 1.25) * font_size }
+}
+
+pub fn Layout.name_center(self, spot: Spot) -> Point {
+  @centers[spot] + vec2(0.0, @radius + 0.85 * @font_size)
 }

@@ -71,7 +71,7 @@ pub fn at_her_fountain() -> BrowserTab {
 // Whether a red thread swings out to the left of spot 19, as her path to the bridge does.
 pub fn has_her_path_to_the_bridge(tab: BrowserTab, canvas: Str) -> Bool {
   box = tab.bounding_box(css(canvas))
-  Layout { centers, radius } = Layout(7, box.width, box.height)
+  Layout { centers, radius, .. } = Layout(7, box.width, box.height)
   for down in [0.0, 4.0, 8.0] {
     for step in 0..40 {
       x = centers[19].x - radius * (1.2 + F64(step) / 40.0)
@@ -86,7 +86,7 @@ pub fn has_her_path_to_the_bridge(tab: BrowserTab, canvas: Str) -> Bool {
 // The most red that there is where her path to the bridge would run, whatever color it's drawn in.
 pub fn red_on_the_way_to_the_bridge(tab: BrowserTab, canvas: Str) -> Int {
   box = tab.bounding_box(css(canvas))
-  Layout { centers, radius } = Layout(7, box.width, box.height)
+  Layout { centers, radius, .. } = Layout(7, box.width, box.height)
   reds = List.filled_by(20, step => {
     x = centers[19].x - radius * (1.35 + F64(step) / 40.0)
     Int(tab.color_at(css(canvas), x, centers[19].y).r)

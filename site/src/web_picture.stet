@@ -1,6 +1,5 @@
 // The pieces that a picture of a web is made of: its threads, its fragments and their labels.
 import browser
-import vectors { vec2 }
 import ./layout { Layout }
 import ./medallions { night }
 import ./spots { Link, Spot, cell_of, distance }
@@ -45,13 +44,10 @@ pub fn at_spot(pen: Pen, layout: Layout, spot: Spot, paint: fn()) {
   pen.restore()
 }
 
-fn font_size(layout: Layout) -> F64 { (layout.radius * 0.38).clamp(11.5, 18.0) }
-
 // A label has a dark edge, so that it can be read where a thread runs behind it.
 pub fn paint_label(pen: Pen, layout: Layout, spot: Spot, text: Str, color: Str) {
-  size = font_size(layout)
-  at = layout.centers[spot] + vec2(0.0, layout.radius + 0.85 * size)
-  write(pen, text, at, "{size}px", color)
+  at = layout.name_center(spot)
+  write(pen, text, at, "{layout.font_size}px", color)
   pen.stroke_style = night
   pen.line_width = 4
   pen.stroke_text(text, at.x, at.y)
@@ -59,5 +55,5 @@ pub fn paint_label(pen: Pen, layout: Layout, spot: Spot, text: Str, color: Str) 
 }
 
 pub fn paint_hint(pen: Pen, layout: Layout, spot: Spot, text: Str) {
-  write(pen, text, layout.centers[spot], "italic {0.92 * font_size(layout)}px", "#aab0e0")
+  write(pen, text, layout.centers[spot], "italic {0.92 * layout.font_size}px", "#aab0e0")
 }

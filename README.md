@@ -23,6 +23,8 @@ one has only been tried in Chromium.
   tap makes the move. The preview stays until you go to another spot or a move is made. "Yes, that's
   it", "No" and "Shut your eyes" take one tap, and a mouse, a pen and the keyboard choose in one
   press. At 360 by 640, a tap's preview shows without scrolling.
+- Each fragment's name has a place of its own, clear of every ring and every other name. On a small
+  screen the fragments shrink to leave it, and a long name is condensed to fit.
 - A fragment's ring has up to seven dashes. A sentence gives two to each fragment that's linked to
   the one you told, and takes one from every other. A fragment with none left is gone.
 - Agreeing with a guess takes a sentence, bridges the gap and opens new paths. It often slips in a

@@ -45,8 +45,17 @@ pub fn paint_dream(surface: Surface, scene: Scene) {
   paint_sky(surface, dawn: spoken / F64(max_sentences))
   for link in now.links { paint_link(pen, layout, link, thread_for(now, link)) }
   if scene.guess is some(guess) { paint_guessed_paths(surface, layout, scene, guess) }
-  for spot in all_spots { paint_spot(pen, layout, scene, spot) }
+  for spot in all_spots {
+    dissolve(pen, scene, spot, (telling, vividness) => paint_trace(pen, layout, telling, spot, vividness))
+  }
+
   if scene.preview is some(preview) { paint_preview(pen, layout, now, preview) }
+
+  // The names come after every fragment, so that no neighbor's halo washes one out.
+  for spot in all_spots {
+    dissolve(pen, scene, spot, (telling, _) => paint_name(pen, layout, telling, spot))
+  }
+
   if scene.guess is some(guess) { paint_guessed_fragment(pen, layout, scene, guess) }
   at_spot(pen, layout, now.dream.heart, () => paint_heart(pen))
   if not surface.is_calm { paint_flourishes(pen, layout, scene) }
@@ -109,47 +118,43 @@ fn thread_for(telling: Telling, link: Link) -> Thread {
 }
 
 // A fragment that stays in the web changes smoothly, and anything else dissolves into what follows.
-fn paint_spot(pen: Pen, layout: Layout, scene: Scene, spot: Spot) {
+fn dissolve(pen: Pen, scene: Scene, spot: Spot, paint: fn(Telling, F64)) {
   (before, now) = (scene.before.traces[spot], scene.now.traces[spot])
   progress = scene.progress()
   if before == now or (before is :fading(_, _) and now is :fading(_, _)) {
-    vividness = mix(F64(before.vividness()), F64(now.vividness()), progress)
-    paint_trace(pen, layout, scene.now, spot, vividness, opacity: 1.0)
-    return
+    return paint(scene.now, mix(F64(before.vividness()), F64(now.vividness()), progress))
   }
 
   if progress < 1.0 {
-    paint_trace(pen, layout, scene.before, spot, F64(before.vividness()), 1.0 - progress)
+    pen.global_alpha = 1.0 - progress
+    paint(scene.before, F64(before.vividness()))
   }
 
-  paint_trace(pen, layout, scene.now, spot, F64(now.vividness()), opacity: progress)
+  pen.global_alpha = progress
+  paint(scene.now, F64(now.vividness()))
+  pen.global_alpha = 1
 }
 
-fn paint_trace(
-  pen: Pen,
-  layout: Layout,
-  telling: Telling,
-  spot: Spot,
-  vividness: F64,
-  opacity: F64,
-) {
-  pen.global_alpha = opacity
+fn paint_trace(pen: Pen, layout: Layout, telling: Telling, spot: Spot, vividness: F64) {
   match telling.traces[spot] {
     :empty => {}
     :fading(motif, _) => {
-      is_in_reach = telling.can_tell(spot)
-      at_spot(pen, layout, spot, () => paint_fading(pen, motif, vividness, is_in_reach))
-      paint_label(pen, layout, spot, motif.label(), if is_in_reach { "#ffffff" } else { "#a3aae0" })
+      at_spot(pen, layout, spot, () => paint_fading(pen, motif, vividness, telling.can_tell(spot)))
     }
     :gap(outline) => {
       at_spot(pen, layout, spot, () => paint_gap(pen))
       paint_hint(pen, layout, spot, outline.hint)
     }
-    :told(motif) => {
-      at_spot(pen, layout, spot, () => paint_told(pen, motif))
-      paint_label(pen, layout, spot, motif.label(), gold)
-    }
+    :told(motif) => at_spot(pen, layout, spot, () => paint_told(pen, motif))
+  }
+}
+
+fn paint_name(pen: Pen, layout: Layout, telling: Telling, spot: Spot) {
+  motif = telling.traces[spot].motif() else return
+  color = match telling.traces[spot] {
+    :told(_) => gold
+    else => if telling.can_tell(spot) { "#ffffff" } else { "#a3aae0" }
   }
 
-  pen.global_alpha = 1
+  paint_label(pen, layout, spot, motif.label(), color)
 }

@@ -20,12 +20,12 @@ fn color_at(tab: BrowserTab, at: Point) -> TestColor {
 }
 
 // The ring's seven dashes, clockwise from the top: # is lit, + would be gained, and . is dark.
-fn ring(tab: BrowserTab, spot: Spot) -> Text {
+fn ring(tab: BrowserTab, spot: Spot, least_green: Int = 125) -> Text {
   layout = layout_in(tab)
   dashes = List.filled_by(7, dash => {
     angle = tau * (F64(dash) + 0.3) / 7.0
     color = color_at(tab, layout.centers[spot] + vec2(angle.sin(), -angle.cos()) * layout.radius)
-    if color.g > color.b + 20 { "+" } else if color.g > 125 { "#" } else { "." }
+    if color.g > color.b + 20 { "+" } else if color.g > least_green { "#" } else { "." }
   })
 
   dashes.join("")
@@ -233,5 +233,7 @@ test "on a phone, names read whole, and their neighbors' dashes can be counted" 
   tab.resize(360, 640)
   wait(2s)
   expect is_name_whole(tab, 1) and is_name_whole(tab, 12)
-  expect ring(tab, 4) == "###...."
+
+  // Here a dash is under two pixels wide, so it may fill only half of the one that's read.
+  expect ring(tab, 4, least_green: 80) == "###...."
 }

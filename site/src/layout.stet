@@ -1,17 +1,30 @@
-// Where each spot goes on the page.
+// Where each spot, and the name under it, goes on the page.
 import random
 import vectors { vec2 }
 import ./spots { Spot, all_spots, cell_of }
 import ./surface { Point }
 
+// These are shares of the web's long side, and then of its short one.
+const margin_along = 0.1
+const step_along = 0.79 / 6.0
+const step_across = 0.64 / 6.0
+const nudge_across = 0.024
+
+// How far a ring's dashes reach, as a share of its radius.
+const rim = 1.05
+
+// The width of "gramophone" as a multiple of the font's size, and the pixels to spare beside it.
+const longest_word = 5.0
+const name_gap = 2.0
+
 // How far a spot is along the web's long side and across its short one, from 0 to 1. Each is nudged
-// off the honeycomb a little, so that no two dreams have the same shape.
+// off the honeycomb a little, so that no two dreams have the same shape. That's only across, since
+// a phone needs all of each step along for the names.
 pub fn share_of(dream_number: Int, spot: Spot) -> (F64, F64) {
   (column, row) = cell_of(spot)
   var rng = random.stream(dream_number, 200 + spot)
-  along = 0.11 + 0.76 * F64(column) / 6.0 + 0.024 * (rng.float() - 0.5)
-  across = 0.165 + 0.64 * F64(row) / 6.0 + 0.024 * (rng.float() - 0.5)
-  (along, across)
+  across = 0.165 + step_across * F64(row) + nudge_across * (rng.float() - 0.5)
+  (margin_along + step_along * F64(column), across)
 }
 
 // `radius` is a fragment's, and `name_box` is the size of the room for the name under it.
@@ -19,20 +32,38 @@ pub data Layout { centers: List<Point>, radius: F64, font_size: F64, name_box: P
 
 // In a tall box the web runs downward. style.css turns the fragments' buttons by the same rule.
 pub fn Layout.new(dream_number: Int, width: F64, height: F64) -> Layout {
+  is_tall = height >= width
   centers = all_spots.map(spot => {
     (along, across) = share_of(dream_number, spot)
-    if height >= width {
+    if is_tall {
       vec2(across * width, along * height)
     } else {
       vec2(along * width, across * height)
     }
   })
 
-  radius = min(0.048 * max(width, height), 0.07 * min(width, height))
-  font_size = (0.38 * radius).clamp(11.5, 18.0)
-  Layout { centers, radius, font_size, name_box: vec2(6.0, 1.25) * font_size }
+  (long, short) = (max(width, height), min(width, height))
+  (along, across) = (step_along * long, (2.0 * step_across - nudge_across) * short)
+  largest = min(0.048 * long, 0.07 * short)
+  font_size = (0.38 * largest).clamp(11.5, 18.0)
+  name_height = 1.25 * font_size
+
+  // Names don't shrink far, so the fragments give way. In a tall web, a name lies between two rows
+  // and beside other names. In a wide one it lies between two rings each way.
+  diameter = if is_tall {
+    along - name_height
+  } else {
+    min(across - name_height, 2.0 * along - name_gap - longest_word * font_size)
+  }
+
+  radius = (diameter / (2.0 * rim)).clamp(0.7 * largest, largest)
+  between = if is_tall { across } else { 2.0 * min(along - rim * radius, margin_along * long) }
+  Layout { centers, radius, font_size, name_box: vec2(between - name_gap, name_height) }
 }
 
+// How far a fragment's ring reaches from its center.
+pub fn Layout.reach(self) -> F64 { rim * @radius }
+
 pub fn Layout.name_center(self, spot: Spot) -> Point {
-  @centers[spot] + vec2(0.0, @radius + 0.85 * @font_size)
+  @centers[spot] + vec2(0.0, @reach() + @name_box.y / 2.0)
 }

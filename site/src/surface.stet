@@ -66,12 +66,13 @@ pub fn stroke_path(pen: Pen, path: Str, color: Str, width: F64) {
   pen.stroke(Path2D(path))
 }
 
-pub fn write(pen: Pen, text: Str, center: Point, font: Str, color: Str) {
+// Text that would be wider than `room` is condensed to fit it.
+pub fn write(pen: Pen, text: Str, center: Point, room: F64, font: Str, color: Str) {
   pen.font = "{font} {serif}"
   pen.text_align = :center
   pen.text_baseline = :middle
   pen.fill_style = color
-  pen.fill_text(text, center.x, center.y)
+  pen.fill_text(text, center.x, center.y, room)
 }
 
 pub fn mix(from: F64, to: F64, share: F64) -> F64 { from + (to - from) * share }

@@ -46,14 +46,16 @@ pub fn at_spot(pen: Pen, layout: Layout, spot: Spot, paint: fn()) {
 
 // A label has a dark edge, so that it can be read where a thread runs behind it.
 pub fn paint_label(pen: Pen, layout: Layout, spot: Spot, text: Str, color: Str) {
-  at = layout.name_center(spot)
-  write(pen, text, at, "{layout.font_size}px", color)
+  (at, room) = (layout.name_center(spot), layout.name_box.x)
+  write(pen, text, at, room, "{layout.font_size}px", color)
   pen.stroke_style = night
-  pen.line_width = 4
-  pen.stroke_text(text, at.x, at.y)
-  pen.fill_text(text, at.x, at.y)
+  pen.line_width = 3
+  pen.stroke_text(text, at.x, at.y, room)
+  pen.fill_text(text, at.x, at.y, room)
 }
 
+// It keeps within the room of the ring that was there, so it's clear of the names too.
 pub fn paint_hint(pen: Pen, layout: Layout, spot: Spot, text: Str) {
-  write(pen, text, layout.centers[spot], "italic {0.92 * layout.font_size}px", "#aab0e0")
+  font = "italic {0.92 * layout.font_size}px"
+  write(pen, text, layout.centers[spot], 2.0 * layout.reach(), font, "#aab0e0")
 }

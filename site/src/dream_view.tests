@@ -208,7 +208,7 @@ test "shutting your eyes draws the dashes that come back, and leaves her guess w
 }
 
 // A name is centered under its fragment, so it's whole if its ink runs as far left as right.
-fn is_name_whole(tab: BrowserTab, spot: Spot) -> Bool {
+pub fn is_name_whole(tab: BrowserTab, spot: Spot) -> Bool {
   layout = layout_in(tab)
   foot = layout.centers[spot] + vec2(0.0, layout.radius)
   reaches = [-1.0, 1.0].map(side => {

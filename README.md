@@ -22,7 +22,11 @@ one has only been tried in Chromium.
 - A finger's first tap on a lit fragment, or on her guess in the web, shows the preview, and a second
   tap makes the move. The preview stays until you go to another spot or a move is made. "Yes, that's
   it", "No" and "Shut your eyes" take one tap, and a mouse, a pen and the keyboard choose in one
-  press. At 360 by 640, a tap's preview shows without scrolling.
+  press.
+- On a phone, upright from 360 by 553 or on its side from 667 by 375, the web, her question, its answers,
+  "Shut your eyes" and the whole of a tap's preview are in sight together. On its side, she and the table
+  are beside the web. Either way the button stands on your side of the table, by the coffee. The latest
+  sentence and her worries may need a scroll.
 - Each fragment's name has a place of its own, clear of every ring and every other name. On a small
   screen the fragments shrink to leave it, and a long name is condensed to fit.
 - A fragment's ring has up to seven dashes. A sentence gives two to each fragment that's linked to

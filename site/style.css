@@ -295,22 +295,23 @@ button:where(:not(.primary, .ghost, .agree, .fragment)):hover { background: whit
   .window { display: none }
 }
 
-/* On a narrow screen she moves below the dream. Her row and the table grow when somebody says
-   something longer, and they grow downward, so that the web doesn't shift. */
-@media (max-width: 52rem) {
+/* On a phone, either way up, she sits beside her bubble and the table is below them both. The web has
+   what's left by the most that she says and the longest preview. Her row and the table grow downward
+   when somebody says something longer, so that the web doesn't shift. */
+@media (max-width: 52rem), (max-height: 34rem) {
   html { scrollbar-gutter: stable }
-  .page { --bar-height: 2.75rem }
+  .page { --bar-height: 2.5rem }
   .page > header { gap: 0; height: var(--bar-height); padding: 0 0.3rem 0 0.8rem }
-  .page > header button { padding-inline: 0.5rem }
+  .page > header button { min-height: 2.4rem; padding-inline: 0.5rem }
   h1 { font-size: min(1.2rem, 5vw); white-space: nowrap }
-  .troubled .notice { margin-top: 0 }
+  .troubled .notice { margin-top: 0; padding-block: 0 }
 
   .kitchen {
-    --seat: 7.5rem;
-    --table-height: 9rem;
-    --her-height: 7.25rem;
-    --least-web: 25.5rem;
-    --web-height: max(var(--least-web), 100dvh - var(--bar-height) - var(--her-height) - var(--table-height));
+    --seat: clamp(5rem, min(24vw, 13dvh), 7.5rem);
+    --her-height: clamp(6rem, 15dvh, 7.25rem);
+    --edge-height: clamp(2.3rem, 6.5dvh, 3.5rem);
+    --least-web: 17rem;
+    --web-height: max(var(--least-web), 100dvh - var(--bar-height) - clamp(14.75rem, 37dvh, 18rem));
     grid-template:
       "web web" var(--web-height)
       "bubble her" minmax(var(--her-height), max-content)
@@ -329,59 +330,69 @@ button:where(:not(.primary, .ghost, .agree, .fragment)):hover { background: whit
   .listener { display: contents }
   .listener canvas { grid-area: her; align-self: end; margin-left: -0.6rem }
   .window { display: none }
-  .worries { grid-area: worries; height: auto; padding: 0 0 0.2rem; font-size: 0.8rem }
+  .worries { grid-area: worries; height: auto; padding: 0 0.5rem 0.2rem; font-size: 0.8rem }
 
-  .bubble { grid-area: bubble; align-self: end; margin: -0.9rem 0.3rem 0.5rem 0.6rem; padding: 0.5rem 0.7rem }
-  .bubble p { font-size: 0.95rem; line-height: 1.2 }
-  .answers { margin-top: 0.35rem }
+  .bubble { grid-area: bubble; align-self: end; margin: 0 0.3rem 0.3rem 0.5rem; padding: 0.3rem 0.5rem }
+  .bubble p { font-size: clamp(0.88rem, 2.1dvh, 0.95rem); line-height: 1.2 }
+  .answers { margin-top: 0.25rem }
+  .answers button { min-height: 2.1rem; padding-inline: 0.4rem; font-size: 0.95rem }
 
   /* Even a bubble of one line has a straight side that's long enough for its tail. */
-  .bubble { border-radius: 0.6rem }
+  .bubble { border-radius: 0.4rem }
   .tail { inset: calc(50% - 6px) -8px auto auto; width: 12px; height: 12px; rotate: -45deg }
 
-  .teller { --cup-height: 7.2rem; align-items: start; gap: 0.6rem; padding: 0.5rem 0.6rem 0 }
-  .words { margin: 0.5rem 0 0.2rem }
-  .coffee { width: 4.5rem; height: var(--cup-height) }
-  .coffee canvas { bottom: 2.9rem }
-  .coffee figcaption { font-size: 0.8rem; line-height: 1.1 }
-  .spoken { font-size: 1.02rem; line-height: 1.2 }
-  .hint { font-size: 0.85rem; line-height: 1.2 }
-
-  /* The table is full, so this goes in the corner between the dream and her head. */
-  .shut-eyes {
-    inset: auto 0.2rem calc(100% + var(--seat) * 0.82) auto;
-    width: calc(var(--seat) - 0.7rem);
-    min-height: 2rem;
-    padding: 0 0.2rem;
-    font-size: 0.8rem;
-    line-height: 1;
-    white-space: normal;
+  /* The coffee, the button and the day stand along the table's edge, so the words have its whole width. */
+  .teller {
+    display: grid;
+    grid-template: "coffee button day" var(--edge-height) "words words words" / auto auto 1fr;
+    align-content: start;
+    align-items: end;
+    gap: 0 0.3rem;
+    padding: 0 0.5rem;
   }
 
-  /* The day's card lies under the coffee. */
-  .teller:has(.day) { min-height: calc(var(--cup-height) + 1.5rem) }
-  .day { inset: var(--cup-height) auto auto 0.6rem; width: 4.5rem; padding: 0; border-top-width: 3px }
-  .day { font-size: 0.75rem; line-height: 1.3; text-align: center }
-}
+  .coffee { display: flex; align-items: end; width: auto; padding-left: calc(var(--edge-height) * 1.15) }
+  .coffee canvas { left: 0; bottom: 0; width: calc(var(--edge-height) * 1.1) }
+  .coffee figcaption { position: static; width: 11.2ch; font-size: 0.75rem; line-height: 1.15 }
 
-/* A short phone gives up a little of the web and of her, though the web stays taller than it's wide. */
-@media (max-width: 52rem) and (max-height: 44rem) {
-  .kitchen { --seat: 6.25rem; --her-height: 6.5rem; --least-web: clamp(23.5rem, 101vw, 25.5rem) }
-  .bubble p { font-size: 0.9rem }
-  .teller { --cup-height: 6rem }
-  .coffee canvas { bottom: 2.25rem }
+  .shut-eyes { position: static; min-height: 2rem; padding: 0 0.45rem; font-size: 0.8rem; line-height: 1; white-space: normal }
+  .day { position: static; grid-area: day; justify-self: end; padding: 0 0.25rem; border-top-width: 3px }
+  .day { font-size: 0.75rem; line-height: 1.3 }
 
-  /* A tap's preview comes before the sentence. If it's still too long for the screen, it rides up
-     as far as her buttons, over a spacer that its margin cancels. */
-  .words:has(.tapped) { --ride: 1.75rem; display: flex; flex-direction: column-reverse; margin-top: 0.3rem }
-  .words:has(.tapped)::after { content: ""; height: var(--ride) }
+  .words { grid-area: words; margin: 0.3rem 0 0.2rem }
+  .spoken { font-size: clamp(0.95rem, 2.5dvh, 1.02rem); line-height: 1.2 }
+  .hint { min-height: 0; font-size: 0.85rem; line-height: 1.2 }
+
+  /* A tap's preview comes before the sentence. If a wide font makes it too long for the screen even so,
+     it rides up over the table's edge, across a spacer that its margin cancels. */
+  .words:has(.tapped) { display: flex; flex-direction: column-reverse }
+  .words:has(.tapped)::after { content: ""; height: var(--edge-height) }
 
   .hint.tapped {
     position: sticky;
     bottom: 0;
-    margin: calc(var(--ride) * -1) -0.3rem 0.3rem;
-    padding: 0.2rem 0.3rem;
+    margin: calc(var(--edge-height) * -1) -0.3rem 0.3rem;
+    padding: 0.1rem 0.3rem;
     border-radius: 0.4rem;
     background: var(--paper);
   }
+}
+
+/* A web this narrow only has room for its fragments if it's taller than it's wide. */
+@media (max-width: 22.4rem) {
+  .kitchen { --least-web: 22.5rem }
+}
+
+/* On its side, the web has the whole height, with her and the table beside it. */
+@media (max-height: 34rem) and (min-width: 35rem) {
+  .kitchen {
+    --her-height: 7.25rem;
+    grid-template:
+      "web bubble her" minmax(var(--her-height), max-content)
+      "web table table" 1fr
+      "web worries worries" auto / minmax(0, 1fr) clamp(14.5rem, 32vw, 22rem) calc(var(--seat) - 0.6rem);
+  }
+
+  .kitchen::before { border-top-left-radius: 0.6rem }
+  .web { height: max(var(--least-web), 100dvh - var(--bar-height)) }
 }

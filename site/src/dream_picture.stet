@@ -46,7 +46,12 @@ pub fn paint_dream(surface: Surface, scene: Scene) {
   for link in now.links { paint_link(pen, layout, link, thread_for(now, link)) }
   if scene.guess is some(guess) { paint_guessed_paths(surface, layout, scene, guess) }
   for spot in all_spots {
-    dissolve(pen, scene, spot, (telling, vividness) => paint_trace(pen, layout, telling, spot, vividness))
+    dissolve(
+      pen,
+      scene,
+      spot,
+      (telling, vividness) => paint_trace(pen, layout, telling, spot, vividness),
+    )
   }
 
   if scene.preview is some(preview) { paint_preview(pen, layout, now, preview) }

@@ -210,10 +210,10 @@ test "shutting your eyes draws the dashes that come back, and leaves her guess w
 // A name is centered under its fragment, so it's whole if its ink runs as far left as right.
 pub fn is_name_whole(tab: BrowserTab, spot: Spot) -> Bool {
   layout = layout_in(tab)
-  foot = layout.centers[spot] + vec2(0.0, layout.radius)
+  foot = vec2(layout.centers[spot].x.floor() + 0.5, layout.centers[spot].y + layout.radius)
   reaches = [-1.0, 1.0].map(side => {
     var inked = 0, x = 0
-    while x < inked + 7 {
+    while x < inked + 7 and F64(x + 1) < layout.name_box.x / 2.0 {
       x += 1
       if [6.0, 8.0, 10.0].any(y => color_at(tab, foot + vec2(side * F64(x), y)).g > 100) {
         inked = x

@@ -56,7 +56,7 @@ pub fn Layout.new(dream_number: Int, width: F64, height: F64) -> Layout {
     min(across - name_height, 2.0 * along - name_gap - longest_word * font_size)
   }
 
-  radius = (diameter / (2.0 * rim)).clamp(0.7 * largest, largest)
+  radius = (diameter / (2.0 * rim)).clamp(0.85 * largest, largest)
   between = if is_tall { across } else { 2.0 * min(along - rim * radius, margin_along * long) }
   Layout { centers, radius, font_size, name_box: vec2(between - name_gap, name_height) }
 }

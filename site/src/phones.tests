@@ -77,7 +77,7 @@ fn drawn_moment(edit rng: random.Rng) -> Moment {
 
 // The least of each way up, some common ones, and both sides of each of style.css's limits.
 const sizes: List<(Int, Int)> = [
-  (360, 553), (375, 553), (360, 640), (360, 704), (360, 705), (360, 780), (390, 844),
+  (360, 553), (375, 553), (360, 640), (360, 780), (390, 844),
   (667, 375), (832, 375), (833, 375), (844, 390), (667, 544), (667, 545),
 ]
 

@@ -123,8 +123,10 @@ pub fn notice(tab: BrowserTab) -> Text { tab.texts(role(:alert)).join("") }
 pub fn is_in_sight(tab: BrowserTab, target: Str, width: Int, height: Int) -> Bool {
   boxes = tab.bounding_boxes(target)
   not boxes.is_empty() and boxes.all(box => {
-    box.x >= 0.0 and box.x + box.width <= F64(width)
-      and box.y >= 0.0 and box.y + box.height <= F64(height)
+    box.x >= 0.0
+      and box.x + box.width <= F64(width)
+      and box.y >= 0.0
+      and box.y + box.height <= F64(height)
   })
 }
 

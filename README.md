@@ -64,8 +64,7 @@ counts as a sentence, and saying no since then makes no difference.
   guess waiting, she says "Take your time."
 - The score to beat doesn't use it, and the comparison doesn't mention it. What you save by it counts.
 - It's used up even if no ring had a dash to get back.
-- **A fragment that lost its last dash stays gone.** The ticket says that each fragment gets its dash
-  back, but the spec's rule that a fully faded fragment never returns comes first.
+- **A fragment that lost its last dash stays gone,** since a fully faded fragment never returns.
 
 These must always hold:
 
@@ -139,8 +138,9 @@ read, isn't listed.
   reloaded. After that the dream is as the browser last kept it, which may be at its opening.
 - **While the telling or week on screen is ahead of what's kept,** the page says "Your latest moves
   couldn't be kept. A reload will lose them." That goes for the comparison and the finished week too.
-  Each move tries again, and the warning goes once one is kept. It speaks only of what's on screen, so it
-  goes when you open another dream, and shows again when you come back.
+  Each move tries again, and the warning goes once one is kept. A finished week has no move left to try
+  with. The warning speaks only of what's on screen, so it goes when you open another dream, and shows
+  again when you come back.
 - A press in a tab that has missed another tab's move only brings it up to date. If two tabs move
   within a few milliseconds, both end up with the later move.
 - A week is kept by the same rules, as a whole. So a morning that's closed while the storage is full
@@ -228,6 +228,9 @@ does, changes or drops people's tellings and weeks.
   before the end, give a fresh telling. Replaying a week gives the week that was left, too. The page
   tries to keep the telling each time that you tell, agree, say no or shut your eyes. It's only tested
   that it does so when you open the comparison, close a morning or start over.
+- **A morning that was closed by the rules stays, whatever moves are kept after it,** even ones that the
+  rules don't allow. That's proved where every move is one that the page knows. Finding the sound mornings
+  in a text that has an unknown move, or is cut short or garbled, is only tested.
 - **The score to beat can be matched,** by some order of fragments with nothing of hers and no shut
   eyes. That order goes on until nothing is in reach but what came back. It's only tested that the score
   is a good one, and it can sometimes be beaten.
@@ -268,7 +271,13 @@ fragments. The proofs rely on that.
   just when it can't be used, and that the ending is offered only once the telling is over.
 - That a reload, Back, a link and a second tab each find the right telling or week, and that play goes
   on when what's kept is nonsense or the storage is full.
-- Which presses count as a finger's, and that a tap's preview stays, and fits at 360 by 640.
+- When each of the two messages shows, and that a damaged week isn't overwritten before a move. The
+  warning is compared with a real reload after every press of some drawn sessions.
+- Which presses count as a finger's, and that a tap's preview stays.
+- That the game, a preview and either message are in sight on a phone, and that everything opens at its
+  top. These were tried with the longest previews of 20,000 tellings, in emulated phones with the test
+  machine's fonts. With a much wider font, a long preview rides up over the coffee and "Shut your eyes".
+- That every name has room, for drawn dreams in any web of at least 345 by 270.
 - That each button lies over its fragment, that long sentences can be read on a phone, that her
   bubble's tail joins its edge, and that the keyboard gets every hint that the pointer does.
 - All the words and pictures, including the preview's and the ending's. Page tests play whole
@@ -289,7 +298,8 @@ It's all in site/src.
 
 The page uses Stet's look, icons, dialog, toasts and list_keys. It leaves three parts that might have
 fitted. The comparison is two passages of prose, and the diary and the week's details are lists in one
-fixed order, so none is an extra/data_table. A tooltip would cover the neighbors that you're choosing among, so hints have a
-line of their own. And keys only move the focus or press what has it, so widgets/shortcuts has
-nothing to do. It uses `Storage` and not `storage.slot`, since a slot has one key for life, and the
+fixed order, so none is an extra/data_table. A toast would cover part of the game, so the two messages
+about what's kept aren't toasts. A tooltip would cover the neighbors that you're choosing among, so
+hints have a line of their own. And keys only move the focus or press what has it, so widgets/shortcuts
+has nothing to do. It uses `Storage` and not `storage.slot`, since a slot has one key for life, and the
 dream changes with the address.

@@ -2,7 +2,7 @@ import random
 import ./best_telling { best_telling }
 import ./conversation { Conversation }
 import ./dream { weave }
-import ./samples { Move, bulb_guess, play, telling_with_a_gap }
+import ./samples { Attempt, bulb_guess, play, telling_with_a_gap }
 import ./verdict { credit_text, fate_text }
 import ./wording { dream_text, question, sentence_text }
 
@@ -18,9 +18,9 @@ test "each detail is credited, and each fragment has its fate" {
   expect tally(telling) == Tally { saved: 4, hers: 2, lost: 3 }
 }
 
-test "the tally accounts for all eighteen fragments" (number: Int, moves: [Move; 20]) {
+test "the tally accounts for all eighteen fragments" (number: Int, attempts: [Attempt; 20]) {
   var conversation = Conversation(weave(number))
-  for move in moves { play(edit conversation, move) }
+  for attempt in attempts { play(edit conversation, attempt) }
   counted = tally(conversation.telling)
   expect counted.saved + counted.lost == 18
 }
@@ -31,9 +31,9 @@ test "the dream you had lists each of its fragments once" (number: Int) {
     == all_spots.filter(spot => dream.image_at(spot) is not none)
 }
 
-test "nothing is hers unless a guess was accepted" (number: Int, moves: [Move; 20]) {
+test "nothing is hers unless a guess was accepted" (number: Int, attempts: [Attempt; 20]) {
   var conversation = Conversation(weave(number))
-  for move in moves.filter(move => move != :accept) { play(edit conversation, move) }
+  for attempt in attempts.filter(attempt => attempt != :accept) { play(edit conversation, attempt) }
   telling = conversation.telling
   expect details(telling).all(detail => detail.credit == :dream)
   expect not telling.sentences.any(sentence => came_by_her_path(telling, sentence))
@@ -45,8 +45,8 @@ fn fingerprint(dream_numbers: [Int]) -> Int {
   for number in dream_numbers {
     var conversation = Conversation(weave(number)), rng = random.new(number)
     while not conversation.is_over() {
-      moves: List<Move> = [:tell(u8(rng.below(256))), :accept, :refuse]
-      play(edit conversation, moves[rng.below(3)])
+      attempts: List<Attempt> = [:pick(u8(rng.below(256))), :accept, :refuse]
+      play(edit conversation, attempts[rng.below(3)])
       for trace in conversation.telling.traces { seen.add("{trace.vividness()}") }
       if conversation.guess is some(guess) { seen.add(question(conversation.telling, guess)) }
     }

@@ -1,6 +1,6 @@
 import ./dream { weave }
 import ./motifs { Motif }
-import ./samples { Move, play, small_dream }
+import ./samples { Attempt, play, small_dream }
 
 // The candle has faded, and she has the roof on her mind before the wedding.
 fn at_the_gap() -> Conversation {
@@ -48,11 +48,11 @@ test "an answer with no guess waiting, or a fragment that's out of reach, change
 
 test "every guess can be accepted, and nothing is in the web twice" (
   number: Int,
-  moves: [Move; 20],
+  attempts: [Attempt; 20],
 ) {
   var conversation = Conversation(weave(number))
-  for move in moves {
-    play(edit conversation, move)
+  for attempt in attempts {
+    play(edit conversation, attempt)
     if conversation.guess is some(guess) { expect conversation.telling.can_accept(guess) }
     motifs = motifs_in(conversation)
     expect Set.of(motifs).size == motifs.size
@@ -62,15 +62,18 @@ test "every guess can be accepted, and nothing is in the web twice" (
 test "someone who always agrees with her runs out of coffee after twelve sentences" {
   var conversation = Conversation(weave(3))
   while not conversation.is_over() {
-    play(edit conversation, if conversation.guess is none { :tell(0) } else { :accept })
+    play(edit conversation, if conversation.guess is none { :pick(0) } else { :accept })
   }
 
   expect conversation.telling.sentences.size == 12
 }
 
-test "agreeing puts the end of each path from the gap in reach" (number: Int, moves: [Move; 12]) {
+test "agreeing puts the end of each path from the gap in reach" (
+  number: Int,
+  attempts: [Attempt; 12],
+) {
   var conversation = Conversation(weave(number))
-  for move in moves {
+  for attempt in attempts {
     if conversation.guess is some(guess) and conversation.telling.sentences_left() > 1 {
       var agreed = copy conversation
       agreed.accept()
@@ -78,7 +81,7 @@ test "agreeing puts the end of each path from the gap in reach" (number: Int, mo
       expect not agreed.is_over()
     }
 
-    play(edit conversation, move)
+    play(edit conversation, attempt)
   }
 }
 
@@ -96,7 +99,7 @@ test "nothing that has faded comes back at any spot, even if it was hers" {
     var conversation = Conversation(weave(number)), faded = List<Motif>()
     while not conversation.is_over() {
       before = motifs_in(conversation)
-      play(edit conversation, if conversation.guess is none { :tell(0) } else { :accept })
+      play(edit conversation, if conversation.guess is none { :pick(0) } else { :accept })
       after = motifs_in(conversation)
       expect not after.any(motif => faded.has(motif))
       faded.append(before.filter(motif => not after.has(motif)))
@@ -107,15 +110,15 @@ test "nothing that has faded comes back at any spot, even if it was hers" {
 // This goes by how each ring changed, where the code goes by the links.
 test "shutting your eyes gives back what the latest sentence took, once, and changes no more" (
   number: Int,
-  moves: [Move; 24],
+  attempts: [Attempt; 24],
 ) {
   var conversation = Conversation(weave(number)), is_used = false
   var before_sentence = copy conversation.telling
-  for move in moves {
+  for attempt in attempts {
     before = conversation
-    play(edit conversation, move)
+    play(edit conversation, attempt)
     (was, now) = (before.telling, conversation.telling)
-    if move != :shut_eyes {
+    if attempt != :shut_eyes {
       if now.sentences != was.sentences { before_sentence = was }
     } else if is_used or was.sentences.size == 1 or before.is_over() {
       expect conversation == before

@@ -1,5 +1,5 @@
 import ./dream { weave }
-import ./samples { Move, play }
+import ./samples { Attempt, play }
 
 // This works the hint out from what happened to each ring, and knows nothing about links.
 fn what_happened(before: Telling, after: Telling) -> Text {
@@ -18,25 +18,25 @@ fn what_happened(before: Telling, after: Telling) -> Text {
   "This refreshes {gain}.{loss}"
 }
 
-test "a hint says what telling that fragment then does" (number: Int, moves: [Move; 12]) {
+test "a hint says what telling that fragment then does" (number: Int, attempts: [Attempt; 12]) {
   var conversation = Conversation(weave(number))
-  for move in moves {
+  for attempt in attempts {
     for spot in conversation.choices() {
       var told = copy conversation
       expect told.tell(spot)
       expect hint(conversation, spot) == what_happened(conversation.telling, told.telling)
     }
 
-    play(edit conversation, move)
+    play(edit conversation, attempt)
   }
 }
 
 test "a hint says what agreeing then does, and nothing of her second fragment" (
   number: Int,
-  moves: [Move; 12],
+  attempts: [Attempt; 12],
 ) {
   var conversation = Conversation(weave(number))
-  for move in moves {
+  for attempt in attempts {
     if conversation.guess is some(guess) {
       var agreed = copy conversation
       agreed.accept()
@@ -45,6 +45,6 @@ test "a hint says what agreeing then does, and nothing of her second fragment" (
           + what_happened(conversation.telling, agreed.telling)
     }
 
-    play(edit conversation, move)
+    play(edit conversation, attempt)
   }
 }

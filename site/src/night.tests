@@ -15,7 +15,7 @@ fn told_with_her(dream: Dream, choices: [u8]) -> Telling {
     } else if choice % 4 > 0 and hers is some(spot) {
       expect conversation.tell(spot)
     } else {
-      play(edit conversation, :tell(choice / 4))
+      play(edit conversation, :pick(choice / 4))
     }
   }
 

@@ -1,5 +1,5 @@
 import ./dream { Dream, weave }
-import ./samples { Move, play, small_dream, small_dream_with }
+import ./samples { Attempt, play, small_dream, small_dream_with }
 import ./spots { Spot }
 
 fn after_telling(dream: Dream, spots: [Spot]) -> Conversation {
@@ -22,14 +22,14 @@ test "she doesn't say it for a guess of hers that takes the heart's place" {
   expect remark(conversation) == "I knew it! And then what?"
 }
 
-test "she says it just once, as the heart is saved" (number: Int, moves: [Move; 24]) {
+test "she says it just once, as the heart is saved" (number: Int, attempts: [Attempt; 24]) {
   dream = weave(number)
   var conversation = Conversation(dream)
-  for move in moves {
+  for attempt in attempts {
     before = conversation
-    play(edit conversation, move)
+    play(edit conversation, attempt)
     if conversation == before { continue }
-    if move == :shut_eyes {
+    if attempt == :shut_eyes {
       expect remark(conversation)
         == if before.guess is none { "Take your time." } else { remark(before) }
       continue

@@ -45,13 +45,14 @@ pub fn bulb_guess() -> Guess {
   Guess { gap: 7, notion: :bulb, paths, invention: Invention { spot: 4, notion: :roofer } }
 }
 
-pub type Move = tell(choice: u8) | accept | refuse | shut_eyes
+// A move that a test can draw without knowing the dream. `pick` counts round what's in reach.
+pub type Attempt = pick(choice: u8) | accept | refuse | shut_eyes
 
 // A move that isn't possible is passed over.
-pub fn play(edit conversation: Conversation, move: Move) {
+pub fn play(edit conversation: Conversation, attempt: Attempt) {
   choices = conversation.choices()
-  match move {
-    :tell(choice) => if not choices.is_empty() {
+  match attempt {
+    :pick(choice) => if not choices.is_empty() {
       expect conversation.tell(choices[Int(choice) % choices.size])
     }
     :accept => conversation.accept()

@@ -1,5 +1,5 @@
 import ./dream { weave }
-import ./samples { play }
+import ./samples { Attempt, play }
 
 // In dream 7 these are the owl, the elephant and the tortoise, after which she has a guess.
 const to_her_guess: List<Move> = [:tell(8), :tell(11), :tell(14)]
@@ -10,7 +10,7 @@ fn resumed(moves: [Move], is_comparing: Bool = false) -> Sitting {
 
 test "a sitting is taken up just where the conversation was left" (
   number: Int,
-  steps: [samples.Move; 24],
+  steps: [Attempt; 24],
 ) {
   dream = weave(number)
   var sitting = Sitting(dream), conversation = Conversation(dream)
@@ -18,8 +18,8 @@ test "a sitting is taken up just where the conversation was left" (
     said = conversation.telling.sentences.size
     play(edit conversation, step)
     match step {
-      :tell(_) if conversation.telling.sentences.size == said => sitting.compare()
-      :tell(_) => sitting.make(:tell(conversation.telling.latest().spot))
+      :pick(_) if conversation.telling.sentences.size == said => sitting.compare()
+      :pick(_) => sitting.make(:tell(conversation.telling.latest().spot))
       :accept => sitting.make(:accept)
       :refuse => sitting.make(:refuse)
       :shut_eyes => sitting.make(:shut_eyes)

@@ -1,5 +1,7 @@
 import test_tabs { BrowserTab, TestColor, css, open_tab, wait }
-import ./visits { color_under, fragment, open_dream, state_of, tell_all, tell_with_her_help }
+import ./pixels { color_under }
+import ./readings { state_of }
+import ./visits { fragment, open_dream, tell_all, tell_with_her_help }
 
 with test_tabs
 

@@ -1,6 +1,8 @@
 // Two tabs on one dream.
-import test_tabs { BrowserTab, css, wait }
-import ./visits { color_at_spot, fragment, open_dream, state_of, tell_all, tell_with_her_help }
+import test_tabs { css, wait }
+import ./pixels { color_at_spot }
+import ./readings { state_of }
+import ./visits { fragment, open_dream, tell_all, tell_with_her_help }
 
 with test_tabs
 

@@ -2,11 +2,10 @@
 import test_tabs { BrowserTab, css }
 import ./days { Day }
 import ./kept_weeks { key, open_with_kept, with_closed }
-import ./visits { day_shown, fragment, live_through, notice, open_week, tally_shown, tell_all }
+import ./readings { day_shown, notice, tally_shown, unread }
+import ./visits { fragment, live_through, open_week, tell_all }
 
 with test_tabs
-
-pub const unread = "Some of this week couldn’t be read, so this morning starts afresh."
 
 fn starts_afresh(tab: BrowserTab, day: Str) -> Bool {
   day_shown(tab) == day and tab.is_visible("11 sentences left") and notice(tab) == unread

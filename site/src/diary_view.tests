@@ -1,19 +1,13 @@
-import test_tabs { BrowserTab, css, open_blank_tab }
+import test_tabs { css, open_blank_tab }
 import ./days { Day }
 import ./kept_weeks { at_tuesday }
-import ./visits {
-  at_rest, day_shown, live_through, open_dream, open_week, tally_shown, tell_all, tell_morning,
-  tell_with_her_help,
-}
+import ./readings { at_rest, day_shown, diary_lines, tally_shown }
+import ./visits { live_through, open_dream, open_week, tell_all, tell_morning, tell_with_her_help }
 
 with test_tabs
 
 const empty_diary = "Your diary is empty. Tell a dream or start a week, and it will be here."
 const after_the_owl = `{"moves":[{"tell":8}],"is_comparing":false}`
-
-fn lines(tab: BrowserTab) -> List<Text> {
-  tab.texts(css(".diary .title, .diary .progress")).chunks(2).map(line => line.join(": "))
-}
 
 test "the diary lists a week and then a dream, rereads Monday, and opens each as it was left" {
   set_time_limit(2m)
@@ -26,7 +20,7 @@ test "the diary lists a week and then a dream, rereads Monday, and opens each as
   expect tab.is_visible("11 sentences left")
   tell_all(tab, ["owl"])
   tab.click("Diary")
-  expect lines(tab) == ["Week 7: Tuesday, 11 sentences left", "Dream 7: 10 sentences left"]
+  expect diary_lines(tab) == ["Week 7: Tuesday, 11 sentences left", "Dream 7: 10 sentences left"]
   expect tab.texts(css(".closed button")) == ["Monday"] and not tab.is_visible(empty_diary)
 
   tab.click("Reread Week 7, Monday")
@@ -51,11 +45,11 @@ test "what's finished shows its tally, and what's told again leaves the diary" {
   other = open_dream()
   tell_with_her_help(other)
   other.click("Diary")
-  expect lines(other) == ["Week 7: Friday, all told", "Dream 7: 9 saved, 9 lost, 2 hers"]
+  expect diary_lines(other) == ["Week 7: Friday, all told", "Dream 7: 9 saved, 9 lost, 2 hers"]
   expect other.count(css(".closed button")) == 4
 
   tab.click("Go back to sleep")
-  expect lines(other)[0] == "Week 7: 40 saved, 45 lost, 5 hers"
+  expect diary_lines(other)[0] == "Week 7: 40 saved, 45 lost, 5 hers"
   other.click("Reread Week 7, Thursday")
   expect other.texts(css(".rereading .tally li")) == ["5 saved", "12 lost", "1 hers"]
   other.click("Back to the diary")
@@ -63,7 +57,7 @@ test "what's finished shows its tally, and what's told again leaves the diary" {
   other.click("Tell it again")
   tab.click("Start the week over")
   tab.click("Diary")
-  expect lines(tab) == [] and tab.is_visible(empty_diary)
+  expect diary_lines(tab) == [] and tab.is_visible(empty_diary)
 }
 
 test "it goes by number, and passes over nonsense and keys that aren't its own" {
@@ -91,7 +85,7 @@ test "with the storage full, it still has what this page has told" {
   live_through(tab, [:monday])
   tab.click("New dream")
   tab.click("Diary")
-  expect lines(tab) == ["Week 7: Tuesday, 11 sentences left"]
+  expect diary_lines(tab) == ["Week 7: Tuesday, 11 sentences left"]
   tab.click("Week 7")
   expect day_shown(tab) == "Tuesday"
 }
@@ -103,7 +97,7 @@ test "an open diary catches up when its tab wakes" {
   tab.hide()
   tab.store(:local, "telling-week-7", at_tuesday, is_heard: false)
   tab.show()
-  expect lines(tab) == ["Week 7: Tuesday, 11 sentences left"]
+  expect diary_lines(tab) == ["Week 7: Tuesday, 11 sentences left"]
 }
 
 test "the top bar fits on one line, at any width" {

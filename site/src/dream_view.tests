@@ -1,35 +1,11 @@
 // These read the canvas back. In dream 7 the orange is at spot 4, the lighthouse at 7, the owl at
 // 8, the elephant at 11, the tortoise at 14, the gramophone at 18 and the bridge at 20.
-import math { tau }
 import test_tabs { BrowserTab, TestColor, css, wait }
 import vectors { vec2 }
-import ./layout { Layout }
-import ./surface { Point }
-import ./visits { at_her_fountain, color_at_spot, fragment, open_dream, tell_all }
+import ./pixels { color_at, color_at_spot, is_name_whole, layout_in, ring }
+import ./visits { at_her_fountain, fragment, open_dream, tell_all }
 
 with test_tabs
-
-fn layout_in(tab: BrowserTab) -> Layout {
-  box = tab.bounding_box(css(".web canvas"))
-  number = tab.address().strip_prefix("/?dream=")?.to_int() else panic("the address has a dream")
-  Layout(number, box.width, box.height)
-}
-
-fn color_at(tab: BrowserTab, at: Point) -> TestColor {
-  tab.color_at(css(".web canvas"), at.x, at.y)
-}
-
-// The ring's seven dashes, clockwise from the top: # is lit, + would be gained, and . is dark.
-fn ring(tab: BrowserTab, spot: Spot, least_green: Int = 125) -> Text {
-  layout = layout_in(tab)
-  dashes = List.filled_by(7, dash => {
-    angle = tau * (F64(dash) + 0.3) / 7.0
-    color = color_at(tab, layout.centers[spot] + vec2(angle.sin(), -angle.cos()) * layout.radius)
-    if color.g > color.b + 20 { "+" } else if color.g > least_green { "#" } else { "." }
-  })
-
-  dashes.join("")
-}
 
 test "a ring has a dash for each point of vividness, and shows what a choice would add" {
   tab = open_dream()
@@ -205,25 +181,6 @@ test "shutting your eyes draws the dashes that come back, and leaves her guess w
   expect ripples(tab, [20, 15]) == [true, false]
   wait(2s)
   expect [ring(tab, 20), ring(tab, 15)] == ["###....", "#######"]
-}
-
-// A name is centered under its fragment, so it's whole if its ink runs as far left as right.
-pub fn is_name_whole(tab: BrowserTab, spot: Spot) -> Bool {
-  layout = layout_in(tab)
-  foot = vec2(layout.centers[spot].x.floor() + 0.5, layout.centers[spot].y + layout.radius)
-  reaches = [-1.0, 1.0].map(side => {
-    var inked = 0, x = 0
-    while x < inked + 7 and F64(x + 1) < layout.name_box.x / 2.0 {
-      x += 1
-      if [6.0, 8.0, 10.0].any(y => color_at(tab, foot + vec2(side * F64(x), y)).g > 100) {
-        inked = x
-      }
-    }
-
-    inked
-  })
-
-  reaches[0] >= 20 and (reaches[0] - reaches[1]).abs() <= 2
 }
 
 // The greenhouse is at 1, the snowman at 4 and the telephone at 12.

@@ -1,10 +1,11 @@
 import test_tabs { BrowserTab, css, wait }
 import ./motifs { Image }
-import ./spots { Spot }
-import ./visits {
-  color_at_spot, has_her_path_to_the_bridge, open_dream, red_on_the_way_to_the_bridge, tell_all,
-  tell_with_her_help,
+import ./pixels {
+  color_at_spot, has_her_path_to_the_bridge, is_her_red, red_on_the_way_to_the_bridge,
 }
+import ./readings { tally_shown }
+import ./spots { Spot }
+import ./visits { open_dream, tell_all, tell_with_her_help }
 
 with test_tabs
 
@@ -13,7 +14,7 @@ test "the comparison credits every sentence, and accounts for every fragment" {
   tell_with_her_help(tab)
   expect tab.texts(css("h2")) == ["It was very nearly your dream."]
   expect tab.is_visible("You reached the bridge, which was the heart of it.")
-  expect tab.texts(css(".tally li")) == ["9 saved", "9 lost", "2 hers"]
+  expect tally_shown(tab) == "9 saved, 9 lost, 2 hers"
   expect tab.texts(css(".told small")) == [
     "The dream’s",
     "The dream’s",
@@ -60,7 +61,8 @@ test "the dream you had marks just the fragments that you told as saved" {
 
 fn shade(tab: BrowserTab, canvas: Str, spot: Spot) -> Str {
   color = color_at_spot(tab, canvas, spot)
-  if color.r < 150 { "dark" } else if color.g < 190 { "red" } else { "paper" }
+  if is_her_red(color) { return "red" }
+  if color.r < 150 { "dark" } else if color.g >= 190 { "paper" } else { "something else" }
 }
 
 test "the pictures mark what was saved, and then reveal what was hers" {
@@ -98,7 +100,7 @@ test "the same dream can be told again from the start" {
   tab.click("Tell it again")
   expect tab.is_visible("11 sentences left") and tab.count(css(".fragment")) == 18
   tell_with_her_help(tab)
-  expect tab.texts(css(".tally li")) == ["9 saved", "9 lost", "2 hers"]
+  expect tally_shown(tab) == "9 saved, 9 lost, 2 hers"
 }
 
 test "the link can be copied, and going back to sleep brings another dream" {
@@ -116,7 +118,7 @@ test "the challenge can be met on the page" {
   tell_all(tab, ["greenhouse", "candle", "owl"])
   tab.click("No")
   tab.click("See what you really dreamt")
-  expect tab.texts(css(".tally li")) == ["10 saved", "8 lost", "0 hers"]
+  expect tally_shown(tab) == "10 saved, 8 lost, 0 hers"
   expect tab.is_visible("That’s hard to beat.")
 }
 

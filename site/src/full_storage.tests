@@ -1,13 +1,11 @@
 // The warning that a reload would lose moves.
 import random
 import test_tabs { BrowserTab, css, open_tab }
-import ./damaged_weeks { unread }
 import ./kept_weeks { key, open_with_kept, with_closed }
-import ./visits { day_shown, is_in_sight, notice, open_dream, open_week, tell_all, tell_morning }
+import ./readings { day_shown, is_in_sight, notice, unkept, unread }
+import ./visits { open_dream, open_week, tell_all, tell_morning }
 
 with test_tabs
-
-pub const unkept = "Your latest moves couldn’t be kept. A reload will lose them."
 
 test "the warning shows while a week is ahead of what's kept, and goes once it's kept" {
   tab = open_week()

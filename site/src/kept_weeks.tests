@@ -1,10 +1,8 @@
 // Leaving a week and coming back to it, alone or in two tabs.
 import test_tabs { BrowserTab, css, open_blank_tab }
 import ./days { Day }
-import ./visits {
-  at_rest, day_shown, fragment, live_through, open_dream, open_week, state_of, tally_shown,
-  tell_all, tell_morning,
-}
+import ./readings { at_rest, day_shown, is_tuesday_morning, tally_shown }
+import ./visits { fragment, live_through, open_dream, open_week, tell_all, tell_morning }
 
 with test_tabs
 
@@ -39,12 +37,6 @@ pub fn open_with_kept(text: Str) -> BrowserTab {
   tab.visit("/?week=7")
   tab.set_frame_rate(1)
   tab
-}
-
-fn is_tuesday_morning(tab: BrowserTab) -> Bool {
-  day_shown(tab) == "Tuesday"
-    and tab.is_visible("11 sentences left")
-    and state_of(tab, "car horn").starts_with("car horn, vividness 5")
 }
 
 test "a week that an earlier visit kept still opens" {

@@ -1,12 +1,9 @@
 import test_tabs { BrowserTab, TestColor, css, wait }
-import ./visits {
-  color_under, fragment, has_her_path_to_the_bridge, open_dream, red_on_the_way_to_the_bridge,
-  state_of, tell_all,
-}
+import ./pixels { color_under, has_her_path_to_the_bridge, red_on_the_way_to_the_bridge }
+import ./readings { her_words, state_of }
+import ./visits { fragment, open_dream, tell_all }
 
 with test_tabs
-
-fn her_words(tab: BrowserTab) -> Text { tab.texts(css(".bubble p")).join("") }
 
 // The gramophone has faded beside the tortoise, and the heart is still out of reach.
 fn at_her_first_guess() -> BrowserTab {

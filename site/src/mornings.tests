@@ -3,10 +3,11 @@ import test_tabs { BrowserTab, css, open_tab, wait }
 import ./days { Day }
 import ./dream { weave }
 import ./motifs { Image }
+import ./pixels { color_at_spot, is_her_red }
+import ./readings { at_rest, day_shown, state_of, tally_shown }
 import ./spots { Spot, all_spots }
 import ./visits {
-  at_rest, color_at_spot, day_shown, fragment, live_through, open_dream, open_week, state_of,
-  tally_shown, tell_all, tell_morning, tell_refusing,
+  fragment, live_through, open_dream, open_week, tell_all, tell_morning, tell_refusing,
 }
 
 with test_tabs
@@ -64,8 +65,7 @@ test "Tuesday's comparison gives what came back to her, and Tuesday can be told 
 }
 
 fn is_red(tab: BrowserTab, canvas: Str, spot: Spot) -> Bool {
-  color = color_at_spot(tab, canvas, spot, dream: 8)
-  color.r > 200 and color.g < 190
+  is_her_red(color_at_spot(tab, canvas, spot, dream: 8))
 }
 
 test "the car horn comes back for as long as it's told, and she never offers it" {

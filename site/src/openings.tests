@@ -1,7 +1,8 @@
 // Whatever the page opens, it opens at its top.
 import test_tabs { BrowserTab, css, wait }
 import ./kept_weeks { open_with_kept, with_closed }
-import ./visits { is_in_sight, open_dream, tell_morning }
+import ./readings { is_in_sight }
+import ./visits { open_dream, tell_morning }
 
 with test_tabs
 

@@ -3,11 +3,12 @@ import json
 import random
 import test_tabs { BrowserTab, css, open_blank_tab, wait }
 import ./dream { weave }
-import ./dream_view { is_name_whole }
+import ./pixels { is_name_whole }
+import ./readings { is_in_sight }
 import ./samples { told_to_the_end }
 import ./sitting { Move, Progress, resume }
 import ./spots { Spot }
-import ./visits { fragment, is_in_sight, tell_all }
+import ./visits { fragment, tell_all }
 
 with test_tabs
 

@@ -1,15 +1,12 @@
 // Leaving a dream and coming back to it.
 import test_tabs { BrowserTab, css, open_blank_tab, wait }
-import ./full_storage
-import ./visits {
-  color_at_spot, fragment, notice, open_dream, state_of, tell_all, tell_with_her_help,
-}
+import ./pixels { color_at_spot, is_her_red }
+import ./readings { notice, state_of, tally_shown, unkept }
+import ./visits { fragment, open_dream, tell_all, tell_with_her_help }
 
 with test_tabs
 
 const asking_about_the_horn = "And after the tortoise, something loud? Was it a car horn?"
-
-fn tally(tab: BrowserTab) -> List<Text> { tab.texts(css(".tally li")) }
 
 test "a reload keeps the sentences, the rings, her waiting guess and what was refused" {
   tab = open_dream()
@@ -33,7 +30,7 @@ test "the comparison is kept, until the dream is told again" {
   tab = open_dream()
   tell_with_her_help(tab)
   tab.reload()
-  expect tally(tab) == ["9 saved", "9 lost", "2 hers"]
+  expect tally_shown(tab) == "9 saved, 9 lost, 2 hers"
   tab.click("Tell it again")
   tab.reload()
   expect tab.is_visible("11 sentences left")
@@ -122,7 +119,7 @@ test "with the storage full, a telling still goes on to its comparison, and can 
   tell_with_her_help(tab)
   tab.click("New dream")
   tab.back()
-  expect tally(tab) == ["9 saved", "9 lost", "2 hers"] and notice(tab) == full_storage.unkept
+  expect tally_shown(tab) == "9 saved, 9 lost, 2 hers" and notice(tab) == unkept
   tab.click("Tell it again")
   expect tab.is_visible("11 sentences left")
   tab.reload()
@@ -150,8 +147,5 @@ test "going back from one ending to another draws that one's pictures" {
   wait(3s)
 
   // Her car horn is at 18, and the waiting room at 19.
-  for spot in [18, 19] {
-    color = color_at_spot(tab, ".told canvas", spot)
-    expect color.r > 200 and color.g < 190
-  }
+  for spot in [18, 19] { expect is_her_red(color_at_spot(tab, ".told canvas", spot)) }
 }

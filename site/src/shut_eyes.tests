@@ -1,8 +1,7 @@
 // Shutting your eyes, on the page.
 import test_tabs { BrowserTab, css, open_blank_tab }
-import ./visits {
-  at_rest, fragment, live_through, open_dream, open_week, state_of, tell_all, tell_refusing,
-}
+import ./readings { at_rest, her_words, state_of }
+import ./visits { fragment, live_through, open_dream, open_week, tell_all, tell_refusing }
 
 with test_tabs
 
@@ -13,8 +12,6 @@ fn dashes(tab: BrowserTab, labels: [Str]) -> List<Int> {
     state_of(tab, label).cut_text("vividness ").1?.cut(',').0.to_int() else panic("it's fading")
   })
 }
-
-fn her_words(tab: BrowserTab) -> Text { tab.texts(css(".bubble p")).join("") }
 
 // This starts at the opening of dream 6.
 fn expect_it_to_work_after_the_orange(tab: BrowserTab) {

@@ -1,16 +1,10 @@
 import test_tabs { BrowserTab, css, open_blank_tab, wait }
 import ./dream { weave }
+import ./readings { hint_at, hint_now, state_of }
 import ./spots { all_spots, routes_from }
-import ./visits { at_her_fountain, fragment, open_dream, open_week, state_of, tell_all }
+import ./visits { at_her_fountain, fragment, open_dream, open_week, tell_all }
 
 with test_tabs
-
-fn hint_now(tab: BrowserTab) -> Text { tab.texts(css(".hint")).join("") }
-
-fn hint_at(tab: BrowserTab, label: Str) -> Text {
-  tab.hover(fragment(label))
-  hint_now(tab)
-}
 
 test "the coffee counts the sentences that are left" {
   tab = open_dream()

@@ -1,7 +1,9 @@
 import test_tabs { css, wait }
 import ./days { Day }
+import ./pixels { color_at_spot, is_her_red }
+import ./readings { at_rest }
 import ./spots { Spot }
-import ./visits { at_rest, color_at_spot, open_week, tell_morning }
+import ./visits { open_week, tell_morning }
 
 with test_tabs
 
@@ -36,7 +38,7 @@ test "closing Friday shows the week, and only there can it be started over" {
   })
 
   expect colors.all(color => color.r > 200)
-  expect colors.map(color => color.g < 190) == [false, true, true]
+  expect colors.map(is_her_red) == [false, true, true]
 
   review = at_rest(tab)
   tab.reload()

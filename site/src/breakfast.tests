@@ -1,8 +1,9 @@
 // Two tabs on one dream.
 import test_tabs { css, wait }
+import ./kept_samples { dream_key }
 import ./pixels { color_at_spot }
 import ./readings { state_of }
-import ./visits { fragment, open_dream, tell_all, tell_with_her_help }
+import ./visits { fragment, open_dream, tell_all, tell_with_her_help, usual_presses }
 
 with test_tabs
 
@@ -18,9 +19,7 @@ test "a second tab shows what the first tells, and a tab on another dream doesn'
 test "two tabs can take turns through a whole telling, and start it over" {
   set_time_limit(2m)
   tabs = [open_dream(), open_dream()]
-  told = ["owl", "elephant", "tortoise", "car horn", "bridge", "waiting room", "greenhouse"]
-  steps = (told[..] + ["lighthouse", "snowman", "candle"]).map(fragment)
-  for i, step in steps + ["No", "See what you really dreamt", "Tell it again"] {
+  for i, step in usual_presses() + ["Tell it again"] {
     tabs[i % 2].click(step)
     expect tabs[0].texts(css(".spoken, .bubble, .tally"))
       == tabs[1].texts(css(".spoken, .bubble, .tally"))
@@ -31,9 +30,9 @@ test "two tabs can take turns through a whole telling, and start it over" {
 
 // What another browser keeps once these fragments have been told.
 fn kept_after(labels: [Str]) -> Text {
-  tab = test_tabs.open_tab("/?dream=7", browser: "another")
+  tab = open_dream(browser: "another")
   tell_all(tab, labels)
-  tab.stored(:local, "telling-7") else panic("a telling is kept")
+  tab.stored(:local, dream_key) else panic("a telling is kept")
 }
 
 test "a press in a tab that missed another's move only brings it up to date" {
@@ -41,17 +40,17 @@ test "a press in a tab that missed another's move only brings it up to date" {
   tab = open_dream()
   tell_all(tab, ["owl", "elephant", "tortoise"])
   newer = kept_after(["owl", "elephant", "tortoise", "candle"])
-  tab.store(:local, "telling-7", newer, is_heard: false)
+  tab.store(:local, dream_key, newer, is_heard: false)
   tab.click(each(fragment("bat"), fragment("lighthouse"), "Yes, that’s it", "No"))
   expect state_of(tab, "candle") == "candle, told" and tab.is_visible("7 sentences left")
-  expect tab.stored(:local, "telling-7") == newer
+  expect tab.stored(:local, dream_key) == newer
 }
 
 test "an ending that's out of date doesn't start over what another tab is telling" {
   set_time_limit(2m)
   tab = open_dream()
   tell_with_her_help(tab)
-  tab.store(:local, "telling-7", kept_after(["owl"]), is_heard: false)
+  tab.store(:local, dream_key, kept_after(["owl"]), is_heard: false)
   tab.click("Tell it again")
   expect tab.is_visible("10 sentences left")
 }
@@ -62,7 +61,7 @@ test "a tab that slept shows another's telling on waking, even one of the same l
   tell_all(tab, ["bat"])
   wait(1s)
   tab.hide()
-  tab.store(:local, "telling-7", kept_after(["owl"]), is_heard: false)
+  tab.store(:local, dream_key, kept_after(["owl"]), is_heard: false)
   tab.show()
   wait(2s)
   expect state_of(tab, "owl") == "owl, told"
@@ -78,10 +77,10 @@ test "what one tab couldn't keep gives way to what another then keeps, and doesn
   tab.set_storage_full(true)
   tell_all(tab, ["bat"])
   tab.set_storage_full(false)
-  tab.store(:local, "telling-7", kept_after(["owl", "elephant"]))
+  tab.store(:local, dream_key, kept_after(["owl", "elephant"]))
   expect tab.is_visible("9 sentences left")
 
   // This is what "Tell it again" does.
-  tab.store(:local, "telling-7", none)
+  tab.store(:local, dream_key, none)
   expect tab.is_visible("11 sentences left")
 }

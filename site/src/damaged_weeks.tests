@@ -1,7 +1,7 @@
 // Coming back to a week of which some can't be read.
 import test_tabs { BrowserTab, css }
 import ./days { Day }
-import ./kept_weeks { key, open_with_kept, with_closed }
+import ./kept_samples { week_key, with_closed, with_unknown_move }
 import ./readings { day_shown, notice, tally_shown, unread }
 import ./visits { fragment, live_through, open_week, tell_all }
 
@@ -37,23 +37,23 @@ test "a move that the page doesn't know costs Friday alone, and it says so until
   tab = open_week()
   live_through(tab, Day.all[..4])
   tell_all(tab, ["snowman"])
-  sound = tab.stored(:local, key) else panic("the week is kept")
+  sound = tab.stored(:local, week_key) else panic("the week is kept")
   damaged = sound.replace(`],"is_comparing"`, `,"hum"],"is_comparing"`)
-  tab.store(:local, key, damaged, is_heard: false)
+  tab.store(:local, week_key, damaged, is_heard: false)
   tab.reload()
   expect starts_afresh(tab, "Friday")
-  expect reread(tab) == tallies and tab.stored(:local, key) == damaged
+  expect reread(tab) == tallies and tab.stored(:local, week_key) == damaged
 
   tell_all(tab, ["snowman"])
-  expect notice(tab) == "" and tab.stored(:local, key) == sound
+  expect notice(tab) == "" and tab.stored(:local, week_key) == sound
   tab.reload()
   expect day_shown(tab) == "Friday" and tab.is_visible("10 sentences left") and notice(tab) == ""
 }
 
 test "a morning that the rules don't allow starts afresh, and the later ones go" {
   set_time_limit(2m)
-  tab = open_with_kept(
-    with_closed(4).replace(`[{"tell":3},`, `[{"tell":3},"shut_eyes","shut_eyes",`)
+  tab = open_week(
+    kept: with_closed(4).replace(`[{"tell":3},`, `[{"tell":3},"shut_eyes","shut_eyes",`)
   )
 
   expect starts_afresh(tab, "Wednesday") and tab.has_text(css(".spoken"), "island")
@@ -61,7 +61,7 @@ test "a morning that the rules don't allow starts afresh, and the later ones go"
 }
 
 test "nonsense opens on Monday and says so, but a week that was never begun says nothing" {
-  tab = open_with_kept(each("nonsense", ""))
+  tab = open_week(kept: each("nonsense", ""))
   expect starts_afresh(tab, "Monday") and tab.has_text(css(".spoken"), "an orange")
   tab.visit("/?week=8")
   expect day_shown(tab) == "Monday" and notice(tab) == ""
@@ -69,28 +69,28 @@ test "nonsense opens on Monday and says so, but a week that was never begun says
 
 test "a press that makes no move, or leaving and coming back, overwrites nothing" {
   set_time_limit(2m)
-  damaged = with_closed(2).replace(`"moves":[]`, `"moves":["hum"]`)
-  tab = open_with_kept(damaged)
+  damaged = with_unknown_move(2)
+  tab = open_week(kept: damaged)
   tell_all(tab, ["island", "bridge"])
   tab.tap(fragment("owl"))
   expect starts_afresh(tab, "Wednesday")
   tab.click("New dream")
   expect notice(tab) == ""
   tab.back()
-  expect starts_afresh(tab, "Wednesday") and tab.stored(:local, key) == damaged
+  expect starts_afresh(tab, "Wednesday") and tab.stored(:local, week_key) == damaged
 }
 
 test "an open tab says so when another damages the week, until that one moves" {
   set_time_limit(2m)
-  tab = open_with_kept(with_closed(2))
+  tab = open_week(kept: with_closed(2))
   expect notice(tab) == ""
-  tab.store(:local, key, with_closed(2).replace(`"moves":[]`, `"moves":["hum"]`))
+  tab.store(:local, week_key, with_unknown_move(2))
   expect starts_afresh(tab, "Wednesday")
   tell_all(open_week(), ["owl"])
   expect tab.is_visible("10 sentences left") and notice(tab) == ""
 }
 
 test "damage after Friday's closing costs nothing, so no morning is said to start afresh" {
-  tab = open_with_kept(with_closed(5).replace(`"moves":[]`, `"moves":["hum"]`))
+  tab = open_week(kept: with_unknown_move(5))
   expect tab.is_visible("That was week 7.") and notice(tab) == ""
 }

@@ -1,8 +1,10 @@
 import test_tabs { css, open_blank_tab }
 import ./days { Day }
-import ./kept_weeks { at_tuesday }
+import ./kept_samples { at_tuesday, week_key }
 import ./readings { at_rest, day_shown, diary_lines, tally_shown }
-import ./visits { live_through, open_dream, open_week, tell_all, tell_morning, tell_with_her_help }
+import ./visits {
+  first_in_reach, live_through, open_dream, open_week, tell_all, tell_morning, tell_with_her_help,
+}
 
 with test_tabs
 
@@ -65,10 +67,10 @@ test "it goes by number, and passes over nonsense and keys that aren't its own" 
   tab = open_blank_tab()
   for address in ["dream=10", "week=10", "dream=-3", "dream=9", "week=9"] {
     tab.visit("/?{address}")
-    tab.click(css(".in-reach:not(.in-reach ~ *)"))
+    tab.click(first_in_reach)
   }
 
-  tab.store(:local, "telling-week-7", "nonsense")
+  tab.store(:local, week_key, "nonsense")
   tab.store(:local, "telling-8", `{"moves":["accept"],"is_comparing":false}`)
   for key in ["telling-09", "telling-007", "telling-", "telling-week-9223372036854775807", "7"] {
     tab.store(:local, key, after_the_owl)
@@ -95,7 +97,7 @@ test "an open diary catches up when its tab wakes" {
   tab.click("Diary")
   expect tab.is_visible(empty_diary)
   tab.hide()
-  tab.store(:local, "telling-week-7", at_tuesday, is_heard: false)
+  tab.store(:local, week_key, at_tuesday, is_heard: false)
   tab.show()
   expect diary_lines(tab) == ["Week 7: Tuesday, 11 sentences left"]
 }

@@ -5,7 +5,7 @@ import ./pixels {
 }
 import ./readings { tally_shown }
 import ./spots { Spot }
-import ./visits { open_dream, tell_all, tell_with_her_help }
+import ./visits { first_in_reach, open_dream, tell_all, tell_with_her_help, wandering }
 
 with test_tabs
 
@@ -84,7 +84,7 @@ test "the pictures mark what was saved, and then reveal what was hers" {
 
 test "someone who wanders off and refuses her help ends with nothing of hers, and no heart" {
   tab = open_dream()
-  tell_all(tab, ["bat", "sailor", "bright door", "telephone", "greenhouse", "owl"])
+  tell_all(tab, wandering)
   tab.double_click("No")
   expect tab.is_visible("And that’s all there is? It’s funny how they go.")
   expect tab.is_focused("See what you really dreamt")
@@ -134,9 +134,7 @@ test "agreeing with everything goes on until the coffee is cold" {
   expect is_steaming(tab)
   for _ in 0..11 {
     expect not tab.is_visible("Stone cold")
-    tab.click(
-      if tab.count(css(".agree")) > 0 { css(".agree") } else { css(".in-reach:not(.in-reach ~ *)") }
-    )
+    tab.click(if tab.count(css(".agree")) > 0 { css(".agree") } else { first_in_reach })
   }
 
   expect not is_steaming(tab)

@@ -1,9 +1,9 @@
 // The warning that a reload would lose moves.
 import random
 import test_tabs { BrowserTab, css, open_tab }
-import ./kept_weeks { key, open_with_kept, with_closed }
+import ./kept_samples { week_key, with_closed, with_unknown_move }
 import ./readings { day_shown, is_in_sight, notice, unkept, unread }
-import ./visits { open_dream, open_week, tell_all, tell_morning }
+import ./visits { first_in_reach, open_dream, open_week, tell_all, tell_morning }
 
 with test_tabs
 
@@ -38,7 +38,7 @@ test "the warning belongs to the telling that's on screen" {
 
 test "the comparison and the finished week have the warning too" {
   set_time_limit(2m)
-  tab = open_with_kept(with_closed(4))
+  tab = open_week(kept: with_closed(4))
   is_full_early = each(true, false)
   tab.set_storage_full(is_full_early)
   tell_morning(tab, :friday)
@@ -47,11 +47,11 @@ test "the comparison and the finished week have the warning too" {
   tab.click("Go back to sleep")
   expect tab.is_visible("That was week 7.") and notice(tab) == unkept
   tab.click("Start the week over")
-  expect notice(tab) == "" and tab.stored(:local, key) is none
+  expect notice(tab) == "" and tab.stored(:local, week_key) is none
 }
 
 test "a move that can't be kept in a damaged week swaps one message for the other" {
-  tab = open_with_kept(with_closed(2).replace(`"moves":[]`, `"moves":["hum"]`))
+  tab = open_week(kept: with_unknown_move(2))
   tab.set_storage_full(true)
   tell_all(tab, ["owl"])
   expect notice(tab) == unkept
@@ -61,13 +61,13 @@ test "a move that can't be kept in a damaged week swaps one message for the othe
 
 // Those that lead on come first.
 const controls: List<Text> = [
-  ".in-reach:not(.in-reach ~ *)",
-  ".answers .primary",
-  ".again .primary",
-  ".agree + button",
-  ".shut-eyes:enabled",
-  ".fragment:not(.fragment ~ *)",
-  ":is(.again, .review footer) button:first-of-type",
+  first_in_reach,
+  css(".answers .primary"),
+  css(".again .primary"),
+  css(".agree + button"),
+  css(".shut-eyes:enabled"),
+  css(".fragment:not(.fragment ~ *)"),
+  css(":is(.again, .review footer) button:first-of-type"),
 ]
 
 fn state_shown(tab: BrowserTab) -> (List<Text>, Int) {
@@ -79,12 +79,12 @@ test "after any press, the page warns just if a reload would show something else
   set_time_limit(4m)
   seed = each(0..3)
   var rng = random.new(seed)
-  tab = if seed == 0 { open_dream() } else { open_with_kept(with_closed(2 + seed)) }
+  tab = if seed == 0 { open_dream() } else { open_week(kept: with_closed(2 + seed)) }
   reloaded = open_tab(tab.address())
   reloaded.set_frame_rate(1)
   for _ in 0..30 {
     tab.set_storage_full(rng.chance(0.6))
-    offered = controls.map(it => css(it)).filter(it => tab.count(it) == 1)
+    offered = controls.filter(it => tab.count(it) == 1)
     tab.click(offered[if rng.chance(0.6) { 0 } else { rng.below(offered.size) }])
 
     // A single dream's going back to sleep opens another.
@@ -95,7 +95,7 @@ test "after any press, the page warns just if a reload would show something else
 
 test "each message is in sight, even after scrolling, and covers and moves nothing" {
   set_time_limit(3m)
-  tab = open_with_kept(each("nonsense", with_closed(4)))
+  tab = open_week(kept: each("nonsense", with_closed(4)))
   if notice(tab) == "" {
     tab.set_storage_full(true)
     if each(false, true) { tell_morning(tab, :friday) } else { tell_all(tab, ["snowman"]) }

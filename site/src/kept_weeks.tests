@@ -1,52 +1,20 @@
 // Leaving a week and coming back to it, alone or in two tabs.
-import test_tabs { BrowserTab, css, open_blank_tab }
+import test_tabs { css }
 import ./days { Day }
+import ./kept_samples { at_tuesday, week_key }
 import ./readings { at_rest, day_shown, is_tuesday_morning, tally_shown }
 import ./visits { fragment, live_through, open_dream, open_week, tell_all, tell_morning }
 
 with test_tabs
 
-pub const key = "telling-week-7"
-
-// Browsers hold texts like these, so a change that fails here would lose people's weeks.
-const monday = `[{"tell":8},{"tell":11},{"tell":14},"accept",{"tell":20},"refuse",{"tell":19},`
-  + `"refuse",{"tell":3},"refuse",{"tell":7},"refuse",{"tell":17},"refuse",{"tell":15},"refuse"]`
-
-const tuesday = `[{"tell":8},{"tell":11},{"tell":10},{"tell":15},{"tell":19},"refuse",{"tell":23},`
-  + `"refuse",{"tell":14},"refuse",{"tell":22},"refuse",{"tell":7},"refuse",{"tell":18},"refuse"]`
-
-const wednesday = `[{"tell":3},{"tell":7},{"tell":11},{"tell":15},"refuse",{"tell":19},"refuse",`
-  + `{"tell":20},"refuse",{"tell":23},"refuse",{"tell":10},"refuse",{"tell":18},"refuse"]`
-
-const thursday = `[{"tell":6},{"tell":9},{"tell":12},"refuse",{"tell":2},{"tell":1},"refuse"]`
-
-const friday = `[{"tell":4},{"tell":7},{"tell":10},{"tell":14},"refuse",{"tell":3},"refuse",`
-  + `{"tell":6},"refuse"]`
-
-// What's kept of week 7 once this many mornings are closed.
-pub fn with_closed(count: Int) -> Text {
-  mornings: List<Text> = [monday, tuesday, wednesday, thursday, friday]
-  `{"closed":[` + mornings[..count].join(",") + `],"today":{"moves":[],"is_comparing":false}}`
-}
-
-pub const at_tuesday = with_closed(1)
-
-pub fn open_with_kept(text: Str) -> BrowserTab {
-  tab = open_blank_tab()
-  tab.store(:local, key, text)
-  tab.visit("/?week=7")
-  tab.set_frame_rate(1)
-  tab
-}
-
 test "a week that an earlier visit kept still opens" {
-  expect is_tuesday_morning(open_with_kept(at_tuesday))
+  expect is_tuesday_morning(open_week(kept: at_tuesday))
 }
 
 test "nonsense, or a Monday that the rules don't allow, starts on Monday" {
   set_time_limit(2m)
-  tab = open_with_kept(
-    each("nonsense", at_tuesday[..40], at_tuesday.replace(`"accept"`, `"refuse"`))
+  tab = open_week(
+    kept: each("nonsense", at_tuesday[..40], at_tuesday.replace(`"accept"`, `"refuse"`))
   )
 
   expect day_shown(tab) == "Monday" and tab.has_text(css(".spoken"), "an orange")
@@ -57,7 +25,7 @@ test "nonsense, or a Monday that the rules don't allow, starts on Monday" {
 
 test "a week and the single dreams that it's made from never affect each other" {
   set_time_limit(2m)
-  tab = open_with_kept(at_tuesday)
+  tab = open_week(kept: at_tuesday)
   for number in [7, 8] {
     tab.visit("/?dream={number}")
     expect tab.is_visible("11 sentences left") and tab.count(fragment("car horn")) == 0
@@ -92,7 +60,7 @@ test "two tabs can take turns through a night" {
   tell_morning(first, :monday)
   expect tally_shown(second) == "9 saved, 9 lost, 2 hers"
   second.click("Go back to sleep")
-  expect is_tuesday_morning(first) and first.stored(:local, key) == at_tuesday
+  expect is_tuesday_morning(first) and first.stored(:local, week_key) == at_tuesday
   tell_all(first, ["snowman"])
   expect at_rest(second) == at_rest(first)
 }
@@ -101,18 +69,18 @@ test "a tab that missed the closing of a morning can't reopen it, or close anoth
   set_time_limit(2m)
   tab = open_week()
   tell_morning(tab, :monday)
-  tab.store(:local, key, at_tuesday, is_heard: false)
+  tab.store(:local, week_key, at_tuesday, is_heard: false)
   tab.click(each("Tell it again", "Go back to sleep"))
-  expect is_tuesday_morning(tab) and tab.stored(:local, key) == at_tuesday
+  expect is_tuesday_morning(tab) and tab.stored(:local, week_key) == at_tuesday
 }
 
 test "a tab that missed the start of a week over doesn't wipe what has been told since" {
   set_time_limit(3m)
-  tab = open_with_kept(at_tuesday)
+  tab = open_week(kept: at_tuesday)
   live_through(tab, Day.all[1..])
-  tab.store(:local, key, at_tuesday, is_heard: false)
+  tab.store(:local, week_key, at_tuesday, is_heard: false)
   tab.click("Start the week over")
-  expect is_tuesday_morning(tab) and tab.stored(:local, key) == at_tuesday
+  expect is_tuesday_morning(tab) and tab.stored(:local, week_key) == at_tuesday
 }
 
 test "a double click on going back to sleep closes one morning, and says nothing in the next" {

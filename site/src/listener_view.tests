@@ -1,7 +1,7 @@
 import test_tabs { BrowserTab, TestColor, css, wait }
 import ./pixels { color_under, has_her_path_to_the_bridge, red_on_the_way_to_the_bridge }
 import ./readings { her_words, state_of }
-import ./visits { fragment, open_dream, tell_all }
+import ./visits { fragment, open_dream, tell_all, usual_telling }
 
 with test_tabs
 
@@ -123,12 +123,12 @@ test "the tail joins the bubble's edge and points toward her, however much she s
   set_time_limit(2m)
   tab = open_dream()
   tab.resize(each(320, 390, 832, 833, 1280), 800)
-  for label in ["owl", "elephant", "tortoise", "car horn", "bridge", "waiting room", "greenhouse"] {
+  for label in usual_telling[..7] {
     expect_tail_to_lead_to_her(tab)
     tell_all(tab, [label])
   }
 
-  tell_all(tab, ["lighthouse", "snowman", "candle"])
+  tell_all(tab, usual_telling[7..])
   tab.click("No")
   expect_tail_to_lead_to_her(tab)
 }

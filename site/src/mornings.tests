@@ -7,7 +7,8 @@ import ./pixels { color_at_spot, is_her_red }
 import ./readings { at_rest, day_shown, state_of, tally_shown }
 import ./spots { Spot, all_spots }
 import ./visits {
-  fragment, live_through, open_dream, open_week, tell_all, tell_morning, tell_refusing,
+  first_in_reach, fragment, live_through, open_dream, open_week, tell_all, tell_morning,
+  tell_refusing, wandering,
 }
 
 with test_tabs
@@ -115,7 +116,7 @@ test "in the single dream 10 she does ask about a car horn, and the table shows 
 test "with nothing of hers and no heart, Tuesday is just dream 8" {
   set_time_limit(2m)
   tab = open_week()
-  tell_refusing(tab, ["bat", "sailor", "bright door", "telephone", "greenhouse", "owl"])
+  tell_refusing(tab, wandering)
   tab.click("See what you really dreamt")
   tab.click("Go back to sleep")
   expect tab.count(fragment("bell")) == 1 and tab.count(fragment("night train")) == 1
@@ -166,7 +167,7 @@ test "a new week is one that hasn't been begun" {
   set_time_limit(2m)
   tab = open_dream()
   is_begun = each(false, true)
-  if is_begun { open_week(93_104).click(css(".in-reach:not(.in-reach ~ *)")) }
+  if is_begun { open_week(93_104).click(first_in_reach) }
   tab.click("Start a week")
   expect day_shown(tab) == "Monday" and tab.is_visible("11 sentences left")
   expect tab.address().starts_with("/?week=") and (tab.address() != "/?week=93104") == is_begun

@@ -1,8 +1,8 @@
 // A fully faded fragment never returns. No claim stops breakfast.stet from assigning an earlier
 // sitting, so these find every control on the page, whatever it's called, and press it.
-import test_tabs { BrowserTab, css, open_blank_tab, open_tab }
-import ./kept_weeks { at_tuesday }
-import ./visits { fragment }
+import test_tabs { BrowserTab, css }
+import ./kept_samples { at_tuesday, week_key }
+import ./visits { fragment, open_dream, open_week, wandering }
 
 with test_tabs
 
@@ -41,7 +41,7 @@ fn sentences_said(tab: BrowserTab) -> Int {
 data Visit { tab: BrowserTab, faded: List<Text>, said: Int, has_shut_eyes: Bool }
 
 fn visit(steps: [Text], browser: Str) -> Visit {
-  tab = open_tab("/?dream=7", browser: browser)
+  tab = open_dream(browser: browser)
   tab.set_frame_rate(1)
   on_waking = in_the_web(tab)
   var left = copy on_waking
@@ -92,8 +92,7 @@ fn steps_to(point: Int) -> List<Text> {
     2 => to_her_guess + ["Yes, that’s it"]
     3 => to_her_guess + ["No"]
     4 => to_her_guess + ["Shut your eyes"]
-    else =>
-      ["bat", "sailor", "bright door", "telephone", "greenhouse", "owl"].map(fragment) + ["No"]
+    else => wandering.map(fragment) + ["No"]
   }
 }
 
@@ -118,10 +117,7 @@ test "nor does pressing what's been told or lost, or a key that often undoes" {
 
 // This follows a press twice more, which reaches a morning that's being reread in the diary.
 fn press_each_in_week(presses: [Text], browser: Str) {
-  tab = open_blank_tab(browser: browser)
-  tab.store(:local, "telling-week-7", at_tuesday)
-  tab.visit("/?week=7")
-  tab.set_frame_rate(1)
+  tab = open_week(kept: at_tuesday, browser: browser)
   tab.click(fragment("snowman"))
 
   var earlier = List<Text>()
@@ -132,7 +128,7 @@ fn press_each_in_week(presses: [Text], browser: Str) {
   }
 
   closed_monday = at_tuesday.cut_text("]]").0
-  expect tab.stored(:local, "telling-week-7")?.starts_with("{closed_monday}]") == true
+  expect tab.stored(:local, week_key)?.starts_with("{closed_monday}]") == true
   expect not tab.has_text(css(".day, main .when"), "Monday")
   opened = controls_in(tab).filter(it => not earlier.has(tab.name_of(it)))
   tab.close()

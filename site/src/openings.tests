@@ -1,8 +1,8 @@
 // Whatever the page opens, it opens at its top.
 import test_tabs { BrowserTab, css, wait }
-import ./kept_weeks { open_with_kept, with_closed }
+import ./kept_samples { with_closed }
 import ./readings { is_in_sight }
-import ./visits { open_dream, tell_morning }
+import ./visits { open_dream, open_week, tell_morning }
 
 with test_tabs
 
@@ -43,7 +43,7 @@ fn expect_to_be_at_top(tab: BrowserTab) {
 // These windows are too short for any screen or dialog to fit.
 test "every screen and dialog opens at its top, however far the last one was scrolled" {
   set_time_limit(4m)
-  tab = open_with_kept(with_closed(4))
+  tab = open_week(kept: with_closed(4))
   tab.resize(each(360, 667, 1280), 220)
   presses = ["How to play", "Back to breakfast", "Diary", "Reread Week 7, Monday"]
   for press in presses[..] + ["Back to the diary", "Close the diary"] {

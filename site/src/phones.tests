@@ -1,42 +1,31 @@
 // What's in sight on a phone, upright and on its side, without scrolling.
 import json
 import random
-import test_tabs { BrowserTab, css, open_blank_tab, wait }
+import test_tabs { BrowserTab, css, wait }
 import ./dream { weave }
 import ./pixels { is_name_whole }
 import ./readings { is_in_sight }
 import ./samples { told_to_the_end }
 import ./sitting { Move, Progress, resume }
 import ./spots { Spot }
-import ./visits { fragment, tell_all }
+import ./visits { fragment, open_phone, tell_all }
 
 with test_tabs
 
-data Phone { tab: BrowserTab, width: Int, height: Int }
-
-fn open_phone(size: (Int, Int), address: Str) -> Phone {
-  tab = open_blank_tab()
-  tab.add_touch_screen()
-  tab.resize(size.0, size.1)
-  tab.visit(address)
-  tab.set_frame_rate(4)
-  Phone { tab, width: size.0, height: size.1 }
-}
-
 // A step scrolls to its target if it must, so this asks for the top bar too.
-fn Phone.shows(self, targets: [Text]) -> Bool {
-  (targets + [css("h1")]).all(target => is_in_sight(@tab, target, @width, @height))
+fn shows(tab: BrowserTab, size: (Int, Int), targets: [Text]) -> Bool {
+  (targets + [css("h1")]).all(target => is_in_sight(tab, target, size.0, size.1))
 }
 
 test "upright, a preview after the heart's long sentence is in sight, and so is its fragment" {
   set_time_limit(2m)
-  phone = open_phone(each((360, 780), (375, 553), (390, 844)), "/?dream=15")
-  tab = phone.tab
+  size = each((360, 780), (375, 553), (390, 844))
+  tab = open_phone(size, number: 15)
   tell_all(tab, ["owl", "pocket watch", "bridge", "elephant", "steering wheel", "staircase"])
   tab.hover(css("h1"))
   tab.tap(fragment("comet"))
   expect tab.texts(css(".hint")) == ["Tap again to say it. This refreshes nothing."]
-  expect phone.shows([css(".hint"), fragment("comet")])
+  expect shows(tab, size, [css(".hint"), fragment("comet")])
   expect not tab.bounding_box(css(".hint")).overlaps(tab.bounding_box(css(".web")))
   wait(2s)
 
@@ -46,14 +35,14 @@ test "upright, a preview after the heart's long sentence is in sight, and so is 
 
 test "on its side, a preview is in sight, and then the web, her question and every answer" {
   set_time_limit(2m)
-  phone = open_phone(each((667, 375), (844, 390)), "/?dream=7")
-  tab = phone.tab
+  size = each((667, 375), (844, 390))
+  tab = open_phone(size)
   tab.tap(fragment("owl"))
   expect tab.has_text(css(".hint"), "You’d lose the gramophone, the ball of wool and the island.")
-  expect phone.shows([css(".hint"), fragment("owl")])
+  expect shows(tab, size, [css(".hint"), fragment("owl")])
   tell_all(tab, ["owl", "elephant", "tortoise"])
   expect tab.has_text(css(".bubble"), "Was it a car horn?")
-  expect phone.shows([css(".web"), css(".bubble"), "Yes, that’s it", "No", "Shut your eyes"])
+  expect shows(tab, size, [css(".web"), css(".bubble"), "Yes, that’s it", "No", "Shut your eyes"])
 }
 
 // A dream's number, the moves so far, and the spot to tap.
@@ -87,9 +76,8 @@ test "on any phone the whole game is in sight with a preview, and nothing covers
   case = each(0..10)
   var rng = random.new(case)
   (number, moves, spot) = longest.get(case) else drawn_moment(edit rng)
-  tab = open_phone((390, 844), "/").tab
-  tab.store(:local, "telling-{number}", json.encode(Progress { moves, is_comparing: false }))
-  tab.visit("/?dream={number}")
+  kept = json.encode(Progress { moves, is_comparing: false })
+  tab = open_phone((390, 844), number: number, kept: kept)
   tab.tap(css("#spot-{spot}"))
   expect tab.has_text(css(".hint"), "Tap again")
 
@@ -98,7 +86,7 @@ test "on any phone the whole game is in sight with a preview, and nothing covers
   for (width, height) in sizes + upright + sideways {
     tab.resize(width, height)
     parts = [".web", ".bubble", ".hint", ".shut-eyes", ".coffee figcaption"].map(it => css(it))
-    expect Phone { tab, width, height }.shows(parts)
+    expect shows(tab, (width, height), parts)
 
     // layout.tests finds room for the names in any web that's this large.
     boxes = parts.map(part => tab.bounding_box(part))

@@ -1,8 +1,8 @@
 // Leaving a dream and coming back to it.
-import test_tabs { BrowserTab, css, open_blank_tab, wait }
+import test_tabs { css, wait }
 import ./pixels { color_at_spot, is_her_red }
 import ./readings { notice, state_of, tally_shown, unkept }
-import ./visits { fragment, open_dream, tell_all, tell_with_her_help }
+import ./visits { open_dream, tell_all, tell_the_rest, tell_with_her_help, usual_presses }
 
 with test_tabs
 
@@ -40,9 +40,7 @@ test "the page is just as it was left after every move, however you come back" {
   set_time_limit(2m)
   tab = open_dream()
   way = each("reload", "link", "back")
-  told = ["owl", "elephant", "tortoise", "car horn", "bridge", "waiting room", "greenhouse"]
-  steps = (told[..] + ["lighthouse", "snowman", "candle"]).map(fragment)
-  for step in steps + ["No", "See what you really dreamt"] {
+  for step in usual_presses() {
     tab.click(step)
     left = tab.screen()
     match way {
@@ -75,18 +73,10 @@ test "telling one dream again leaves the others alone, and a link carries no tel
   expect tab.is_visible("11 sentences left") and tab.address() is not "/?dream=1" | "/?dream=7"
 }
 
-fn open_with_kept(text: Str) -> BrowserTab {
-  tab = open_blank_tab()
-  tab.store(:local, "telling-7", text)
-  tab.visit("/?dream=7")
-  tab.set_frame_rate(4)
-  tab
-}
-
 // Browsers hold texts like this one, so a change that fails here would lose people's tellings.
 test "a telling that an earlier visit kept still opens" {
-  tab = open_with_kept(
-    `{"moves":[{"tell":8},{"tell":11},{"tell":14},"accept",{"tell":20},"refuse"],"is_comparing":false}`
+  tab = open_dream(
+    kept: `{"moves":[{"tell":8},{"tell":11},{"tell":14},"accept",{"tell":20},"refuse"],"is_comparing":false}`
   )
 
   expect state_of(tab, "bridge") == "bridge, told, the heart" and tab.is_visible("6 sentences left")
@@ -95,8 +85,8 @@ test "a telling that an earlier visit kept still opens" {
 
 test "nonsense, or a telling that the rules don't allow, starts the dream afresh" {
   set_time_limit(2m)
-  tab = open_with_kept(
-    each(
+  tab = open_dream(
+    kept: each(
       "nonsense",
       `{"moves":[{"tell":8},{"te`,
       `{"moves":[{"tell":8},{"tell":24}],"is_comparing":false}`,
@@ -141,7 +131,7 @@ test "going back from one ending to another draws that one's pictures" {
   tab = open_dream()
   tell_with_her_help(tab)
   tab.click("Go back to sleep")
-  while tab.count(css(".in-reach")) > 0 { tab.click(css(".in-reach:not(.in-reach ~ *)")) }
+  tell_the_rest(tab)
   tab.click("See what you really dreamt")
   tab.back()
   wait(3s)

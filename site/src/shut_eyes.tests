@@ -1,7 +1,11 @@
 // Shutting your eyes, on the page.
-import test_tabs { BrowserTab, css, open_blank_tab }
+import test_tabs { BrowserTab, css }
+import ./kept_samples { dream_key }
 import ./readings { at_rest, her_words, state_of }
-import ./visits { fragment, live_through, open_dream, open_week, tell_all, tell_refusing }
+import ./visits {
+  first_in_reach, fragment, live_through, open_dream, open_phone, open_week, tell_all,
+  tell_refusing, tell_the_rest, wandering,
+}
 
 with test_tabs
 
@@ -35,7 +39,7 @@ test "it gives the dashes back once, however you come back, until the dream is t
   for it in [tab, watching, open_dream(6)] { expect at_rest(it) == left and it.is_disabled(button) }
 
   while tab.count(css(".in-reach")) > 0 {
-    tab.click(css(".in-reach:not(.in-reach ~ *)"))
+    tab.click(first_in_reach)
     expect tab.is_disabled(button)
   }
 
@@ -94,7 +98,7 @@ test "what came back in the night gets its dash too, and each morning has its ow
   tab.reload()
   expect dashes(tab, ["owl"]) == [1] and tab.is_disabled(button)
 
-  while tab.count(css(".in-reach")) > 0 { tab.click(css(".in-reach:not(.in-reach ~ *)")) }
+  tell_the_rest(tab)
   tab.click("See what you really dreamt")
   tab.click("Go back to sleep")
   tab.reload()
@@ -113,8 +117,8 @@ test "what the latest sentence lost for good stays gone" {
 
 test "it's disabled once the telling is over, even if it wasn't used" {
   tab = open_dream()
-  tell_refusing(tab, ["bat", "sailor", "bright door", "telephone", "greenhouse"])
-  tell_all(tab, ["owl"])
+  tell_refusing(tab, wandering[..5])
+  tell_all(tab, wandering[5..])
   expect not tab.is_disabled(button)
   tab.click("No")
   expect tab.is_visible("See what you really dreamt") and tab.is_disabled(button)
@@ -124,9 +128,9 @@ test "a tab that missed another's shut eyes only catches up" {
   tab = open_dream()
   tell_all(tab, ["owl"])
   newer = `{"moves":[{"tell":8},` + each(`"shut_eyes",`, "") + `{"tell":11}],"is_comparing":false}`
-  tab.store(:local, "telling-7", newer, is_heard: false)
+  tab.store(:local, dream_key, newer, is_heard: false)
   tab.click(button)
-  expect tab.is_visible("9 sentences left") and tab.stored(:local, "telling-7") == newer
+  expect tab.is_visible("9 sentences left") and tab.stored(:local, dream_key) == newer
   expect tab.is_disabled(button) == newer.contains("shut_eyes")
 }
 
@@ -139,11 +143,7 @@ test "Tab reaches it, and pressing it leaves the keyboard in the dream" {
 }
 
 test "on a small phone it's on the screen, takes one tap, and clears a tap's preview" {
-  tab = open_blank_tab()
-  tab.add_touch_screen()
-  tab.resize(360, 640)
-  tab.visit("/?dream=7")
-  tab.set_frame_rate(4)
+  tab = open_phone((360, 640))
   for label in ["owl", "owl", "elephant"] { tab.tap(fragment(label)) }
   box = tab.bounding_box(button)
   expect box.y + box.height <= 640.0 and tab.has_text(css(".hint"), "Tap again")

@@ -1,8 +1,10 @@
-import test_tabs { BrowserTab, css, open_blank_tab, wait }
+import test_tabs { BrowserTab, css, wait }
 import ./dream { weave }
 import ./readings { hint_at, hint_now, state_of }
 import ./spots { all_spots, routes_from }
-import ./visits { at_her_fountain, fragment, open_dream, open_week, tell_all }
+import ./visits {
+  at_her_fountain, fragment, open_dream, open_phone, open_week, tell_all, wandering,
+}
 
 with test_tabs
 
@@ -67,10 +69,7 @@ test "the keyboard finds out all that the pointer can, starting from outside the
   tab = open_dream()
 
   // She's guessing after each of these, and after the second there's nothing else to choose.
-  told: List<Text> = each(
-    ["owl", "elephant", "tortoise"],
-    ["bat", "sailor", "bright door", "telephone", "greenhouse", "owl"],
-  )
+  told: List<Text> = each(["owl", "elephant", "tortoise"], wandering)
 
   tell_all(tab, told)
   buttons = all_spots.map(spot => css("#spot-{spot}")).filter(button => tab.count(button) == 1)
@@ -98,17 +97,8 @@ test "a finger gets the same explanation" {
 const owl_preview = "This refreshes the lighthouse and the elephant. "
   + "You’d lose the gramophone, the ball of wool and the island."
 
-fn open_on_phone() -> BrowserTab {
-  tab = open_blank_tab()
-  tab.add_touch_screen()
-  tab.resize(390, 800)
-  tab.visit("/?dream=7")
-  tab.set_frame_rate(4)
-  tab
-}
-
 test "a finger's first tap previews, and only a second on the same spot tells it" {
-  tab = open_on_phone()
+  tab = open_phone((390, 800))
   tab.tap(fragment("owl"))
   wait(1s)
   expect hint_now(tab) == "Tap again to say it. {owl_preview}"
@@ -122,7 +112,7 @@ test "a finger's first tap previews, and only a second on the same spot tells it
 }
 
 test "a tap's preview outlasts a tap on nothing, and a scroll that starts on another fragment" {
-  tab = open_on_phone()
+  tab = open_phone((390, 800))
   tab.tap(fragment("owl"))
   tab.tap(css("h1"))
   tab.finger_down(fragment("bat"), 20.0, 20.0)
@@ -135,7 +125,7 @@ test "a tap's preview outlasts a tap on nothing, and a scroll that starts on ano
 
 test "her guess takes two taps in the web, and Yes and No take one" {
   set_time_limit(2m)
-  tab = open_on_phone()
+  tab = open_phone((390, 800))
   for label in ["owl", "owl", "elephant", "elephant", "tortoise", "tortoise", "car horn"] {
     tab.tap(fragment(label))
   }

@@ -7,40 +7,43 @@
 //        bat          owl ───                 candle                 island
 //         |                                      |                   /
 //       sailor ── bright door ── telephone    balloon ── bridge (the heart)
-import test_tabs { BrowserTab, css, open_tab }
+import test_tabs { BrowserTab, css, open_blank_tab }
 import ./days { Day }
 
-pub fn open_dream(number: Int = 7) -> BrowserTab {
-  tab = open_tab("/?dream={number}")
+// `kept` is what the browser holds of it before the page loads.
+pub fn open_dream(number: Int = 7, kept: Str? = none, browser: Str = "tab") -> BrowserTab {
+  visit_dream(open_blank_tab(browser: browser), number, kept)
+}
+
+pub fn open_phone(size: (Int, Int), number: Int = 7, kept: Str? = none) -> BrowserTab {
+  tab = open_blank_tab()
+  tab.add_touch_screen()
+  tab.resize(size.0, size.1)
+  visit_dream(tab, number, kept)
+}
+
+fn visit_dream(tab: BrowserTab, number: Int, kept: Str?) -> BrowserTab {
+  if kept is not none { tab.store(:local, "telling-{number}", kept) }
+  tab.visit("/?dream={number}")
   tab.set_frame_rate(4)
+  tab
+}
+
+pub fn open_week(number: Int = 7, kept: Str? = none, browser: Str = "tab") -> BrowserTab {
+  tab = open_blank_tab(browser: browser)
+  if kept is not none { tab.store(:local, "telling-week-{number}", kept) }
+  tab.visit("/?week={number}")
+  tab.set_frame_rate(1)
   tab
 }
 
 pub fn fragment(label: Str) -> Text { css(`.fragment[aria-label^="` + label + `,"]`) }
 
+// The lit fragment, or her guess, whose spot comes first.
+pub const first_in_reach = css(".in-reach:not(.in-reach ~ *)")
+
 pub fn tell_all(tab: BrowserTab, labels: [Str]) {
   for label in labels { tab.click(fragment(label)) }
-}
-
-// This takes one guess, tells the waiting room that slips in with it, and refuses the last guess.
-pub fn tell_with_her_help(tab: BrowserTab) {
-  tell_all(tab, ["owl", "elephant", "tortoise", "car horn", "bridge", "waiting room"])
-  tell_all(tab, ["greenhouse", "lighthouse", "snowman", "candle"])
-  tab.click("No")
-  tab.click("See what you really dreamt")
-}
-
-// In dream 1, agreeing here would lose the heart, which is the ball of wool, and slip in a ring.
-pub fn at_her_fountain() -> BrowserTab {
-  tab = open_dream(1)
-  tell_all(tab, ["comet", "library", "gramophone", "snowman"])
-  tab
-}
-
-pub fn open_week(number: Int = 7) -> BrowserTab {
-  tab = open_tab("/?week={number}")
-  tab.set_frame_rate(1)
-  tab
 }
 
 pub fn tell_refusing(tab: BrowserTab, labels: [Str]) {
@@ -50,11 +53,42 @@ pub fn tell_refusing(tab: BrowserTab, labels: [Str]) {
   }
 }
 
-// Tells a morning of week 7 as the ticket's cases do, and opens its comparison.
+pub fn tell_the_rest(tab: BrowserTab) {
+  while tab.count(first_in_reach) == 1 { tab.click(first_in_reach) }
+}
+
+// This takes her car horn, and tells the waiting room that slips in with it. She then has one more
+// guess, and nothing else is in reach.
+pub const usual_telling: List<Text> = [
+  "owl", "elephant", "tortoise", "car horn", "bridge",
+  "waiting room", "greenhouse", "lighthouse", "snowman", "candle",
+]
+
+// Each press of the usual telling, which goes on to say no and to open the comparison.
+pub fn usual_presses() -> List<Text> {
+  usual_telling.map(fragment) + ["No", "See what you really dreamt"]
+}
+
+pub fn tell_with_her_help(tab: BrowserTab) {
+  for press in usual_presses() { tab.click(press) }
+}
+
+// This goes away from the heart, until all that's left is her first guess, of a sheep.
+pub const wandering: List<Text> = ["bat", "sailor", "bright door", "telephone", "greenhouse", "owl"]
+
+// In dream 1, agreeing here would lose the heart, which is the ball of wool, and slip in a ring.
+pub fn at_her_fountain() -> BrowserTab {
+  tab = open_dream(1)
+  tell_all(tab, ["comet", "library", "gramophone", "snowman"])
+  tab
+}
+
+// Tells a morning of week 7, and opens its comparison. It says no to every guess but Monday's car
+// horn, which then comes back each night and is told until Thursday.
 pub fn tell_morning(tab: BrowserTab, day: Day) {
-  if day == :monday { tell_all(tab, ["owl", "elephant", "tortoise", "car horn"]) }
+  if day == :monday { tell_all(tab, usual_telling[..4]) }
   labels = match day {
-    :monday => "bridge, waiting room, greenhouse, lighthouse, snowman, candle"
+    :monday => usual_telling[4..].join(", ")
     :tuesday => {
       "snowman, greenhouse, car horn, boat, mountain, gramophone, lighthouse, bridge, magician, lantern"
     }

@@ -3,7 +3,7 @@ import ./motifs { Image }
 import ./pixels {
   color_at_spot, has_her_path_to_the_bridge, is_her_red, red_on_the_way_to_the_bridge,
 }
-import ./readings { tally_shown }
+import ./readings { diary_lines, her_words, tally_shown }
 import ./spots { Spot }
 import ./visits { first_in_reach, open_dream, tell_all, tell_with_her_help, wandering }
 
@@ -108,6 +108,7 @@ test "the link can be copied, and going back to sleep brings another dream" {
   tell_with_her_help(tab)
   tab.click("Copy a link to it")
   expect (tab.copied() else "").ends_with("/?dream=7")
+  expect tab.is_visible("Copied. Whoever opens the link wakes from the same dream.")
   tab.click("Go back to sleep")
   expect tab.is_visible("11 sentences left") and tab.address() != "/?dream=7"
 }
@@ -142,4 +143,21 @@ test "agreeing with everything goes on until the coffee is cold" {
   tab.click("See what you really dreamt")
   expect tab.count(css(".told li")) == 12
   expect tab.texts(css(".tally .hers")) == ["{tab.count(css(".told li.hers"))} hers"]
+}
+
+test "with four details of hers, it's a better story than it was" {
+  set_time_limit(2m)
+  tab = open_dream()
+  tell_all(tab, ["owl", "bat", "sailor", "greenhouse", "bright door", "car horn", "duck"])
+  expect her_words(tab) == "The duck! How odd, I was just thinking about that."
+  tell_all(tab, ["lighthouse", "elephant", "traffic light"])
+  expect tab.texts(css(".coffee figcaption")) == ["1 sentence left"]
+  tab.click("Diary")
+  expect diary_lines(tab) == ["Dream 7: 1 sentence left"]
+  tab.click("Close the diary")
+  tell_all(tab, ["waiting room"])
+  expect her_words(tab) == "What a dream! And now your coffee’s gone cold."
+  tab.click("See what you really dreamt")
+  expect tab.texts(css("h2")) == ["It’s a better story than it was."]
+  expect tally_shown(tab) == "8 saved, 10 lost, 4 hers"
 }

@@ -1,9 +1,10 @@
 // The warning that a reload would lose moves.
 import random
 import test_tabs { BrowserTab, css, open_tab }
+import ./days { Day }
 import ./kept_samples { week_key, with_closed, with_unknown_move }
-import ./readings { day_shown, is_in_sight, notice, unkept, unread }
-import ./visits { first_in_reach, open_dream, open_week, tell_all, tell_morning }
+import ./readings { day_shown, diary_lines, is_in_sight, notice, tally_shown, unkept, unread }
+import ./visits { first_in_reach, live_through, open_dream, open_week, tell_all, tell_morning }
 
 with test_tabs
 
@@ -48,6 +49,23 @@ test "the comparison and the finished week have the warning too" {
   expect tab.is_visible("That was week 7.") and notice(tab) == unkept
   tab.click("Start the week over")
   expect notice(tab) == "" and tab.stored(:local, week_key) is none
+}
+
+test "a week that's finished on full storage stays unkept, even once there's room" {
+  set_time_limit(3m)
+  tab = open_week()
+  live_through(tab, Day.all[..4])
+  tell_morning(tab, :friday)
+  tab.set_storage_full(true)
+  tab.click("Go back to sleep")
+  tab.set_storage_full(false)
+  tab.click("Diary")
+  expect diary_lines(tab) == ["Week 7: 40 saved, 45 lost, 5 hers"]
+  tab.click("Close the diary")
+  expect notice(tab) == unkept
+  tab.reload()
+  expect tab.texts(css(".when")) == ["Friday"] and tally_shown(tab) == "7 saved, 10 lost, 0 hers"
+  expect notice(tab) == ""
 }
 
 test "a move that can't be kept in a damaged week swaps one message for the other" {

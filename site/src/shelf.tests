@@ -1,7 +1,8 @@
 // Leaving a dream and coming back to it.
 import test_tabs { css, wait }
+import ./kept_samples { dream_key }
 import ./pixels { color_at_spot, is_her_red }
-import ./readings { notice, state_of, tally_shown, unkept }
+import ./readings { diary_lines, notice, state_of, tally_shown, unkept }
 import ./visits { open_dream, tell_all, tell_the_rest, tell_with_her_help, usual_presses }
 
 with test_tabs
@@ -138,4 +139,16 @@ test "going back from one ending to another draws that one's pictures" {
 
   // Her car horn is at 18, and the waiting room at 19.
   for spot in [18, 19] { expect is_her_red(color_at_spot(tab, ".told canvas", spot)) }
+}
+
+test "nonsense in place of a dream brings no message, and stays until a move is made" {
+  tab = open_dream()
+  tell_all(tab, ["owl"])
+  tab.store(:local, dream_key, "nonsense", is_heard: false)
+  tab.reload()
+  expect tab.is_visible("11 sentences left") and notice(tab) == ""
+  tell_all(tab, ["orange", "bridge"])
+  expect tab.stored(:local, dream_key) == "nonsense" and notice(tab) == ""
+  tab.click("Diary")
+  expect diary_lines(tab) == [] and tab.has_text(css(".diary"), "Your diary is empty.")
 }

@@ -1,6 +1,6 @@
 import test_tabs { BrowserTab, css, wait }
 import ./dream { weave }
-import ./readings { hint_at, hint_now, state_of }
+import ./readings { diary_lines, her_words, hint_at, hint_now, state_of }
 import ./spots { all_spots, routes_from }
 import ./visits {
   at_her_fountain, fragment, open_dream, open_phone, open_week, tell_all, wandering,
@@ -267,4 +267,17 @@ test "the day is on the screen, and clear of what's said and dreamt" {
     expect day.y + day.height <= F64(height)
     expect not tab.bounding_boxes(css(".words, .worries, .fragment")).any(box => box.overlaps(day))
   }
+}
+
+test "the hint says when only her guess is left, and then that it's over, as the diary does" {
+  tab = open_dream()
+  tell_all(tab, wandering)
+  tab.hover(css("h1"))
+  expect her_words(tab).contains("a sheep")
+  expect hint_now(tab) == "Nothing is in reach, unless you take her guess."
+  tab.click("No")
+  expect hint_now(tab) == "That’s as much as you can tell."
+  expect hint_at(tab, "orange") == "That’s as much as you can tell."
+  tab.click("Diary")
+  expect diary_lines(tab) == ["Dream 7: 7 saved, 11 lost, 0 hers"]
 }

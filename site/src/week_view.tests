@@ -3,7 +3,7 @@ import ./days { Day }
 import ./pixels { color_at_spot, is_her_red }
 import ./readings { at_rest }
 import ./spots { Spot }
-import ./visits { open_week, tell_morning }
+import ./visits { open_week, tell_morning, tell_refusing }
 
 with test_tabs
 
@@ -47,4 +47,29 @@ test "closing Friday shows the week, and only there can it be started over" {
   expect not tab.overflows_horizontally(css("html"))
   tab.click("Start the week over")
   expect at_rest(tab) == fresh and tab.stored_keys(:local).is_empty()
+}
+
+test "a week of saying no is all yours, and its link begins the same week" {
+  set_time_limit(3m)
+  tab = open_week(24)
+  mornings: List<List<Text>> = [
+    ["owl", "bright door", "night train", "moth", "library", "snowman"],
+    ["gramophone", "pocket watch", "swan", "bright door", "lantern", "piano"],
+    ["island", "library", "comet", "bell", "tortoise", "stag", "owl"],
+    ["stag", "swan", "theater"],
+    ["comet", "magician", "bright door", "mountain", "gramophone"],
+  ]
+
+  for labels in mornings {
+    tell_refusing(tab, labels)
+    tab.click("See what you really dreamt")
+    tab.click("Go back to sleep")
+  }
+
+  expect tab.is_visible("You saved 1 heart.")
+  expect tab.is_visible("Nothing. Every word of the week was yours.")
+  expect tab.texts(css("header .tally li")) == ["32 saved", "58 lost", "0 hers"]
+  tab.click("Copy a link to it")
+  expect (tab.copied() else "").ends_with("/?week=24")
+  expect tab.is_visible("Copied. Whoever opens the link begins the same week.")
 }

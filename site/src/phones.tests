@@ -1,10 +1,10 @@
-// What's in sight on a phone, upright and on its side, without scrolling.
-import json
+// What fits on the screen, and what's in sight without scrolling. It's tightest on a phone, so most
+// of these are about one, and some go on to wider windows.
 import random
 import test_tabs { BrowserTab, css, wait }
 import ./dream { weave }
 import ./pixels { is_name_whole }
-import ./readings { is_in_sight }
+import ./readings { her_words, hint_now, is_in_sight }
 import ./samples { told_to_the_end }
 import ./sitting { Move, Progress, resume }
 import ./spots { Spot }
@@ -48,9 +48,15 @@ test "on its side, a preview is in sight, and then the web, her question and eve
 // A dream's number, the moves so far, and the spot to tap.
 type Moment = (Int, List<Move>, Spot)
 
-// Of 20,000 dreams told at random, these had the longest previews: with no guess, of agreeing, and
-// under her line for the heart and a guess. The last has the most that she says.
 const longest: List<Moment> = [
+  // After her fountain come the longest that 3,000 dreams had of what she says and a preview
+  // together: at the heart, at another guess, and with no guess.
+  (1, [:tell(0), :tell(7), :tell(1), :tell(10)], 14),
+  (763, [:tell(8), :tell(4), :tell(12), :tell(16), :accept, :tell(22)], 19),
+  (1291, [:tell(6), :tell(1), :tell(5)], 8),
+  (445, [], 5),
+  // Of 20,000 dreams told at random, these had the longest previews: with no guess, of agreeing,
+  // and under her line for the heart and a guess. The last has the most that she says.
   (1563, [:tell(1)], 5),
   (19_878, [:tell(3), :tell(0), :tell(7)], 11),
   (2633, [:tell(2), :tell(0), :accept, :tell(10)], 14),
@@ -71,34 +77,55 @@ const sizes: List<(Int, Int)> = [
   (667, 375), (832, 375), (833, 375), (844, 390), (667, 544), (667, 545),
 ]
 
+fn target_of(move: Move) -> Text {
+  match move {
+    :tell(spot) => css("#spot-{spot}")
+    :accept => "Yes, that’s it"
+    :refuse => "No"
+    :shut_eyes => "Shut your eyes"
+  }
+}
+
 test "on any phone the whole game is in sight with a preview, and nothing covers anything" {
-  set_time_limit(3m)
-  case = each(0..10)
-  var rng = random.new(case)
+  set_time_limit(5m)
+
+  // Each of the longest is tried, and then six that are drawn, with the seeds 4 to 9.
+  case = each(0..14)
+  var rng = random.new(case - 4)
   (number, moves, spot) = longest.get(case) else drawn_moment(edit rng)
-  kept = json.encode(Progress { moves, is_comparing: false })
-  tab = open_phone((390, 844), number: number, kept: kept)
+  tab = open_phone((360, 640), number: number)
+  web = tab.bounding_box(css(".web"))
+  for move in moves { tab.click(target_of(move)) }
+  tab.hover(css("h1"))
   tab.tap(css("#spot-{spot}"))
-  expect tab.has_text(css(".hint"), "Tap again")
+  expect hint_now(tab).starts_with("Tap again") and tab.bounding_box(css(".web")) == web
+  expect number != 1 or her_words(tab).contains("fountain")
 
   upright = List.filled_by(4, _ => (rng.between(360, 440), rng.between(553, 960)))
   sideways = List.filled_by(4, _ => (rng.between(667, 960), rng.between(375, 440)))
-  for (width, height) in sizes + upright + sideways {
-    tab.resize(width, height)
-    parts = [".web", ".bubble", ".hint", ".shut-eyes", ".coffee figcaption"].map(it => css(it))
-    expect shows(tab, (width, height), parts)
-
-    // layout.tests finds room for the names in any web that's this large.
-    boxes = parts.map(part => tab.bounding_box(part))
-    expect boxes[0].width >= 345.0 and boxes[0].height >= 270.0
-    var covered = tab.bounding_boxes(css(".fragment"))
-    for box in boxes[1..] {
-      expect not covered.any(other => other.overlaps(box))
-      covered.push(box)
-    }
-
-    // On the table, the button can't be taken for her words.
-    expect boxes[3].y >= tab.bounding_box(css(".teller")).y
-      and not boxes[3].overlaps(tab.bounding_box(css(".listener canvas")))
+  for size in sizes + upright + sideways {
+    tab.resize(size.0, size.1)
+    expect_the_whole_game_in_sight(tab, size)
   }
+}
+
+fn expect_the_whole_game_in_sight(tab: BrowserTab, size: (Int, Int)) {
+  parts = [".web", ".bubble", ".hint", ".shut-eyes", ".coffee figcaption"].map(it => css(it))
+  expect shows(tab, size, parts)
+
+  // layout.tests finds room for the names in any web that's this large.
+  boxes = parts.map(part => tab.bounding_box(part))
+  (web, preview, button) = (boxes[0], boxes[2], boxes[3])
+  expect web.width >= 345.0 and web.height >= 270.0
+  var covered = tab.bounding_boxes(css(".fragment"))
+  for box in boxes[1..] {
+    expect not covered.any(other => other.overlaps(box))
+    covered.push(box)
+  }
+
+  expect not preview.overlaps(web) and not preview.overlaps(tab.bounding_box(css(".coffee")))
+
+  // On the table, the button can't be taken for her words.
+  expect button.y >= tab.bounding_box(css(".teller")).y
+    and not button.overlaps(tab.bounding_box(css(".listener canvas")))
 }

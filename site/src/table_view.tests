@@ -219,33 +219,6 @@ fn is_readable(tab: BrowserTab) -> Bool {
   words.y + words.height <= table.y + table.height and not others.any(box => box.overlaps(words))
 }
 
-// After her fountain come the longest that 3,000 dreams had of what she says and a preview
-// together: at the heart, at another guess, and with no guess.
-test "at 360 by 640, a tap's preview shows without scrolling, and covers nothing to press" {
-  set_time_limit(3m)
-  cases: List<(Int, List<Int>, Int)> = [
-    (1, [0, 7, 1, 10], 14),
-    (763, [8, 4, 12, 16, 15, 22], 19),
-    (1291, [6, 1, 5], 8),
-    (445, [], 5),
-  ]
-
-  (number, told, tapped) = cases[each(0..4)]
-  tab = open_dream(number)
-  tab.resize(360, 640)
-  web = tab.bounding_box(css(".web"))
-  for spot in told { tab.click(css("#spot-{spot}")) }
-  tab.hover(css("h1"))
-  tab.tap(css("#spot-{tapped}"))
-  expect hint_now(tab).starts_with("Tap again")
-    and (number != 1 or tab.has_text(css(".bubble"), "fountain"))
-
-  preview = tab.bounding_box(css(".hint"))
-  expect tab.bounding_box(css(".web")) == web and preview.y + preview.height <= 640.0
-  expect not tab.bounding_boxes(css(".web, .bubble, .coffee, .shut-eyes"))
-    .any(box => box.overlaps(preview))
-}
-
 test "on a phone, her line for the heart and a guess together cover no fragment" {
   set_time_limit(2m)
   tab = open_dream(763)

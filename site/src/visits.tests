@@ -12,18 +12,19 @@ import ./days { Day }
 
 // `kept` is what the browser holds of it before the page loads.
 pub fn open_dream(number: Int = 7, kept: Str? = none, browser: Str = "tab") -> BrowserTab {
-  visit_dream(open_blank_tab(browser: browser), number, kept)
+  tab = open_blank_tab(browser: browser)
+  if kept is not none { tab.store(:local, "telling-{number}", kept) }
+  visit_dream(tab, number)
 }
 
-pub fn open_phone(size: (Int, Int), number: Int = 7, kept: Str? = none) -> BrowserTab {
+pub fn open_phone(size: (Int, Int), number: Int = 7) -> BrowserTab {
   tab = open_blank_tab()
   tab.add_touch_screen()
   tab.resize(size.0, size.1)
-  visit_dream(tab, number, kept)
+  visit_dream(tab, number)
 }
 
-fn visit_dream(tab: BrowserTab, number: Int, kept: Str?) -> BrowserTab {
-  if kept is not none { tab.store(:local, "telling-{number}", kept) }
+fn visit_dream(tab: BrowserTab, number: Int) -> BrowserTab {
   tab.visit("/?dream={number}")
   tab.set_frame_rate(4)
   tab

@@ -141,18 +141,6 @@ test "the help opens and closes without costing a sentence" {
   expect not tab.is_visible("How to tell a dream") and tab.is_visible("11 sentences left")
 }
 
-test "a whole telling fits a small phone, and the web holds still while she talks" {
-  tab = open_dream()
-  tab.resize(340, 700)
-  web = tab.bounding_box(css(".web"))
-  tell_all(tab, ["owl", "elephant", "tortoise"])
-  expect tab.bounding_box(css(".web")).height == web.height
-  expect not tab.overflows_horizontally(css("html"))
-  tab.reload()
-  tell_with_her_help(tab)
-  expect not tab.overflows_horizontally(css("html"))
-}
-
 test "a fragment scatters as it's lost, unless the teller has asked for less motion" {
   tab = open_dream()
   is_calm = each(false, true)

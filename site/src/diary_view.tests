@@ -101,11 +101,3 @@ test "an open diary catches up when its tab wakes" {
   tab.show()
   expect diary_lines(tab) == ["Week 7: Tuesday, 11 sentences left"]
 }
-
-test "the top bar fits on one line, at any width" {
-  tab = open_dream()
-  for width in [320, 360, 641, 700, 769, 833, 1280] {
-    tab.resize(width, 640)
-    expect not tab.overflows_horizontally(css("html")) and tab.bounding_box(css("h1")).height < 40.0
-  }
-}

@@ -2,7 +2,7 @@
 // 8, the elephant at 11, the tortoise at 14, the gramophone at 18 and the bridge at 20.
 import test_tabs { BrowserTab, TestColor, css, wait }
 import vectors { vec2 }
-import ./pixels { color_at, color_at_spot, is_name_whole, layout_in, ring }
+import ./pixels { color_at, color_at_spot, layout_in, ring }
 import ./visits { at_her_fountain, fragment, open_dream, tell_all }
 
 with test_tabs
@@ -181,16 +181,4 @@ test "shutting your eyes draws the dashes that come back, and leaves her guess w
   expect ripples(tab, [20, 15]) == [true, false]
   wait(2s)
   expect [ring(tab, 20), ring(tab, 15)] == ["###....", "#######"]
-}
-
-// The greenhouse is at 1, the snowman at 4 and the telephone at 12.
-test "on a phone, names read whole, and their neighbors' dashes can be counted" {
-  set_time_limit(2m)
-  tab = open_dream(21)
-  tab.resize(360, 640)
-  wait(2s)
-  expect is_name_whole(tab, 1) and is_name_whole(tab, 12)
-
-  // Here a dash is under two pixels wide, so it may fill only half of the one that's read.
-  expect ring(tab, 4, least_green: 80) == "###...."
 }

@@ -3,7 +3,7 @@ import random
 import test_tabs { BrowserTab, css, open_tab }
 import ./days { Day }
 import ./kept_samples { week_key, with_closed, with_unknown_move }
-import ./readings { day_shown, diary_lines, is_in_sight, notice, tally_shown, unkept, unread }
+import ./readings { day_shown, diary_lines, notice, tally_shown, unkept, unread }
 import ./visits { first_in_reach, live_through, open_dream, open_week, tell_all, tell_morning }
 
 with test_tabs
@@ -108,27 +108,5 @@ test "after any press, the page warns just if a reload would show something else
     // A single dream's going back to sleep opens another.
     reloaded.visit(tab.address())
     expect notice(tab) == if state_shown(tab) == state_shown(reloaded) { "" } else { unkept }
-  }
-}
-
-test "each message is in sight, even after scrolling, and covers and moves nothing" {
-  set_time_limit(3m)
-  tab = open_week(kept: each("nonsense", with_closed(4)))
-  if notice(tab) == "" {
-    tab.set_storage_full(true)
-    if each(false, true) { tell_morning(tab, :friday) } else { tell_all(tab, ["snowman"]) }
-  }
-
-  calm = open_dream()
-  for (width, height) in [(360, 553), (390, 844), (667, 375), (844, 390), (769, 900), (1280, 600)] {
-    tab.resize(width, height)
-    calm.resize(width, height)
-    tab.scroll_by(css(".notice"), 0.0, -5000.0)
-    box = tab.bounding_box(css(".notice"))
-    expect is_in_sight(tab, css(".notice"), width, height)
-    expect not tab.bounding_boxes(css("button, main")).any(other => other.overlaps(box))
-    expect tab.bounding_box(css(".page > header")) == calm.bounding_box(css(".page > header"))
-    tab.scroll_by(css(".notice"), 0.0, 5000.0)
-    expect tab.bounding_box(css(".notice")) == box
   }
 }

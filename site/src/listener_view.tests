@@ -1,7 +1,7 @@
 import test_tabs { BrowserTab, TestColor, css, wait }
 import ./pixels { color_under, has_her_path_to_the_bridge, red_on_the_way_to_the_bridge }
 import ./readings { her_words, state_of }
-import ./visits { fragment, open_dream, tell_all, usual_telling }
+import ./visits { fragment, open_dream, tell_all }
 
 with test_tabs
 
@@ -107,50 +107,4 @@ test "saying no takes no time, and leaves the keyboard in the dream" {
   expect her_words(tab) == "No? Sorry, I’m interrupting. Go on."
   expect state_of(tab, "bridge") == before and tab.count(fragment("car horn")) == 0
   expect tab.is_focused(fragment("tortoise"))
-}
-
-test "on a phone, the tail of a one-line bubble is on its side, and not at its corner" {
-  tab = open_dream()
-  tab.resize(390, 800)
-  tell_all(tab, ["owl"])
-  expect her_words(tab) == "Of course, the owl. Go on."
-  (bubble, tail) = (tab.bounding_box(css(".bubble")), tab.bounding_box(css(".tail")))
-  expect bubble.y < tail.y and tail.y + tail.height < bubble.y + bubble.height
-}
-
-// She says one line after the owl, asks a question after the tortoise, and says more at the end.
-test "the tail joins the bubble's edge and points toward her, however much she says" {
-  set_time_limit(2m)
-  tab = open_dream()
-  tab.resize(each(320, 390, 832, 833, 1280), 800)
-  for label in usual_telling[..7] {
-    expect_tail_to_lead_to_her(tab)
-    tell_all(tab, [label])
-  }
-
-  tell_all(tab, usual_telling[7..])
-  tab.click("No")
-  expect_tail_to_lead_to_her(tab)
-}
-
-// The tail is a square on its corner, so it meets the edge along the whole of a diagonal.
-fn expect_tail_to_lead_to_her(tab: BrowserTab) {
-  (bubble, tail) = (tab.bounding_box(css(".bubble")), tab.bounding_box(css(".tail")))
-  her = tab.bounding_box(css(".listener canvas"))
-  (x, y) = (tail.x + tail.width / 2.0, tail.y + tail.height / 2.0)
-  is_below = her.y >= bubble.y + bubble.height
-  if is_below {
-    expect (y - bubble.y - bubble.height).abs() <= 1.0 and her.x < x < her.x + her.width
-  } else {
-    expect (x - bubble.x - bubble.width).abs() <= 1.0 and her.y < y < her.y + her.height
-  }
-
-  // Pointing fails where a rounded corner has taken the edge away from an end of that diagonal.
-  for along in [-tail.width / 2.0, tail.width / 2.0] {
-    if is_below {
-      tab.point_at(css(".bubble"), x + along - bubble.x, bubble.height - 1.0)
-    } else {
-      tab.point_at(css(".bubble"), bubble.width - 1.0, y + along - bubble.y)
-    }
-  }
 }

@@ -3,12 +3,16 @@
 import random
 import test_tabs { BrowserTab, css, wait }
 import ./dream { weave }
-import ./pixels { is_name_whole }
-import ./readings { her_words, hint_now, is_in_sight }
+import ./kept_samples { with_closed }
+import ./pixels { is_name_whole, ring }
+import ./readings { day_shown, her_words, hint_at, hint_now, is_in_sight, notice }
 import ./samples { told_to_the_end }
 import ./sitting { Move, Progress, resume }
-import ./spots { Spot }
-import ./visits { fragment, open_phone, tell_all }
+import ./spots { Spot, routes_from }
+import ./visits {
+  fragment, open_dream, open_phone, open_week, tell_all, tell_morning, tell_with_her_help,
+  usual_telling,
+}
 
 with test_tabs
 
@@ -72,7 +76,7 @@ fn drawn_moment(edit rng: random.Rng) -> Moment {
 }
 
 // The least of each way up, some common ones, and both sides of each of style.css's limits.
-const sizes: List<(Int, Int)> = [
+const phone_sizes: List<(Int, Int)> = [
   (360, 553), (375, 553), (360, 640), (360, 780), (390, 844),
   (667, 375), (832, 375), (833, 375), (844, 390), (667, 544), (667, 545),
 ]
@@ -103,7 +107,7 @@ test "on any phone the whole game is in sight with a preview, and nothing covers
 
   upright = List.filled_by(4, _ => (rng.between(360, 440), rng.between(553, 960)))
   sideways = List.filled_by(4, _ => (rng.between(667, 960), rng.between(375, 440)))
-  for size in sizes + upright + sideways {
+  for size in phone_sizes + upright + sideways {
     tab.resize(size.0, size.1)
     expect_the_whole_game_in_sight(tab, size)
   }
@@ -128,4 +132,209 @@ fn expect_the_whole_game_in_sight(tab: BrowserTab, size: (Int, Int)) {
   // On the table, the button can't be taken for her words.
   expect button.y >= tab.bounding_box(css(".teller")).y
     and not button.overlaps(tab.bounding_box(css(".listener canvas")))
+}
+
+test "a whole telling fits a small phone, and the web holds still while she talks" {
+  tab = open_dream()
+  tab.resize(340, 700)
+  web = tab.bounding_box(css(".web"))
+  tell_all(tab, ["owl", "elephant", "tortoise"])
+  expect tab.bounding_box(css(".web")).height == web.height
+  expect not tab.overflows_horizontally(css("html"))
+  tab.reload()
+  tell_with_her_help(tab)
+  expect not tab.overflows_horizontally(css("html"))
+}
+
+test "the finished week fits a small phone, and can be started over there" {
+  tab = open_week(kept: with_closed(5))
+  tab.resize(320, 640)
+  expect tab.is_visible("That was week 7.") and not tab.overflows_horizontally(css("html"))
+  tab.click("Start the week over")
+  expect day_shown(tab) == "Monday"
+}
+
+test "the top bar fits on one line, at any width" {
+  tab = open_dream()
+  for width in [320, 360, 641, 700, 769, 833, 1280] {
+    tab.resize(width, 640)
+    expect not tab.overflows_horizontally(css("html")) and tab.bounding_box(css("h1")).height < 40.0
+  }
+}
+
+test "each message is in sight, even after scrolling, and covers and moves nothing" {
+  set_time_limit(3m)
+  tab = open_week(kept: each("nonsense", with_closed(4)))
+  if notice(tab) == "" {
+    tab.set_storage_full(true)
+    if each(false, true) { tell_morning(tab, :friday) } else { tell_all(tab, ["snowman"]) }
+  }
+
+  calm = open_dream()
+  for (width, height) in [(360, 553), (390, 844), (667, 375), (844, 390), (769, 900), (1280, 600)] {
+    tab.resize(width, height)
+    calm.resize(width, height)
+    tab.scroll_by(css(".notice"), 0.0, -5000.0)
+    box = tab.bounding_box(css(".notice"))
+    expect is_in_sight(tab, css(".notice"), width, height)
+    expect not tab.bounding_boxes(css("button, main")).any(other => other.overlaps(box))
+    expect tab.bounding_box(css(".page > header")) == calm.bounding_box(css(".page > header"))
+    tab.scroll_by(css(".notice"), 0.0, 5000.0)
+    expect tab.bounding_box(css(".notice")) == box
+  }
+}
+
+// The greenhouse is at 1, the snowman at 4 and the telephone at 12.
+test "on a phone, names read whole, and their neighbors' dashes can be counted" {
+  set_time_limit(2m)
+  tab = open_dream(21)
+  tab.resize(360, 640)
+  wait(2s)
+  expect is_name_whole(tab, 1) and is_name_whole(tab, 12)
+
+  // Here a dash is under two pixels wide, so it may fill only half of the one that's read.
+  expect ring(tab, 4, least_green: 80) == "###...."
+}
+
+test "on a phone, the heart's long sentence isn't hidden behind her" {
+  tab = open_dream(1464)
+  tab.resize(360, 740)
+  tell_all(tab, ["tortoise", "lighthouse", "bright door", "moon", "island"])
+  expect hint_at(tab, "tortoise").starts_with("You said")
+  expect tab.has_text(css(".spoken"), "it was the first day of summer.")
+  expect not tab.bounding_box(css(".spoken")).overlaps(tab.bounding_box(css(".listener canvas")))
+  expect not tab.bounding_box(css(".hint")).overlaps(tab.bounding_box(css(".worries")))
+}
+
+// Dream 1464 has one of the longest sentences, and 1563 has one of the longest previews.
+test "whatever is said stays on the table, clear of all else, and the web holds still" {
+  set_time_limit(2m)
+  dream = weave(each(1464, 1563))
+  tab = open_dream(dream.number)
+  tab.resize(each(320, 390, 833), 700)
+  web = tab.bounding_box(css(".web"))
+  for spot in routes_from(dream.links, dream.opening)[dream.heart][1..] {
+    tab.hover(css("#spot-{spot}"))
+    expect is_readable(tab)
+    tab.click(css("#spot-{spot}"))
+    tab.hover(css("#spot-{dream.opening}"))
+    expect is_readable(tab) and tab.bounding_box(css(".web")).height == web.height
+  }
+}
+
+// Of 1,500 dreams told at random, this had the longest sentence and preview together.
+test "a long preview of agreeing stays on the table too" {
+  set_time_limit(2m)
+  tab = open_dream(211)
+  for spot in [2, 9, 12] { tab.click(css("#spot-{spot}")) }
+  for width in [320, 390, 833, 900, 1000, 1100, 1280] {
+    tab.resize(width, 700)
+    tab.hover(css("h1"))
+    web = tab.bounding_box(css(".web"))
+    tab.hover("Yes, that’s it")
+    expect hint_now(tab).starts_with("Agreeing") and is_readable(tab)
+    tab.hover(css("h1"))
+    tab.tap(css(".fragment[aria-label*='her guess']"))
+    expect hint_now(tab).starts_with("Tap again") and is_readable(tab)
+    expect tab.bounding_box(css(".web")).height == web.height
+    tab.tap(css("#spot-2"))
+  }
+}
+
+fn is_readable(tab: BrowserTab) -> Bool {
+  (words, table) = (tab.bounding_box(css(".words")), tab.bounding_box(css(".teller")))
+  others = tab.bounding_boxes(css(".web, .bubble, .listener canvas, .worries, .coffee, .shut-eyes"))
+  words.y + words.height <= table.y + table.height and not others.any(box => box.overlaps(words))
+}
+
+test "the day is on the screen, and clear of what's said and dreamt" {
+  set_time_limit(2m)
+  tab = open_week()
+  for (width, height) in [(320, 700), (360, 640), (390, 800), (833, 700), (1280, 800)] {
+    tab.resize(width, height)
+    day = tab.bounding_box(css(".day"))
+    expect day.y + day.height <= F64(height)
+    expect not tab.bounding_boxes(css(".words, .worries, .fragment")).any(box => box.overlaps(day))
+  }
+}
+
+test "on a small phone Shut your eyes is on the screen, takes one tap, and clears a preview" {
+  tab = open_phone((360, 640))
+  for label in ["owl", "owl", "elephant"] { tab.tap(fragment(label)) }
+  box = tab.bounding_box("Shut your eyes")
+  expect box.y + box.height <= 640.0 and tab.has_text(css(".hint"), "Tap again")
+  tab.tap("Shut your eyes")
+  expect her_words(tab) == "Take your time." and not tab.has_text(css(".hint"), "Tap again")
+}
+
+test "Shut your eyes covers no fragment and nothing that's said, at any size" {
+  set_time_limit(2m)
+  tab = open_week()
+  tell_all(tab, ["owl", "elephant", "tortoise"])
+  sizes = [(320, 640), (360, 640), (390, 800), (640, 360), (832, 700), (833, 560), (1280, 800)]
+  for (width, height) in sizes {
+    tab.resize(width, height)
+    others = tab.bounding_boxes(css(".fragment, .bubble, .words, .coffee, .day"))
+    box = tab.bounding_box("Shut your eyes")
+    expect not others.any(other => other.overlaps(box))
+    expect not tab.overflows_horizontally(css("html"))
+  }
+}
+
+test "on a phone, her line for the heart and a guess together cover no fragment" {
+  set_time_limit(2m)
+  tab = open_dream(763)
+  for spot in [8, 4, 12, 16, 15, 22] { tab.click(css("#spot-{spot}")) }
+  expect tab.has_text(css(".bubble"), "like that. And after the elephant")
+  for (width, height) in [(320, 640), (360, 640), (390, 800)] {
+    tab.resize(width, height)
+    bubble = tab.bounding_box(css(".bubble"))
+    expect not tab.bounding_boxes(css(".fragment")).any(box => box.overlaps(bubble))
+  }
+}
+
+test "on a phone, the tail of a one-line bubble is on its side, and not at its corner" {
+  tab = open_dream()
+  tab.resize(390, 800)
+  tell_all(tab, ["owl"])
+  expect her_words(tab) == "Of course, the owl. Go on."
+  (bubble, tail) = (tab.bounding_box(css(".bubble")), tab.bounding_box(css(".tail")))
+  expect bubble.y < tail.y and tail.y + tail.height < bubble.y + bubble.height
+}
+
+// She says one line after the owl, asks a question after the tortoise, and says more at the end.
+test "the tail joins the bubble's edge and points toward her, however much she says" {
+  set_time_limit(2m)
+  tab = open_dream()
+  tab.resize(each(320, 390, 832, 833, 1280), 800)
+  for label in usual_telling[..7] {
+    expect_tail_to_lead_to_her(tab)
+    tell_all(tab, [label])
+  }
+
+  tell_all(tab, usual_telling[7..])
+  tab.click("No")
+  expect_tail_to_lead_to_her(tab)
+}
+
+// The tail is a square on its corner, so it meets the edge along the whole of a diagonal.
+fn expect_tail_to_lead_to_her(tab: BrowserTab) {
+  (bubble, tail) = (tab.bounding_box(css(".bubble")), tab.bounding_box(css(".tail")))
+  her = tab.bounding_box(css(".listener canvas"))
+  (x, y) = (tail.x + tail.width / 2.0, tail.y + tail.height / 2.0)
+  is_below = her.y >= bubble.y + bubble.height
+  if is_below {
+    expect (y - bubble.y - bubble.height).abs() <= 1.0 and her.x < x < her.x + her.width
+  } else {
+    expect (x - bubble.x - bubble.width).abs() <= 1.0 and her.y < y < her.y + her.height
+  }
+
+  // Pointing fails where a rounded corner has taken the edge away from an end of that diagonal.
+  for along in [-tail.width / 2.0, tail.width / 2.0] {
+    if is_below {
+      tab.point_at(css(".bubble"), x + along - bubble.x, bubble.height - 1.0)
+    } else {
+      tab.point_at(css(".bubble"), bubble.width - 1.0, y + along - bubble.y)
+    }
+  }
 }

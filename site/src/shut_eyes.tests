@@ -3,8 +3,8 @@ import test_tabs { BrowserTab, css }
 import ./kept_samples { dream_key }
 import ./readings { at_rest, her_words, state_of }
 import ./visits {
-  first_in_reach, fragment, live_through, open_dream, open_phone, open_week, tell_all,
-  tell_refusing, tell_the_rest, wandering,
+  first_in_reach, fragment, live_through, open_dream, open_week, tell_all, tell_refusing,
+  tell_the_rest, wandering,
 }
 
 with test_tabs
@@ -140,27 +140,4 @@ test "Tab reaches it, and pressing it leaves the keyboard in the dream" {
   expect tab.is_focused(button)
   tab.press(each("enter", "space"))
   expect dashes(tab, ["piano"]) == [3] and tab.is_focused(fragment("pocket watch"))
-}
-
-test "on a small phone it's on the screen, takes one tap, and clears a tap's preview" {
-  tab = open_phone((360, 640))
-  for label in ["owl", "owl", "elephant"] { tab.tap(fragment(label)) }
-  box = tab.bounding_box(button)
-  expect box.y + box.height <= 640.0 and tab.has_text(css(".hint"), "Tap again")
-  tab.tap(button)
-  expect her_words(tab) == "Take your time." and not tab.has_text(css(".hint"), "Tap again")
-}
-
-test "it covers no fragment and nothing that's said, at any size" {
-  set_time_limit(2m)
-  tab = open_week()
-  tell_all(tab, ["owl", "elephant", "tortoise"])
-  sizes = [(320, 640), (360, 640), (390, 800), (640, 360), (832, 700), (833, 560), (1280, 800)]
-  for (width, height) in sizes {
-    tab.resize(width, height)
-    others = tab.bounding_boxes(css(".fragment, .bubble, .words, .coffee, .day"))
-    box = tab.bounding_box(button)
-    expect not others.any(other => other.overlaps(box))
-    expect not tab.overflows_horizontally(css("html"))
-  }
 }

@@ -1,10 +1,7 @@
-import test_tabs { BrowserTab, css, wait }
-import ./dream { weave }
+import test_tabs { css, wait }
 import ./readings { diary_lines, her_words, hint_at, hint_now, state_of }
-import ./spots { all_spots, routes_from }
-import ./visits {
-  at_her_fountain, fragment, open_dream, open_phone, open_week, tell_all, wandering,
-}
+import ./spots { all_spots }
+import ./visits { at_her_fountain, fragment, open_dream, open_phone, tell_all, wandering }
 
 with test_tabs
 
@@ -166,80 +163,6 @@ test "a mouse and the keyboard choose in one press, even where a finger has been
   }
 
   expect state_of(tab, "owl") == "owl, told"
-}
-
-test "on a phone, the heart's long sentence isn't hidden behind her" {
-  tab = open_dream(1464)
-  tab.resize(360, 740)
-  tell_all(tab, ["tortoise", "lighthouse", "bright door", "moon", "island"])
-  expect hint_at(tab, "tortoise").starts_with("You said")
-  expect tab.has_text(css(".spoken"), "it was the first day of summer.")
-  expect not tab.bounding_box(css(".spoken")).overlaps(tab.bounding_box(css(".listener canvas")))
-  expect not tab.bounding_box(css(".hint")).overlaps(tab.bounding_box(css(".worries")))
-}
-
-// Dream 1464 has one of the longest sentences, and 1563 has one of the longest previews.
-test "whatever is said stays on the table, clear of all else, and the web holds still" {
-  set_time_limit(2m)
-  dream = weave(each(1464, 1563))
-  tab = open_dream(dream.number)
-  tab.resize(each(320, 390, 833), 700)
-  web = tab.bounding_box(css(".web"))
-  for spot in routes_from(dream.links, dream.opening)[dream.heart][1..] {
-    tab.hover(css("#spot-{spot}"))
-    expect is_readable(tab)
-    tab.click(css("#spot-{spot}"))
-    tab.hover(css("#spot-{dream.opening}"))
-    expect is_readable(tab) and tab.bounding_box(css(".web")).height == web.height
-  }
-}
-
-// Of 1,500 dreams told at random, this had the longest sentence and preview together.
-test "a long preview of agreeing stays on the table too" {
-  set_time_limit(2m)
-  tab = open_dream(211)
-  for spot in [2, 9, 12] { tab.click(css("#spot-{spot}")) }
-  for width in [320, 390, 833, 900, 1000, 1100, 1280] {
-    tab.resize(width, 700)
-    tab.hover(css("h1"))
-    web = tab.bounding_box(css(".web"))
-    tab.hover("Yes, that’s it")
-    expect hint_now(tab).starts_with("Agreeing") and is_readable(tab)
-    tab.hover(css("h1"))
-    tab.tap(css(".fragment[aria-label*='her guess']"))
-    expect hint_now(tab).starts_with("Tap again") and is_readable(tab)
-    expect tab.bounding_box(css(".web")).height == web.height
-    tab.tap(css("#spot-2"))
-  }
-}
-
-fn is_readable(tab: BrowserTab) -> Bool {
-  (words, table) = (tab.bounding_box(css(".words")), tab.bounding_box(css(".teller")))
-  others = tab.bounding_boxes(css(".web, .bubble, .listener canvas, .worries, .coffee, .shut-eyes"))
-  words.y + words.height <= table.y + table.height and not others.any(box => box.overlaps(words))
-}
-
-test "on a phone, her line for the heart and a guess together cover no fragment" {
-  set_time_limit(2m)
-  tab = open_dream(763)
-  for spot in [8, 4, 12, 16, 15, 22] { tab.click(css("#spot-{spot}")) }
-  expect tab.has_text(css(".bubble"), "like that. And after the elephant")
-  for (width, height) in [(320, 640), (360, 640), (390, 800)] {
-    tab.resize(width, height)
-    bubble = tab.bounding_box(css(".bubble"))
-    expect not tab.bounding_boxes(css(".fragment")).any(box => box.overlaps(bubble))
-  }
-}
-
-test "the day is on the screen, and clear of what's said and dreamt" {
-  set_time_limit(2m)
-  tab = open_week()
-  for (width, height) in [(320, 700), (360, 640), (390, 800), (833, 700), (1280, 800)] {
-    tab.resize(width, height)
-    day = tab.bounding_box(css(".day"))
-    expect day.y + day.height <= F64(height)
-    expect not tab.bounding_boxes(css(".words, .worries, .fragment")).any(box => box.overlaps(day))
-  }
 }
 
 test "the hint says when only her guess is left, and then that it's over, as the diary does" {

@@ -43,8 +43,6 @@ test "closing Friday shows the week, and only there can it be started over" {
   review = at_rest(tab)
   tab.reload()
   expect at_rest(tab) == review
-  tab.resize(320, 640)
-  expect not tab.overflows_horizontally(css("html"))
   tab.click("Start the week over")
   expect at_rest(tab) == fresh and tab.stored_keys(:local).is_empty()
 }

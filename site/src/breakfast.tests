@@ -3,7 +3,7 @@ import test_tabs { css, wait }
 import ./kept_samples { dream_key }
 import ./pixels { color_at_spot }
 import ./readings { state_of }
-import ./visits { fragment, open_dream, tell_all, tell_with_her_help, usual_presses }
+import ./visits { fragment, kept_after, open_dream, tell_all, tell_with_her_help, usual_presses }
 
 with test_tabs
 
@@ -26,13 +26,6 @@ test "two tabs can take turns through a whole telling, and start it over" {
   }
 
   expect tabs[1].is_visible("11 sentences left")
-}
-
-// What another browser keeps once these fragments have been told.
-fn kept_after(labels: [Str]) -> Text {
-  tab = open_dream(browser: "another")
-  tell_all(tab, labels)
-  tab.stored(:local, dream_key) else panic("a telling is kept")
 }
 
 test "a press in a tab that missed another's move only brings it up to date" {
@@ -69,18 +62,4 @@ test "a tab that slept shows another's telling on waking, even one of the same l
   // The owl is at 8, and the bat at 1.
   expect color_at_spot(tab, ".web canvas", 8).r > 200
   expect color_at_spot(tab, ".web canvas", 1).r < 200
-}
-
-test "what one tab couldn't keep gives way to what another then keeps, and doesn't come back" {
-  set_time_limit(2m)
-  tab = open_dream()
-  tab.set_storage_full(true)
-  tell_all(tab, ["bat"])
-  tab.set_storage_full(false)
-  tab.store(:local, dream_key, kept_after(["owl", "elephant"]))
-  expect tab.is_visible("9 sentences left")
-
-  // This is what "Tell it again" does.
-  tab.store(:local, dream_key, none)
-  expect tab.is_visible("11 sentences left")
 }

@@ -1,7 +1,7 @@
 import test_tabs { css, open_blank_tab }
 import ./days { Day }
 import ./kept_samples { at_tuesday, week_key }
-import ./readings { at_rest, day_shown, diary_lines, tally_shown }
+import ./readings { at_rest, diary_lines, tally_shown }
 import ./visits {
   first_in_reach, live_through, open_dream, open_week, tell_all, tell_morning, tell_with_her_help,
 }
@@ -78,18 +78,6 @@ test "it goes by number, and passes over nonsense and keys that aren't its own" 
 
   tab.click("Diary")
   expect tab.texts(css(".diary .title")) == ["Week 9", "Week 10", "Dream -3", "Dream 9", "Dream 10"]
-}
-
-test "with the storage full, it still has what this page has told" {
-  set_time_limit(2m)
-  tab = open_week()
-  tab.set_storage_full(true)
-  live_through(tab, [:monday])
-  tab.click("New dream")
-  tab.click("Diary")
-  expect diary_lines(tab) == ["Week 7: Tuesday, 11 sentences left"]
-  tab.click("Week 7")
-  expect day_shown(tab) == "Tuesday"
 }
 
 test "an open diary catches up when its tab wakes" {

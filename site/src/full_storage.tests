@@ -1,12 +1,84 @@
-// The warning that a reload would lose moves.
+// Playing on when the browser won't keep anything, and the warning that a reload would lose moves.
 import random
 import test_tabs { BrowserTab, css, open_tab }
 import ./days { Day }
-import ./kept_samples { week_key, with_closed, with_unknown_move }
-import ./readings { day_shown, diary_lines, notice, tally_shown, unkept, unread }
-import ./visits { first_in_reach, live_through, open_dream, open_week, tell_all, tell_morning }
+import ./kept_samples { dream_key, week_key, with_closed, with_unknown_move }
+import ./readings {
+  asking_about_the_horn, day_shown, diary_lines, is_tuesday_morning, notice, tally_shown, unkept,
+  unread,
+}
+import ./visits {
+  first_in_reach, kept_after, live_through, open_dream, open_week, tell_all, tell_morning,
+  tell_with_her_help,
+}
 
 with test_tabs
+
+test "with the storage full, a telling still goes on to its comparison, and can be told again" {
+  set_time_limit(2m)
+  tab = open_dream()
+  if each(false, true) { tell_all(tab, ["owl"]) }
+  tab.set_storage_full(true)
+  tell_with_her_help(tab)
+  tab.click("New dream")
+  tab.back()
+  expect tally_shown(tab) == "9 saved, 9 lost, 2 hers" and notice(tab) == unkept
+  tab.click("Tell it again")
+  expect tab.is_visible("11 sentences left")
+  tab.reload()
+  expect tab.is_visible("11 sentences left")
+}
+
+test "once there's room again, the next move keeps the whole telling" {
+  tab = open_dream()
+  tab.set_storage_full(true)
+  tell_all(tab, ["owl", "elephant"])
+  tab.set_storage_full(false)
+  tell_all(tab, ["tortoise"])
+  tab.reload()
+  expect tab.is_visible(asking_about_the_horn)
+}
+
+test "with the storage full, a week goes on, and is all kept once there's room" {
+  set_time_limit(2m)
+  tab = open_week()
+  if each(false, true) { tell_all(tab, ["owl"]) }
+  tab.set_storage_full(true)
+  live_through(tab, [:monday])
+  tab.click("New dream")
+  tab.back()
+  expect is_tuesday_morning(tab)
+  tab.set_storage_full(false)
+  tell_all(tab, ["snowman"])
+  tab.reload()
+  expect day_shown(tab) == "Tuesday" and tab.is_visible("10 sentences left")
+}
+
+test "with the storage full, the diary still has what this page has told" {
+  set_time_limit(2m)
+  tab = open_week()
+  tab.set_storage_full(true)
+  live_through(tab, [:monday])
+  tab.click("New dream")
+  tab.click("Diary")
+  expect diary_lines(tab) == ["Week 7: Tuesday, 11 sentences left"]
+  tab.click("Week 7")
+  expect day_shown(tab) == "Tuesday"
+}
+
+test "what one tab couldn't keep gives way to what another then keeps, and doesn't come back" {
+  set_time_limit(2m)
+  tab = open_dream()
+  tab.set_storage_full(true)
+  tell_all(tab, ["bat"])
+  tab.set_storage_full(false)
+  tab.store(:local, dream_key, kept_after(["owl", "elephant"]))
+  expect tab.is_visible("9 sentences left")
+
+  // This is what "Tell it again" does.
+  tab.store(:local, dream_key, none)
+  expect tab.is_visible("11 sentences left")
+}
 
 test "the warning shows while a week is ahead of what's kept, and goes once it's kept" {
   tab = open_week()

@@ -2,25 +2,13 @@
 import test_tabs { css }
 import ./days { Day }
 import ./kept_samples { at_tuesday, week_key }
-import ./readings { at_rest, day_shown, is_tuesday_morning, tally_shown }
+import ./readings { at_rest, is_tuesday_morning, tally_shown }
 import ./visits { fragment, live_through, open_dream, open_week, tell_all, tell_morning }
 
 with test_tabs
 
 test "a week that an earlier visit kept still opens" {
   expect is_tuesday_morning(open_week(kept: at_tuesday))
-}
-
-test "nonsense, or a Monday that the rules don't allow, starts on Monday" {
-  set_time_limit(2m)
-  tab = open_week(
-    kept: each("nonsense", at_tuesday[..40], at_tuesday.replace(`"accept"`, `"refuse"`))
-  )
-
-  expect day_shown(tab) == "Monday" and tab.has_text(css(".spoken"), "an orange")
-  tell_all(tab, ["owl"])
-  tab.reload()
-  expect tab.is_visible("10 sentences left")
 }
 
 test "a week and the single dreams that it's made from never affect each other" {
@@ -37,21 +25,6 @@ test "a week and the single dreams that it's made from never affect each other" 
   tell_morning(tab, :tuesday)
   tab.click("Tell it again")
   for number in [7, 8] { expect open_dream(number).is_visible("10 sentences left") }
-}
-
-test "with the storage full, a week goes on, and is all kept once there's room" {
-  set_time_limit(2m)
-  tab = open_week()
-  if each(false, true) { tell_all(tab, ["owl"]) }
-  tab.set_storage_full(true)
-  live_through(tab, [:monday])
-  tab.click("New dream")
-  tab.back()
-  expect is_tuesday_morning(tab)
-  tab.set_storage_full(false)
-  tell_all(tab, ["snowman"])
-  tab.reload()
-  expect day_shown(tab) == "Tuesday" and tab.is_visible("10 sentences left")
 }
 
 test "two tabs can take turns through a night" {

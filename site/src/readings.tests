@@ -12,6 +12,9 @@ pub fn state_of(tab: BrowserTab, label: Str) -> Text {
   tab.attribute(fragment(label), "aria-label") else panic("a fragment has a label")
 }
 
+// What she asks in dream 7, after the owl, the elephant and the tortoise.
+pub const asking_about_the_horn = "And after the tortoise, something loud? Was it a car horn?"
+
 pub fn her_words(tab: BrowserTab) -> Text { tab.texts(css(".bubble p")).join("") }
 
 pub fn hint_now(tab: BrowserTab) -> Text { tab.texts(css(".hint")).join("") }

@@ -9,6 +9,7 @@
 //       sailor ── bright door ── telephone    balloon ── bridge (the heart)
 import test_tabs { BrowserTab, css, open_blank_tab }
 import ./days { Day }
+import ./kept_samples { dream_key }
 
 // `kept` is what the browser holds of it before the page loads.
 pub fn open_dream(number: Int = 7, kept: Str? = none, browser: Str = "tab") -> BrowserTab {
@@ -107,4 +108,11 @@ pub fn live_through(tab: BrowserTab, days: [Day]) {
     tell_morning(tab, day)
     tab.click("Go back to sleep")
   }
+}
+
+// What another browser keeps once these fragments have been told.
+pub fn kept_after(labels: [Str]) -> Text {
+  tab = open_dream(browser: "another")
+  tell_all(tab, labels)
+  tab.stored(:local, dream_key) else panic("a telling is kept")
 }

@@ -1,11 +1,41 @@
-// Coming back to a week of which some can't be read.
+// Coming back to a dream or a week of which some can't be read, or isn't allowed by the rules.
 import test_tabs { BrowserTab, css }
 import ./days { Day }
-import ./kept_samples { week_key, with_closed, with_unknown_move }
-import ./readings { day_shown, notice, tally_shown, unread }
-import ./visits { fragment, live_through, open_week, tell_all }
+import ./kept_samples { at_tuesday, dream_key, week_key, with_closed, with_unknown_move }
+import ./readings { day_shown, diary_lines, notice, tally_shown, unread }
+import ./visits { fragment, live_through, open_dream, open_week, tell_all }
 
 with test_tabs
+
+test "nonsense, or a telling that the rules don't allow, starts the dream afresh" {
+  set_time_limit(2m)
+  tab = open_dream(
+    kept: each(
+      "nonsense",
+      `{"moves":[{"tell":8},{"te`,
+      `{"moves":[{"tell":8},{"tell":24}],"is_comparing":false}`,
+      `{"moves":[{"tell":8},{"tell":18}],"is_comparing":false}`,
+      `{"moves":[{"tell":8}],"is_comparing":true}`,
+    )
+  )
+
+  expect tab.has_text(css(".spoken"), "an orange") and tab.is_visible("11 sentences left")
+  tell_all(tab, ["owl"])
+  tab.reload()
+  expect tab.is_visible("10 sentences left")
+}
+
+test "nonsense in place of a dream brings no message, and stays until a move is made" {
+  tab = open_dream()
+  tell_all(tab, ["owl"])
+  tab.store(:local, dream_key, "nonsense", is_heard: false)
+  tab.reload()
+  expect tab.is_visible("11 sentences left") and notice(tab) == ""
+  tell_all(tab, ["orange", "bridge"])
+  expect tab.stored(:local, dream_key) == "nonsense" and notice(tab) == ""
+  tab.click("Diary")
+  expect diary_lines(tab) == [] and tab.has_text(css(".diary"), "Your diary is empty.")
+}
 
 fn starts_afresh(tab: BrowserTab, day: Str) -> Bool {
   day_shown(tab) == day and tab.is_visible("11 sentences left") and notice(tab) == unread
@@ -60,11 +90,17 @@ test "a morning that the rules don't allow starts afresh, and the later ones go"
   expect reread(tab) == tallies[..2]
 }
 
-test "nonsense opens on Monday and says so, but a week that was never begun says nothing" {
-  tab = open_week(kept: each("nonsense", ""))
+test "nonsense, or a Monday that isn't allowed, starts afresh and says so, unlike a new week" {
+  set_time_limit(2m)
+  not_allowed = at_tuesday.replace(`"accept"`, `"refuse"`)
+  tab = open_week(kept: each("nonsense", "", at_tuesday[..40], not_allowed))
   expect starts_afresh(tab, "Monday") and tab.has_text(css(".spoken"), "an orange")
   tab.visit("/?week=8")
   expect day_shown(tab) == "Monday" and notice(tab) == ""
+  tab.visit("/?week=7")
+  tell_all(tab, ["owl"])
+  tab.reload()
+  expect tab.is_visible("10 sentences left")
 }
 
 test "a press that makes no move, or leaving and coming back, overwrites nothing" {

@@ -4,7 +4,7 @@ import storage
 import ./dream { Dream, Fragment }
 import ./entry { Entry, Title, single }
 import ./preview { preview_of }
-import ./shelf
+import ./shelf { Shelved }
 import ./sitting { Move, Sitting, after_move }
 import ./spots { Spot, spot_count }
 import ./telling { Telling, is_one_sentence_on, on_accepting, on_shutting_eyes }
@@ -12,14 +12,14 @@ import ./week { WeekNumber }
 
 const dream_count = 99_999
 
-var entry = shelf.recall(title_in_address() else :dream(random_number()))
-pub var trouble = shelf.trouble_with(@entry)
-pub live title = @entry.title()
-pub live day = @entry.day()
-pub live finished_week = @entry.finished_week()
-pub live conversation = @entry.sitting.conversation
+var shown = shelf.recall(title_in_address() else :dream(random_number()))
+pub live trouble = @shown.trouble
+pub live title = @shown.entry.title()
+pub live day = @shown.entry.day()
+pub live finished_week = @shown.entry.finished_week()
+pub live conversation = @shown.entry.sitting.conversation
 pub live telling = @conversation.telling
-pub live is_comparing = @entry.sitting.progress.is_comparing
+pub live is_comparing = @shown.entry.sitting.progress.is_comparing
 
 // The spot that has the pointer or the focus.
 var pointed: Spot? = none
@@ -33,7 +33,7 @@ pub live preview = if @attention is some(spot) { preview_of(@conversation, spot)
 
 // A finger may only be scrolling to the hint, so it has to tap to move its preview.
 pub fn attend_to(spot: Spot, is_finger: Bool = false) {
-  claim @entry == old @entry
+  claim @shown.entry == old @shown.entry
 
   @pointed = spot
   if not is_finger and @tapped != spot { @tapped = none }
@@ -41,15 +41,12 @@ pub fn attend_to(spot: Spot, is_finger: Bool = false) {
 
 // The pointer can leave one spot after the focus has moved on to another.
 pub fn look_away_from(spot: Spot) {
-  claim @entry == old @entry
+  claim @shown.entry == old @shown.entry
 
   if @pointed == spot { @pointed = none }
 }
 
-fn keep() {
-  shelf.keep(@entry)
-  @trouble = shelf.trouble_with(@entry)
-}
+fn keep() { @shown = shelf.keep(@shown.entry) }
 
 live other_tabs = storage.watch(shelf.key_prefix, on.outside_change: _ = catch_up())
 
@@ -64,14 +61,15 @@ task catch_up_on_waking {
 // Returns true if another tab had changed this telling. A tab can miss the news, so each press asks
 // first, and is dropped if it was meant for a telling that's out of date.
 pub fn catch_up() -> Bool {
-  claim result or @entry == old @entry
+  claim result or @shown.entry == old @shown.entry
 
   shelf.forget_what_was_overtaken()
   kept = shelf.recall(@title)
-  @trouble = shelf.trouble_with(kept)
-  if kept == @entry { return false }
-  take_up(kept)
-  true
+  if kept == @shown { return false }
+  was_behind = kept.entry != @shown.entry
+  @shown = kept
+  if was_behind { look_away() }
+  was_behind
 }
 
 fn title_in_address() -> Title? {
@@ -112,14 +110,14 @@ pub fn dream_again() { open(:dream(number_besides(@telling.dream.number))) }
 pub fn start_week() {
   loop {
     drawn = Title.week(random_number())
-    if drawn != @title and not shelf.recall(drawn).is_begun() { return open(drawn) }
+    if drawn != @title and not shelf.recall(drawn).entry.is_begun() { return open(drawn) }
   }
 }
 
 pub fn go_back_to_sleep() {
   if @title is :dream(_) { return dream_again() }
   if catch_up() { return }
-  @entry.close_morning()
+  @shown.entry.close_morning()
   look_away()
   keep()
 }
@@ -134,32 +132,32 @@ fn number_besides(taken: Int) -> Int {
 }
 
 pub fn tell_again() {
-  spec before = old @entry
+  spec before = old @shown.entry
   claim if catch_up returned false and before.finished_week() is none {
-    @entry.week == before.week
-      and @entry.sitting.conversation.telling.dream == before.sitting.conversation.telling.dream
-      and @entry.sitting.progress.moves.is_empty()
+    @shown.entry.week == before.week
+      and @shown.entry.sitting.conversation.telling.dream
+        == before.sitting.conversation.telling.dream
+      and @shown.entry.sitting.progress.moves.is_empty()
   }
 
   if catch_up() { return }
-  var restarted = copy @entry
+  var restarted = copy @shown.entry
   restarted.tell_again()
   prove before.finished_week() is not none or restarted.sitting.progress.moves.is_empty()
-  take_up(restarted)
-  keep()
+  take_up(shelf.keep(restarted))
 }
 
 pub fn start_week_over() {
-  claim if catch_up returned false and old @entry.finished_week() is none { @entry == old @entry }
+  claim if catch_up returned false and old @shown.entry.finished_week() is none {
+    @shown.entry == old @shown.entry
+  }
 
-  if catch_up() or @entry.finished_week() is none { return }
-  take_up(Entry(@title))
-  keep()
+  if catch_up() or @shown.entry.finished_week() is none { return }
+  take_up(shelf.keep(Entry(@title)))
 }
 
-fn take_up(take other: Entry) {
-  @entry = other
-  @trouble = shelf.trouble_with(@entry)
+fn take_up(take other: Shelved) {
+  @shown = other
   look_away()
 }
 
@@ -187,25 +185,25 @@ pub fn answer(agrees: Bool) {
 
 // Pressing the gap that she's guessing at is one way to agree with her.
 pub fn choose(spot: Spot) {
-  spec before = old @entry.sitting.conversation
-  claim is_one_sentence_on(before.telling, @entry.sitting.conversation.telling)
-  claim if before.guess is some(shown) and shown.gap == spot {
-    @entry.sitting.conversation.telling == on_accepting(before.telling, shown)
+  spec before = old @shown.entry.sitting.conversation
+  claim is_one_sentence_on(before.telling, @shown.entry.sitting.conversation.telling)
+  claim if before.guess is some(guess) and guess.gap == spot {
+    @shown.entry.sitting.conversation.telling == on_accepting(before.telling, guess)
   } else if before.telling.after(spot) is some(preview) {
-    @entry.sitting.conversation.telling == preview
+    @shown.entry.sitting.conversation.telling == preview
   } else {
-    @entry.sitting.conversation == before
+    @shown.entry.sitting.conversation == before
   }
 
   // The preview was worked out from this very telling.
-  claim @entry.sitting.conversation.telling == (before.after(spot) else before.telling)
+  claim @shown.entry.sitting.conversation.telling == (before.after(spot) else before.telling)
 
   // Choosing never says no to her, and doesn't keep her from guessing after a fragment is told.
-  claim @entry.sitting.conversation.listener == before.listener
+  claim @shown.entry.sitting.conversation.listener == before.listener
   claim every gap: Spot {
     if before.telling.can_tell(spot)
-        and before.listener.has_idea_for(gap, @entry.sitting.conversation.telling) {
-      @entry.sitting.conversation.guess is not none
+        and before.listener.has_idea_for(gap, @shown.entry.sitting.conversation.telling) {
+      @shown.entry.sitting.conversation.guess is not none
     }
   }
 
@@ -214,41 +212,41 @@ pub fn choose(spot: Spot) {
 }
 
 pub fn accept() {
-  spec before = old @entry.sitting.conversation
-  claim is_one_sentence_on(before.telling, @entry.sitting.conversation.telling)
-  claim if before.guess is some(shown) {
-    @entry.sitting.conversation.telling == on_accepting(before.telling, shown)
+  spec before = old @shown.entry.sitting.conversation
+  claim is_one_sentence_on(before.telling, @shown.entry.sitting.conversation.telling)
+  claim if before.guess is some(guess) {
+    @shown.entry.sitting.conversation.telling == on_accepting(before.telling, guess)
   } else {
-    @entry.sitting.conversation == before
+    @shown.entry.sitting.conversation == before
   }
 
-  claim @entry.sitting.conversation.listener == before.listener
+  claim @shown.entry.sitting.conversation.listener == before.listener
 
   make(:accept)
 }
 
 pub fn refuse() {
-  spec before = old @entry.sitting.conversation
-  claim @entry.sitting.conversation.telling == before.telling
-    and @entry.sitting.conversation.guess is none
-  claim if before.guess is some(shown) {
-    @entry.sitting.conversation.listener.refused == before.listener.refused + [shown.notion]
+  spec before = old @shown.entry.sitting.conversation
+  claim @shown.entry.sitting.conversation.telling == before.telling
+    and @shown.entry.sitting.conversation.guess is none
+  claim if before.guess is some(guess) {
+    @shown.entry.sitting.conversation.listener.refused == before.listener.refused + [guess.notion]
   } else {
-    @entry.sitting.conversation == before
+    @shown.entry.sitting.conversation == before
   }
 
   make(:refuse)
 }
 
 pub fn shut_eyes() {
-  spec before = old @entry.sitting.conversation
+  spec before = old @shown.entry.sitting.conversation
   claim if catch_up returned false {
     if before.can_shut_eyes() {
-      @entry.sitting.conversation.telling == on_shutting_eyes(before.telling)
-        and @entry.sitting.conversation.guess == before.guess
-        and @entry.sitting.conversation.listener == before.listener
+      @shown.entry.sitting.conversation.telling == on_shutting_eyes(before.telling)
+        and @shown.entry.sitting.conversation.guess == before.guess
+        and @shown.entry.sitting.conversation.listener == before.listener
     } else {
-      @entry.sitting.conversation == before
+      @shown.entry.sitting.conversation == before
     }
   }
 
@@ -257,12 +255,13 @@ pub fn shut_eyes() {
 }
 
 pub fn make(move: Move) {
-  claim @entry.sitting.conversation
-    == (after_move(old @entry.sitting.conversation, move) else old @entry.sitting.conversation)
+  claim @shown.entry.sitting.conversation
+    == (after_move(old @shown.entry.sitting.conversation, move)
+      else old @shown.entry.sitting.conversation)
   claim @tapped is none
-  claim shelf.keep(@entry) called
+  claim shelf.keep(@shown.entry) called
 
-  @entry.make(move)
+  @shown.entry.make(move)
   @tapped = none
   keep()
 }
@@ -274,13 +273,14 @@ pub fn return_focus() {
 
 pub fn compare() {
   if catch_up() { return }
-  @entry.compare()
+  @shown.entry.compare()
   keep()
 }
 
 // The prover only takes up a claim about a var once it has seen a value that the var could hold.
-pub spec fn shortest_entry() -> Entry {
+pub spec fn shortest_entry() -> Shelved {
   moon = Fragment { content: :image(:moon), vividness: 1 }
   fragments = List<Fragment?>.filled(spot_count, none).with_item_at(0, moon)
-  single(Sitting(Dream { number: 1, fragments, links: [], opening: 0, heart: 0 }))
+  dream = Dream { number: 1, fragments, links: [], opening: 0, heart: 0 }
+  Shelved { entry: single(Sitting(dream)) }
 }

@@ -2,7 +2,7 @@
 import test_tabs { BrowserTab, css }
 import ./days { Day }
 import ./kept_samples { at_tuesday, dream_key, week_key, with_closed, with_unknown_move }
-import ./readings { day_shown, diary_lines, notice, tally_shown, unread }
+import ./readings { day_shown, diary_lines, empty_diary, notice, tally_shown, unread }
 import ./visits { fragment, live_through, open_dream, open_week, tell_all }
 
 with test_tabs
@@ -34,7 +34,7 @@ test "nonsense in place of a dream brings no message, and stays until a move is 
   tell_all(tab, ["orange", "bridge"])
   expect tab.stored(:local, dream_key) == "nonsense" and notice(tab) == ""
   tab.click("Diary")
-  expect diary_lines(tab) == [] and tab.has_text(css(".diary"), "Your diary is empty.")
+  expect diary_lines(tab) == [] and tab.is_visible(empty_diary)
 }
 
 fn starts_afresh(tab: BrowserTab, day: Str) -> Bool {

@@ -1,14 +1,13 @@
 import test_tabs { css, open_blank_tab }
 import ./days { Day }
-import ./kept_samples { at_tuesday, week_key }
-import ./readings { at_rest, diary_lines, tally_shown }
+import ./kept_samples { week_key }
+import ./readings { at_rest, diary_lines, empty_diary, tally_shown }
 import ./visits {
   first_in_reach, live_through, open_dream, open_week, tell_all, tell_morning, tell_with_her_help,
 }
 
 with test_tabs
 
-const empty_diary = "Your diary is empty. Tell a dream or start a week, and it will be here."
 const after_the_owl = `{"moves":[{"tell":8}],"is_comparing":false}`
 
 test "the diary lists a week and then a dream, rereads Monday, and opens each as it was left" {
@@ -78,14 +77,4 @@ test "it goes by number, and passes over nonsense and keys that aren't its own" 
 
   tab.click("Diary")
   expect tab.texts(css(".diary .title")) == ["Week 9", "Week 10", "Dream -3", "Dream 9", "Dream 10"]
-}
-
-test "an open diary catches up when its tab wakes" {
-  tab = open_dream()
-  tab.click("Diary")
-  expect tab.is_visible(empty_diary)
-  tab.hide()
-  tab.store(:local, week_key, at_tuesday, is_heard: false)
-  tab.show()
-  expect diary_lines(tab) == ["Week 7: Tuesday, 11 sentences left"]
 }

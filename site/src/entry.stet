@@ -20,8 +20,6 @@ pub data WeekProgress { closed: List<List<Move>>, today: Progress }
 
 pub WeekProgress is Json { is_saved = true }
 
-const no_week_progress = WeekProgress { closed: [], today: no_progress }
-
 // In a week, `sitting` is this morning's, and it stays Friday's once that's closed.
 pub type Entry { pub readonly week: Week?, pub readonly sitting: Sitting }
   claim match @week {
@@ -59,7 +57,9 @@ pub fn Entry.finished_week(self) -> read Week? {
   if @week is some(week) and week.is_over() { week } else { none }
 }
 
-pub fn Entry.is_begun(self) -> Bool { @to_text() is not none }
+pub fn Entry.is_begun(self) -> Bool {
+  @sitting.progress != no_progress or (@week is some(week) and not week.closed.is_empty())
+}
 
 pub fn Entry.make(edit self, move: Move) {
   claim @week == old @week
@@ -96,76 +96,13 @@ pub fn Entry.close_morning(edit self) {
   }
 }
 
-// This is none if there's nothing to keep.
-pub fn Entry.to_text(self) -> Text? {
-  week = @week else {
-    return if @sitting.progress == no_progress { none } else { json.encode(@sitting.progress) }
-  }
-
-  progress = progress_of(week, @sitting)
-  if progress == no_week_progress { none } else { json.encode(progress) }
-}
-
-fn progress_of(week: Week, morning: Sitting) -> WeekProgress {
+pub fn progress_of(week: Week, morning: Sitting) -> WeekProgress {
   today = if week.is_over() { no_progress } else { morning.progress }
   WeekProgress { closed: week.moves(), today }
 }
 
-// A dream starts afresh unless the text can be read, and the rules allow all of it. A week does so
-// from its first morning of which that isn't true.
-pub fn from_text(title: Title, text: Str?) -> Entry {
-  claim result.title() == title
-
-  // Leaving and coming back never changes a week, or a dream that was woven from its number.
-  claim every left: Entry {
-    dream = left.sitting.conversation.telling.dream
-    if weave(title.number()) returns woven {
-      if left.to_text() returns left_text {
-        if left.title() == title and left_text == text and (title is :week(_) or dream == woven) {
-          result == left
-        }
-      }
-    }
-  }
-
-  // A morning that was closed by the rules stays, whatever moves are kept after it.
-  claim every sound: Week {
-    if title == :week(sound.number)
-        and text is some(written)
-        and json.try_decode<WeekProgress>(written) is some(progress)
-        and progress.closed.starts_with(sound.moves()) {
-      result.week is some(week) and week.closed.starts_with(sound.closed)
-    }
-  }
-
-  kept = text else return Entry(title)
-  match title {
-    :week(number) => {
-      progress = json.try_decode<WeekProgress>(kept)
-        else WeekProgress { closed: readable_mornings(kept), today: no_progress }
-      resume_week(number, progress)
-    }
-    :dream(number) => {
-      progress = json.try_decode<Progress>(kept) else return Entry(title)
-      single(resume(weave(number), progress))
-    }
-  }
-}
-
-// The closed mornings before the first that can't be read. The text needn't be JSON after them, so
-// each is cut off at its bracket, which no move has.
-fn readable_mornings(text: Str) -> List<List<Move>> {
-  listed = text.cut_text(`"closed"`).1?.cut('[').1 else return []
-  var mornings = List<List<Move>>()
-  for piece in listed.split(']') {
-    moves = piece.trim().strip_prefix(",") else piece
-    mornings.push(json.try_decode<List<Move>>("{moves}]") else break)
-  }
-
-  mornings
-}
-
-fn resume_week(number: WeekNumber, progress: WeekProgress) -> Entry {
+// The week starts afresh from its first morning that the rules don't allow.
+pub fn resume_week(number: WeekNumber, progress: WeekProgress) -> Entry {
   claim result.week == relive(number, progress.closed)
   claim progress_of(relive(number, progress.closed), result.sitting) == progress
     or result.finished_week() is not none
@@ -183,10 +120,4 @@ fn resume_week(number: WeekNumber, progress: WeekProgress) -> Entry {
   if week.is_over() { return Entry { week, sitting: week.closed[day_count - 1] } }
   today = if week.closed.size == progress.closed.size { progress.today } else { no_progress }
   Entry { week, sitting: resume(week.todays_dream(), today) }
-}
-
-// Whether this morning starts afresh because some of the text that it came from was left out.
-pub fn Entry.has_dropped_some_of(self, text: Str) -> Bool {
-  week = @week else return false
-  not week.is_over() and json.try_decode<WeekProgress>(text) != progress_of(week, @sitting)
 }

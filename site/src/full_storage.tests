@@ -80,6 +80,18 @@ test "what one tab couldn't keep gives way to what another then keeps, and doesn
   expect tab.is_visible("11 sentences left")
 }
 
+test "a telling that another tab has overtaken has no warning, even before the news comes" {
+  set_time_limit(2m)
+  tab = open_dream()
+  tab.set_storage_full(true)
+  tell_all(tab, ["bat"])
+  tab.click("New dream")
+  tab.set_storage_full(false)
+  tab.store(:local, dream_key, kept_after(["owl", "elephant"]), is_heard: false)
+  tab.back()
+  expect tab.is_visible("9 sentences left") and notice(tab) == ""
+}
+
 test "the warning shows while a week is ahead of what's kept, and goes once it's kept" {
   tab = open_week()
   tell_all(tab, ["owl"])

@@ -4,7 +4,7 @@ import ./days { Day }
 import ./dream { weave }
 import ./motifs { Image }
 import ./pixels { color_at_spot, is_her_red }
-import ./readings { at_rest, day_shown, state_of, tally_shown }
+import ./readings { at_rest, day_shown, is_tuesday_morning, state_of, tally_shown }
 import ./spots { Spot, all_spots }
 import ./visits {
   first_in_reach, fragment, live_through, open_dream, open_week, tell_all, tell_morning,
@@ -173,4 +173,12 @@ test "a new week is one that hasn't been begun" {
   expect tab.address().starts_with("/?week=") and (tab.address() != "/?week=93104") == is_begun
   tab.back()
   expect tab.address() == "/?dream=7" and day_shown(tab) == ""
+}
+
+test "a double click on going back to sleep closes one morning, and says nothing in the next" {
+  set_time_limit(2m)
+  tab = open_week()
+  tell_morning(tab, :monday)
+  tab.double_click("Go back to sleep")
+  expect is_tuesday_morning(tab)
 }

@@ -28,6 +28,8 @@ pub fn day_shown(tab: BrowserTab) -> Text { tab.texts(css(".day")).join("") }
 
 pub fn tally_shown(tab: BrowserTab) -> Text { tab.texts(css(".ending .tally li")).join(", ") }
 
+pub const empty_diary = "Your diary is empty. Tell a dream or start a week, and it will be here."
+
 pub fn diary_lines(tab: BrowserTab) -> List<Text> {
   tab.texts(css(".diary .title, .diary .progress")).chunks(2).map(line => line.join(": "))
 }

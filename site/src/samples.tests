@@ -4,8 +4,9 @@
 //          └───────── owl 3 (1) ── candle 7 (2) ── boat 8 (6)
 import ./conversation { Conversation }
 import ./dream { Dream, Echo, Fragment }
+import ./entry { Entry }
 import ./motifs { Notion }
-import ./sitting { Sitting }
+import ./sitting { Move, Sitting }
 import ./spots { Link, Spot, spot_count }
 import ./telling { Guess, Invention, Telling }
 import ./week { Week, WeekNumber }
@@ -85,4 +86,36 @@ pub fn lived_week(number: WeekNumber, mornings: [[u8; 7]]) -> Week {
   }
 
   week
+}
+
+// `finish` tells the rest of a morning that hasn't been begun, and opens its comparison.
+pub type Step = move(Move) | finish([u8; 3]) | compare | tell_again | close_morning
+
+pub fn take_step(edit entry: Entry, step: Step) {
+  match step {
+    :move(move) => entry.make(move)
+    :finish(choices) => {
+      entry.tell_again()
+      for move in told_to_the_end(
+        entry.sitting.conversation.telling.dream, choices,
+      ).progress.moves {
+        entry.make(move)
+      }
+
+      entry.compare()
+    }
+    :compare => entry.compare()
+    :tell_again => entry.tell_again()
+    :close_morning => entry.close_morning()
+  }
+}
+
+pub fn week_7_after(mornings: Int) -> Entry {
+  var entry = Entry(:week(7))
+  for _ in 0..mornings {
+    take_step(edit entry, :finish([1, 2, 3]))
+    entry.close_morning()
+  }
+
+  entry
 }

@@ -1,18 +1,66 @@
 // Where the browser keeps each week and each single dream's telling, under a key of its own.
-import ./entry { Entry, Title, from_text }
+import ./entry { Entry, Title }
+import ./entry_text { Reading, from_text, to_text }
 import ./week { WeekNumber }
 
 pub const key_prefix = "telling-"
+
+pub table Trouble | message: Str {
+  unread          | "Some of this week couldn’t be read, so this morning starts afresh."
+  unkept          | "Your latest moves couldn’t be kept. A reload will lose them."
+}
+
+// An entry as the shelf has it, with anything that the teller should be told about that.
+pub data Shelved { entry: Entry, trouble: Trouble? = none }
 
 // What the browser wouldn't keep lasts as long as the page. `stored` is what it held instead.
 data Unkept { text: Text?, stored: Text? }
 
 var unkept = Map<Title, Unkept>()
 
-// What another tab has kept since then comes first, even if that tab goes on to remove it.
+// Whatever another tab has kept since then comes first.
+fn Unkept.is_overtaken(self, title: Title) -> Bool { @stored != stored_text(title) }
+
+// Otherwise it would count again if that tab went on to remove what it had kept.
 pub fn forget_what_was_overtaken() {
-  @unkept.retain((title, held) => held.stored == Storage.get(:local, key_for(title)))
+  @unkept.retain((title, held) => not held.is_overtaken(title))
 }
+
+pub fn recall(title: Title) -> Shelved {
+  if @unkept.get(title) is some(held) and not held.is_overtaken(title) {
+    return Shelved { entry: from_text(title, held.text).entry, trouble: :unkept }
+  }
+
+  Reading { entry, is_morning_lost } = from_text(title, stored_text(title))
+  Shelved { entry, trouble: if is_morning_lost { :unread } else { none } }
+}
+
+// Everything that has a key or is being held, even if it turns out to be unreadable.
+pub fn recall_all() -> List<Entry> {
+  titles = Set.of(Storage.keys(:local).filter_map(key => title_for(key)) + @unkept.keys())
+  var entries = List<Entry>()
+  for title in titles { entries.push(recall(title).entry) }
+  entries
+}
+
+pub fn keep(entry: Entry) -> Shelved {
+  claim result.entry == entry
+
+  title = entry.title()
+  _ = @unkept.swap_remove(title)
+
+  // A press that made no move leaves the text alone, with any part of it that couldn't be read.
+  before = recall(title)
+  if before.entry == entry { return Shelved { entry, trouble: before.trouble } }
+
+  // Starting over removes the key, which works even when the storage is full.
+  text = to_text(entry)
+  if Storage.set(:local, key_for(title), text) { return Shelved { entry } }
+  @unkept[title] = Unkept { text, stored: stored_text(title) }
+  Shelved { entry, trouble: :unkept }
+}
+
+fn stored_text(title: Title) -> Text? { Storage.get(:local, key_for(title)) }
 
 fn key_for(title: Title) -> Text {
   match title {
@@ -25,47 +73,4 @@ fn title_for(key: Str) -> Title? {
   name = try key.strip_prefix(key_prefix)
   number = name.strip_prefix("week-") else return :dream(try name.to_int())
   :week(try WeekNumber.of(try number.to_int()))
-}
-
-pub fn keep(entry: Entry) {
-  title = entry.title()
-  _ = @unkept.swap_remove(title)
-
-  // A press that made no move leaves the text alone, with any part of it that couldn't be read.
-  if recall(title) == entry { return }
-
-  // Starting over removes the key, which works even when the storage is full.
-  text = entry.to_text()
-  if not Storage.set(:local, key_for(title), text) {
-    @unkept[title] = Unkept { text, stored: Storage.get(:local, key_for(title)) }
-  }
-}
-
-pub fn recall(title: Title) -> Entry {
-  stored = Storage.get(:local, key_for(title))
-  if @unkept.get(title) is some(held) and held.stored == stored {
-    return from_text(title, held.text)
-  }
-
-  from_text(title, stored)
-}
-
-pub table Trouble | message: Str {
-  unread          | "Some of this week couldn’t be read, so this morning starts afresh."
-  unkept          | "Your latest moves couldn’t be kept. A reload will lose them."
-}
-
-// What the teller should know about an entry that has just been recalled or kept.
-pub fn trouble_with(entry: Entry) -> Trouble? {
-  if @unkept.has(entry.title()) { return :unkept }
-  stored = try Storage.get(:local, key_for(entry.title()))
-  if entry.has_dropped_some_of(stored) { :unread } else { none }
-}
-
-// Everything that has a key or is being held, even if it turns out to be unreadable.
-pub fn recall_all() -> List<Entry> {
-  titles = Set.of(Storage.keys(:local).filter_map(key => title_for(key)) + @unkept.keys())
-  var entries = List<Entry>()
-  for title in titles { entries.push(recall(title)) }
-  entries
 }

@@ -1,8 +1,12 @@
-// Leaving a dream and coming back to it.
+// Leaving a dream or a week, and coming back to it.
 import test_tabs { css, wait }
+import ./kept_samples { at_tuesday }
 import ./pixels { color_at_spot, is_her_red }
-import ./readings { asking_about_the_horn, state_of, tally_shown }
-import ./visits { open_dream, tell_all, tell_the_rest, tell_with_her_help, usual_presses }
+import ./readings { asking_about_the_horn, is_tuesday_morning, state_of, tally_shown }
+import ./visits {
+  fragment, open_dream, open_week, tell_all, tell_morning, tell_the_rest, tell_with_her_help,
+  usual_presses,
+}
 
 with test_tabs
 
@@ -93,4 +97,24 @@ test "going back from one ending to another draws that one's pictures" {
 
   // Her car horn is at 18, and the waiting room at 19.
   for spot in [18, 19] { expect is_her_red(color_at_spot(tab, ".told canvas", spot)) }
+}
+
+test "a week that an earlier visit kept still opens" {
+  expect is_tuesday_morning(open_week(kept: at_tuesday))
+}
+
+test "a week and the single dreams that it's made from never affect each other" {
+  set_time_limit(2m)
+  tab = open_week(kept: at_tuesday)
+  for number in [7, 8] {
+    tab.visit("/?dream={number}")
+    expect tab.is_visible("11 sentences left") and tab.count(fragment("car horn")) == 0
+    tell_all(tab, ["bat"])
+  }
+
+  tab.visit("/?week=7")
+  expect is_tuesday_morning(tab)
+  tell_morning(tab, :tuesday)
+  tab.click("Tell it again")
+  for number in [7, 8] { expect open_dream(number).is_visible("10 sentences left") }
 }

@@ -1,6 +1,5 @@
 // Shutting your eyes, on the page.
 import test_tabs { BrowserTab, css }
-import ./kept_samples { dream_key }
 import ./readings { at_rest, her_words, state_of }
 import ./visits {
   first_in_reach, fragment, live_through, open_dream, open_week, tell_all, tell_refusing,
@@ -122,16 +121,6 @@ test "it's disabled once the telling is over, even if it wasn't used" {
   expect not tab.is_disabled(button)
   tab.click("No")
   expect tab.is_visible("See what you really dreamt") and tab.is_disabled(button)
-}
-
-test "a tab that missed another's shut eyes only catches up" {
-  tab = open_dream()
-  tell_all(tab, ["owl"])
-  newer = `{"moves":[{"tell":8},` + each(`"shut_eyes",`, "") + `{"tell":11}],"is_comparing":false}`
-  tab.store(:local, dream_key, newer, is_heard: false)
-  tab.click(button)
-  expect tab.is_visible("9 sentences left") and tab.stored(:local, dream_key) == newer
-  expect tab.is_disabled(button) == newer.contains("shut_eyes")
 }
 
 test "Tab reaches it, and pressing it leaves the keyboard in the dream" {

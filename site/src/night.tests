@@ -22,7 +22,8 @@ fn told_with_her(dream: Dream, choices: [u8]) -> Telling {
   conversation.telling
 }
 
-// The ticket's words, followed slowly: it looks outward from the opening, a link at a time.
+// README.md's rules for a night, followed slowly: it looks outward from the opening, a link at a
+// time.
 fn slow_night(woven: Dream, telling: Telling, day: Day) -> List<Fragment?> {
   var fragments = copy woven.fragments
   for sentence in telling.sentences {
@@ -61,7 +62,7 @@ fn slow_night(woven: Dream, telling: Telling, day: Day) -> List<Fragment?> {
   fragments
 }
 
-test "four nights in a row go as the ticket says" (number: i32, mornings: [[u8; 12]; 4]) {
+test "four nights in a row go as a slow model does" (number: i32, mornings: [[u8; 12]; 4]) {
   var dream = weave(number)
   for i, choices in mornings {
     (telling, woven) = (told_with_her(dream, choices), weave(Int(number) + i + 1))

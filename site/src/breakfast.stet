@@ -1,6 +1,5 @@
 // What the page knows: the conversation so far, and what the teller is looking at.
 import router
-import storage
 import ./dream { Dream, Fragment }
 import ./entry { Entry, Title, single }
 import ./preview { preview_of }
@@ -48,15 +47,7 @@ pub fn look_away_from(spot: Spot) {
 
 fn keep() { @shown = shelf.keep(@shown.entry) }
 
-live other_tabs = storage.watch(shelf.key_prefix, on.outside_change: _ = catch_up())
-
-// A tab that's frozen, or waiting in the browser's history, hears nothing until it's shown again.
-task catch_up_on_waking {
-  loop {
-    await Window.wait_for(["visibilitychange", "pageshow"])
-    _ = catch_up()
-  }
-}
+live other_tabs = shelf.watch(on.change: _ = catch_up())
 
 // Returns true if another tab had changed this telling. A tab can miss the news, so each press asks
 // first, and is dropped if it was meant for a telling that's out of date.

@@ -1,5 +1,4 @@
 // The diary, in a dialog: all that's kept, and the closed mornings to reread.
-import storage
 import widgets/dialog
 import ./breakfast
 import ./days { Day }
@@ -15,16 +14,7 @@ pub view Diary(on.close) {
   var entries = listed(shelf.recall_all())
   var rereading: ClosedMorning? = none
 
-  fn refresh() { @entries = listed(shelf.recall_all()) }
-
-  live other_tabs = storage.watch(shelf.key_prefix, on.outside_change: refresh())
-
-  task refresh_on_waking {
-    loop {
-      await Window.wait_for(["visibilitychange", "pageshow"])
-      refresh()
-    }
-  }
+  live other_tabs = shelf.watch(on.change: @entries = listed(shelf.recall_all()))
 
   <dialog.Dialog class="diary" aria-label="Your diary" on.close={on.close()}>
     <h2>"Your diary"</h2>

@@ -1,9 +1,10 @@
 // Where the browser keeps each week and each single dream's telling, under a key of its own.
+import storage
 import ./entry { Entry, Title }
 import ./entry_text { Reading, from_text, to_text }
 import ./week { WeekNumber }
 
-pub const key_prefix = "telling-"
+const key_prefix = "telling-"
 
 pub table Trouble | message: Str {
   unread          | "Some of this week couldn’t be read, so this morning starts afresh."
@@ -58,6 +59,19 @@ pub fn keep(entry: Entry) -> Shelved {
   if Storage.set(:local, key_for(title), text) { return Shelved { entry } }
   @unkept[title] = Unkept { text, stored: stored_text(title) }
   Shelved { entry, trouble: :unkept }
+}
+
+// Runs `on.change` whenever another tab may have kept something.
+pub helper watch(on.change) {
+  live other_tabs = storage.watch(key_prefix, on.outside_change: on.change())
+
+  // A tab that's frozen, or waiting in the browser's history, hears nothing until it's shown again.
+  task look_on_waking {
+    loop {
+      await Window.wait_for(["visibilitychange", "pageshow"])
+      on.change()
+    }
+  }
 }
 
 fn stored_text(title: Title) -> Text? { Storage.get(:local, key_for(title)) }

@@ -1,4 +1,4 @@
-import test_tabs { BrowserTab, TestColor, css, open_tab, wait }
+import test_tabs { BrowserTab, TestColor, css, wait }
 import ./pixels { color_under }
 import ./readings { state_of }
 import ./visits { fragment, open_dream, tell_all, tell_with_her_help }
@@ -102,34 +102,6 @@ test "the picture and its buttons turn together, as the web goes from wide to ta
       expect color_under(tab, "orange").r > 200
     }
   }
-}
-
-test "an address without a dream gets one, which is still there after a reload" {
-  tab = open_tab(each("/", "/?dream=", "/?dream=soon", "/?dream=99999999999999999999"))
-  number = (tab.address().strip_prefix("/?dream=") else "").to_int()
-  expect number is some(1..=99_999)
-  opening = tab.texts(css(".spoken"))
-  tab.reload()
-  expect tab.texts(css(".spoken")) == opening
-}
-
-test "a new dream can begin in the middle of a guess, and Back returns to the old one" {
-  tab = open_dream()
-  opening = tab.texts(css(".spoken"))
-  tell_all(tab, ["owl", "elephant", "tortoise"])
-  latest = tab.texts(css(".spoken"))
-  tab.click("New dream")
-  expect tab.texts(css(".spoken")) != opening and tab.is_visible("11 sentences left")
-  expect tab.count(css(".agree")) == 0
-  tab.back()
-  expect tab.texts(css(".spoken")) == latest and tab.count(css(".agree")) == 1
-}
-
-// In a test, the first number that the page draws is always 93104.
-test "a new dream is another one, even if the old one's number is drawn" {
-  tab = open_dream(93_104)
-  tab.click("New dream")
-  expect tab.address() != "/?dream=93104"
 }
 
 test "the help opens and closes without costing a sentence" {

@@ -1,5 +1,5 @@
 // What the page knows: the conversation so far, and what the teller is looking at.
-import router
+import ./address
 import ./dream { Dream, Fragment }
 import ./entry { Entry, Title, single }
 import ./preview { preview_of }
@@ -7,11 +7,8 @@ import ./shelf { Shelved }
 import ./sitting { Move, Sitting, after_move }
 import ./spots { Spot, spot_count }
 import ./telling { Telling, is_one_sentence_on, on_accepting, on_shutting_eyes }
-import ./week { WeekNumber }
 
-const dream_count = 99_999
-
-var shown = shelf.recall(title_in_address() else :dream(random_number()))
+var shown = shelf.recall(address.first_title())
 pub live trouble = @shown.trouble
 pub live title = @shown.entry.title()
 pub live day = @shown.entry.day()
@@ -47,6 +44,7 @@ pub fn look_away_from(spot: Spot) {
 
 fn keep() { @shown = shelf.keep(@shown.entry) }
 
+live address_bar = address.follow(@title, on.change: take_up(shelf.recall(value)))
 live other_tabs = shelf.watch(on.change: _ = catch_up())
 
 // Returns true if another tab had changed this telling. A tab can miss the news, so each press asks
@@ -63,45 +61,14 @@ pub fn catch_up() -> Bool {
   was_behind
 }
 
-fn title_in_address() -> Title? {
-  if number_in_address("week") is some(number) and WeekNumber.of(number) is some(week) {
-    return :week(week)
-  }
-
-  :dream(try number_in_address("dream"))
+pub fn dream_again() {
+  address.go_to(:dream(address.number_besides(@telling.dream.number)))
 }
-
-fn number_in_address(name: Str) -> Int? { (try router.query(name)).to_int() }
-
-fn address_of(title: Title) -> Href {
-  match title {
-    :week(number) => "?week={number}"
-    :dream(number) => "?dream={number}"
-  }
-}
-
-fn random_number() -> Int { 1 + Random.below(dream_count) }
-
-// The address always names the week or the dream, and not both, so that it can be shared, and Back
-// returns to the last one.
-task follow_address {
-  restart on title_in_address(), router.query("dream")
-
-  named = title_in_address() else return router.replace(address_of(@title))
-  if named != @title { take_up(shelf.recall(named)) }
-  if named is :week(_) and router.query("dream") is not none { router.replace(address_of(named)) }
-}
-
-pub fn open(title: Title) {
-  if title != @title { router.push(address_of(title)) }
-}
-
-pub fn dream_again() { open(:dream(number_besides(@telling.dream.number))) }
 
 pub fn start_week() {
   loop {
-    drawn = Title.week(random_number())
-    if drawn != @title and not shelf.recall(drawn).entry.is_begun() { return open(drawn) }
+    drawn = Title.week(address.random_number())
+    if drawn != @title and not shelf.recall(drawn).entry.is_begun() { return address.go_to(drawn) }
   }
 }
 
@@ -111,15 +78,6 @@ pub fn go_back_to_sleep() {
   @shown.entry.close_morning()
   look_away()
   keep()
-}
-
-fn number_besides(taken: Int) -> Int {
-  claim result != taken and 1 <= result <= dream_count
-
-  loop {
-    number = random_number()
-    if number != taken { return number }
-  }
 }
 
 pub fn tell_again() {

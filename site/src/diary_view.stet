@@ -1,6 +1,6 @@
 // The diary, in a dialog: all that's kept, and the closed mornings to reread.
 import widgets/dialog
-import ./breakfast
+import ./address
 import ./days { Day }
 import ./diary { listed, progress_text, title_text }
 import ./ending_view { Comparison }
@@ -26,7 +26,7 @@ pub view Diary(on.close) {
         <Line
           entry={entry}
           on.open={
-            breakfast.open(entry.title())
+            address.go_to(entry.title())
             on.close()
           }
           on.reread={@rereading = value}

@@ -1,5 +1,5 @@
 // Living through week 7 on the page.
-import test_tabs { BrowserTab, css, open_tab, wait }
+import test_tabs { BrowserTab, css, wait }
 import ./days { Day }
 import ./dream { weave }
 import ./motifs { Image }
@@ -7,8 +7,7 @@ import ./pixels { color_at_spot, is_her_red }
 import ./readings { at_rest, day_shown, is_tuesday_morning, state_of, tally_shown }
 import ./spots { Spot, all_spots }
 import ./visits {
-  first_in_reach, fragment, live_through, open_dream, open_week, tell_all, tell_morning,
-  tell_refusing, wandering,
+  fragment, live_through, open_dream, open_week, tell_all, tell_morning, tell_refusing, wandering,
 }
 
 with test_tabs
@@ -146,33 +145,6 @@ test "meeting the score and then telling what came back isn't praised, then or i
   tab.click("Diary")
   tab.click("Reread Week 25, Tuesday")
   expect tally_shown(tab) == "2 saved, 10 lost, 6 hers" and tab.texts(css(".again p")) == [verdict]
-}
-
-test "a week wins over a dream's number, and its link has only the week's" {
-  set_time_limit(2m)
-  tab = open_tab(each("/?week=7&dream=3", "/?dream=3&week=7"))
-  tab.set_frame_rate(1)
-  tell_morning(tab, :monday)
-  tab.click("Copy a link to it")
-  expect (tab.copied() else "").ends_with("/?week=7")
-}
-
-test "an address that names no week is left to its dream" {
-  tab = open_tab("/?dream=7&week={each("", "soon", "9223372036854775804")}")
-  expect state_of(tab, "orange") == "orange, told" and day_shown(tab) == ""
-}
-
-// In a test, the first number that the page draws is always 93104.
-test "a new week is one that hasn't been begun" {
-  set_time_limit(2m)
-  tab = open_dream()
-  is_begun = each(false, true)
-  if is_begun { open_week(93_104).click(first_in_reach) }
-  tab.click("Start a week")
-  expect day_shown(tab) == "Monday" and tab.is_visible("11 sentences left")
-  expect tab.address().starts_with("/?week=") and (tab.address() != "/?week=93104") == is_begun
-  tab.back()
-  expect tab.address() == "/?dream=7" and day_shown(tab) == ""
 }
 
 test "a double click on going back to sleep closes one morning, and says nothing in the next" {

@@ -2,13 +2,13 @@
 import ./address
 import ./dream { Dream, Fragment }
 import ./entry { Entry, Title, single }
-import ./preview { preview_of }
+import ./pointer
 import ./shelf { Shelved }
 import ./sitting { Move, Sitting, after_move }
 import ./spots { Spot, spot_count }
 import ./telling { Telling, is_one_sentence_on, on_accepting, on_shutting_eyes }
 
-var shown = shelf.recall(address.first_title())
+pub var shown = shelf.recall(address.first_title())
 pub live trouble = @shown.trouble
 pub live title = @shown.entry.title()
 pub live day = @shown.entry.day()
@@ -16,31 +16,6 @@ pub live finished_week = @shown.entry.finished_week()
 pub live conversation = @shown.entry.sitting.conversation
 pub live telling = @conversation.telling
 pub live is_comparing = @shown.entry.sitting.progress.is_comparing
-
-// The spot that has the pointer or the focus.
-var pointed: Spot? = none
-
-// The spot that a finger has tapped once, whose preview stays until a second tap chooses it.
-var tapped: Spot? = none
-
-pub live attention = @pointed else @tapped
-pub live is_awaiting_tap = @tapped is not none and @attention == @tapped
-pub live preview = if @attention is some(spot) { preview_of(@conversation, spot) } else { none }
-
-// A finger may only be scrolling to the hint, so it has to tap to move its preview.
-pub fn attend_to(spot: Spot, is_finger: Bool = false) {
-  claim @shown.entry == old @shown.entry
-
-  @pointed = spot
-  if not is_finger and @tapped != spot { @tapped = none }
-}
-
-// The pointer can leave one spot after the focus has moved on to another.
-pub fn look_away_from(spot: Spot) {
-  claim @shown.entry == old @shown.entry
-
-  if @pointed == spot { @pointed = none }
-}
 
 fn keep() { @shown = shelf.keep(@shown.entry) }
 
@@ -57,7 +32,7 @@ pub fn catch_up() -> Bool {
   if kept == @shown { return false }
   was_behind = kept.entry != @shown.entry
   @shown = kept
-  if was_behind { look_away() }
+  if was_behind { pointer.look_away() }
   was_behind
 }
 
@@ -76,7 +51,7 @@ pub fn go_back_to_sleep() {
   if @title is :dream(_) { return dream_again() }
   if catch_up() { return }
   @shown.entry.close_morning()
-  look_away()
+  pointer.look_away()
   keep()
 }
 
@@ -107,24 +82,14 @@ pub fn start_week_over() {
 
 fn take_up(take other: Shelved) {
   @shown = other
-  look_away()
-}
-
-fn look_away() {
-  @pointed = none
-  @tapped = none
+  pointer.look_away()
 }
 
 pub fn press(spot: Spot, is_finger: Bool) {
-  claim if is_finger and old @tapped != spot { choose never called }
+  claim if is_finger and old pointer.tapped != spot { choose never called }
 
   if catch_up() { return }
-  if is_finger and @tapped != spot {
-    attend_to(spot)
-    @tapped = spot
-  } else {
-    choose(spot)
-  }
+  if is_finger and pointer.tapped != spot { pointer.tap(spot) } else { choose(spot) }
 }
 
 pub fn answer(agrees: Bool) {
@@ -156,7 +121,7 @@ pub fn choose(spot: Spot) {
     }
   }
 
-  attend_to(spot)
+  pointer.attend_to(spot)
   if @conversation.guess?.gap == spot { accept() } else { make(:tell(spot)) }
 }
 
@@ -207,17 +172,12 @@ pub fn make(move: Move) {
   claim @shown.entry.sitting.conversation
     == (after_move(old @shown.entry.sitting.conversation, move)
       else old @shown.entry.sitting.conversation)
-  claim @tapped is none
+  claim pointer.tapped is none
   claim shelf.keep(@shown.entry) called
 
   @shown.entry.make(move)
-  @tapped = none
+  pointer.forget_tap()
   keep()
-}
-
-// A button that goes or is disabled once it's pressed would leave the keyboard nowhere.
-pub fn return_focus() {
-  if not @conversation.is_over() { Window.focus("spot-{@telling.latest().spot}") }
 }
 
 pub fn compare() {

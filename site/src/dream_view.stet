@@ -5,6 +5,7 @@ import ./breakfast
 import ./conversation { Conversation }
 import ./dream_picture { Scene, paint_dream }
 import ./layout { share_of }
+import ./pointer
 import ./spots { Spot, all_spots, spot_count }
 import ./surface { next_surface }
 
@@ -32,10 +33,10 @@ view Fragment(spot: Spot) {
     style.--across="{100.0 * @share.1}%"
     aria-label={name_of(breakfast.conversation, spot)}
     tabindex={if @can_choose { 0 } else { -1 }}
-    on.pointerenter={breakfast.attend_to(spot, is_finger: event.touch)}
-    on.pointerleave={breakfast.look_away_from(spot)}
-    on.focus={breakfast.attend_to(spot)}
-    on.blur={breakfast.look_away_from(spot)}
+    on.pointerenter={pointer.attend_to(spot, is_finger: event.touch)}
+    on.pointerleave={pointer.look_away_from(spot)}
+    on.focus={pointer.attend_to(spot)}
+    on.blur={pointer.look_away_from(spot)}
     on.keydown={look_around(spot, event)}
     on.pointerdown={@was_touched = event.touch}
     on.click={breakfast.press(
@@ -86,7 +87,7 @@ fn animate(canvas: HTMLCanvasElement) {
     }
 
     scene.guess = breakfast.conversation.guess
-    scene.preview = breakfast.preview
+    scene.preview = pointer.preview
     scene.age = surface.seconds - changed_at
     paint_dream(surface, scene)
   }

@@ -2,6 +2,7 @@
 import browser
 import ./breakfast
 import ./listener_picture { paint_listener, tilt_for }
+import ./pointer
 import ./remarks { remark }
 import ./spots { Spot }
 import ./surface { mix, next_surface }
@@ -33,16 +34,16 @@ pub view ListenerSeat() {
 view Answers(gap: Spot) {
   fn answer(agrees: Bool) {
     breakfast.answer(agrees)
-    breakfast.return_focus()
+    pointer.return_focus()
   }
 
   <div class="answers">
     <button
       class="agree"
-      on.pointerenter={breakfast.attend_to(gap, is_finger: event.touch)}
-      on.pointerleave={breakfast.look_away_from(gap)}
-      on.focus={breakfast.attend_to(gap)}
-      on.blur={breakfast.look_away_from(gap)}
+      on.pointerenter={pointer.attend_to(gap, is_finger: event.touch)}
+      on.pointerleave={pointer.look_away_from(gap)}
+      on.focus={pointer.attend_to(gap)}
+      on.blur={pointer.look_away_from(gap)}
       on.click={answer(true)}
     >
       "Yes, that’s it"

@@ -3,6 +3,7 @@ import browser
 import ./breakfast
 import ./cup_picture { paint_cup }
 import ./hints { hint }
+import ./pointer
 import ./surface { next_surface }
 import ./telling { max_sentences }
 import ./wording { sentence_text }
@@ -23,8 +24,8 @@ pub view TellerSeat() {
       <div role="status">
         <p class="spoken" key={@left}>"“{sentence_text(@telling, @telling.latest())}”"</p>
       </div>
-      <p class="hint" class.tapped={breakfast.is_awaiting_tap and breakfast.preview is not none}>
-        {hint(breakfast.conversation, breakfast.attention, breakfast.is_awaiting_tap)}
+      <p class="hint" class.tapped={pointer.is_awaiting_tap and pointer.preview is not none}>
+        {hint(breakfast.conversation, pointer.attention, pointer.is_awaiting_tap)}
       </p>
     </div>
     <button
@@ -32,7 +33,7 @@ pub view TellerSeat() {
       disabled={not breakfast.conversation.can_shut_eyes()}
       on.click={
         breakfast.shut_eyes()
-        breakfast.return_focus()
+        pointer.return_focus()
       }
     >
       "Shut your eyes"

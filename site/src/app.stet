@@ -8,6 +8,7 @@ import ./dream_view { DreamWeb }
 import ./ending_view { Ending }
 import ./help_view { Help }
 import ./listener_view { ListenerSeat }
+import ./presses
 import ./shelf
 import ./sitting { Sitting, resume }
 import ./table_view { TellerSeat }
@@ -16,10 +17,10 @@ import ./week_view { WeekReview }
 
 // Whichever handler it is, it makes a move through these, whose claims say just what the move does.
 claim never uses Sitting.make except [
-  breakfast.choose,
-  breakfast.accept,
-  breakfast.refuse,
-  breakfast.shut_eyes,
+  presses.press_spot,
+  presses.accept,
+  presses.refuse,
+  presses.shut_eyes,
 ]
 
 claim never uses Conversation.tell except [Sitting.make, resume]
@@ -69,10 +70,10 @@ view TopBar() {
     <button class="ghost" aria-label="Diary" on.click={@is_diary_open = true}>
       <Icon name={icons.book_open}/><span class="wide-only">"Diary"</span>
     </button>
-    <button class="ghost" aria-label="Start a week" on.click={breakfast.start_week()}>
+    <button class="ghost" aria-label="Start a week" on.click={presses.start_week()}>
       <Icon name={icons.calendar_days}/><span class="wide-only">"Start a week"</span>
     </button>
-    <button class="ghost" aria-label="New dream" on.click={breakfast.dream_again()}>
+    <button class="ghost" aria-label="New dream" on.click={presses.new_dream()}>
       <Icon name={icons.moon}/><span class="wide-only">"New dream"</span>
     </button>
   </header>

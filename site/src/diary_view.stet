@@ -1,10 +1,10 @@
 // The diary, in a dialog: all that's kept, and the closed mornings to reread.
 import widgets/dialog
-import ./address
 import ./days { Day }
 import ./diary { listed, progress_text, title_text }
 import ./ending_view { Comparison }
 import ./entry { Entry }
+import ./presses
 import ./shelf
 import ./telling { Telling }
 
@@ -26,7 +26,7 @@ pub view Diary(on.close) {
         <Line
           entry={entry}
           on.open={
-            address.go_to(entry.title())
+            presses.open(entry.title())
             on.close()
           }
           on.reread={@rereading = value}

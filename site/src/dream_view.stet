@@ -6,6 +6,7 @@ import ./conversation { Conversation }
 import ./dream_picture { Scene, paint_dream }
 import ./layout { share_of }
 import ./pointer
+import ./presses
 import ./spots { Spot, all_spots, spot_count }
 import ./surface { next_surface }
 
@@ -39,7 +40,7 @@ view Fragment(spot: Spot) {
     on.blur={pointer.look_away_from(spot)}
     on.keydown={look_around(spot, event)}
     on.pointerdown={@was_touched = event.touch}
-    on.click={breakfast.press(
+    on.click={presses.press_spot(
       spot,
       is_finger: event.touch or (@was_touched and event.click_count > 0),
     )}

@@ -5,6 +5,7 @@ import ./best_telling { best_telling }
 import ./breakfast
 import ./comparison { Tally, details, fate_of, tally }
 import ./ending_pictures { paint_dream_had, paint_dream_told }
+import ./presses
 import ./surface { next_surface }
 import ./telling { Telling }
 import ./verdict { challenge, credit_text, fate_text, headline, heart_text, met_before_echo }
@@ -13,9 +14,9 @@ import ./wording { dream_text, sentence_text }
 pub view Ending(telling: Telling) {
   <main>
     <Comparison telling={telling} when={breakfast.day?.title}>
-      <button on.click={breakfast.tell_again()}>"Tell it again"</button>
+      <button on.click={presses.tell_again()}>"Tell it again"</button>
       <CopyLink/>
-      <button class="primary" on.click={breakfast.go_back_to_sleep()}>"Go back to sleep"</button>
+      <button class="primary" on.click={presses.go_back_to_sleep()}>"Go back to sleep"</button>
     </Comparison>
   </main>
 }

@@ -3,6 +3,7 @@ import browser
 import ./breakfast
 import ./listener_picture { paint_listener, tilt_for }
 import ./pointer
+import ./presses
 import ./remarks { remark }
 import ./spots { Spot }
 import ./surface { mix, next_surface }
@@ -17,7 +18,7 @@ pub view ListenerSeat() {
       if @conversation.guess is some(guess) { <Answers gap={guess.gap}/> }
       if @conversation.is_over() {
         <div class="answers">
-          <button class="primary" autofocus on.click={breakfast.compare()}>
+          <button class="primary" autofocus on.click={presses.compare()}>
             "See what you really dreamt"
           </button>
         </div>
@@ -33,7 +34,7 @@ pub view ListenerSeat() {
 
 view Answers(gap: Spot) {
   fn answer(agrees: Bool) {
-    breakfast.answer(agrees)
+    if agrees { presses.accept() } else { presses.refuse() }
     pointer.return_focus()
   }
 

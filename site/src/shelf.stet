@@ -45,7 +45,7 @@ pub fn recall_all() -> List<Entry> {
 }
 
 pub fn keep(entry: Entry) -> Shelved {
-  claim result.entry == entry
+  claim identical(result.entry, entry)
 
   title = entry.title()
   _ = @unkept.swap_remove(title)

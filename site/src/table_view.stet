@@ -4,6 +4,7 @@ import ./breakfast
 import ./cup_picture { paint_cup }
 import ./hints { hint }
 import ./pointer
+import ./presses
 import ./surface { next_surface }
 import ./telling { max_sentences }
 import ./wording { sentence_text }
@@ -32,7 +33,7 @@ pub view TellerSeat() {
       class="primary shut-eyes"
       disabled={not breakfast.conversation.can_shut_eyes()}
       on.click={
-        breakfast.shut_eyes()
+        presses.shut_eyes()
         pointer.return_focus()
       }
     >

@@ -1,9 +1,9 @@
 // The whole week, once Friday is closed.
-import ./breakfast
 import ./comparison { tally }
 import ./days { Day }
 import ./ending_view { CopyLink, PictureOfTold, TallyList }
 import ./motifs { Notion }
+import ./presses
 import ./review { days_told, hearts_saved, her_details, totals }
 import ./telling { Telling }
 import ./week { Week }
@@ -23,7 +23,7 @@ pub view WeekReview(week: Week) {
       <HerDetails week={week}/>
     </div>
     <footer>
-      <button on.click={breakfast.start_week_over()}>"Start the week over"</button>
+      <button on.click={presses.start_week_over()}>"Start the week over"</button>
       <CopyLink/>
     </footer>
   </main>

@@ -57,6 +57,16 @@ canvas { display: block }
 button:where(:not(.primary, .ghost, .agree, .fragment)) { border: 1px solid #d9c39e; background: var(--paper) }
 button:where(:not(.primary, .ghost, .agree, .fragment)):hover { background: white }
 
+/* The help and the diary are both written on a sheet of paper. */
+.on-paper { width: 36rem; background: var(--paper); color: var(--ink) }
+.on-paper h2 { margin-top: 0; font-style: italic; font-weight: 500; outline: none }
+
+/* The comparison and the finished week both sum up, under the same headings. */
+.summary { width: 100%; max-width: 90rem; margin: 0 auto; padding: 0.75rem 1rem 3rem }
+.summary > header { display: grid; justify-items: center; gap: 0.5rem; text-align: center }
+.summary h2 { margin: 0; font-size: clamp(1.7rem, 4vw, 2.5rem); font-weight: 500; outline: none }
+.summary h3 { font-size: 1.3rem; font-style: italic; font-weight: 500; text-align: center }
+
 /* The kitchen fills the window, with the dream above the table. */
 .kitchen {
   flex: 1;
@@ -256,40 +266,6 @@ button:where(:not(.primary, .ghost, .agree, .fragment)):hover { background: whit
 .answers button { flex: auto; font-size: 1rem }
 .agree { border-color: var(--hers); background: var(--hers); color: white }
 .agree:hover { background: #9c3324 }
-
-.help, .diary { width: 36rem; background: var(--paper); color: var(--ink) }
-.help h2, .diary h2 { margin-top: 0; font-style: italic; font-weight: 500; outline: none }
-.help ul { display: grid; gap: 0.7rem; padding: 0; list-style: none; line-height: 1.35 }
-
-.diary ul { margin: 0 0 1rem; padding: 0; list-style: none }
-
-.diary li {
-  display: flex;
-  flex-wrap: wrap;
-  align-items: center;
-  gap: 0.4rem 0.8rem;
-  margin: 0;
-  padding: 0.6rem 0;
-  border-bottom: 1px solid #e3cfae;
-}
-
-.diary .title { color: var(--dream); font-size: 1.05rem; font-weight: 600 }
-.diary .closed { display: flex; flex-wrap: wrap; align-items: center; gap: 0.3rem; width: 100% }
-.diary .closed { color: var(--soft-ink); font-size: 0.9rem; font-style: italic }
-
-/* A morning that's reread has as much room as it had the first time. */
-.rereading {
-  width: 100%;
-  max-width: none;
-  height: 100%;
-  max-height: none;
-  margin: 0;
-  padding: 0;
-  border: 0;
-  border-radius: 0;
-  background: var(--wall);
-  color: var(--ink);
-}
 
 @media (max-height: 44rem) {
   .window { display: none }

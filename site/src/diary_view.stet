@@ -16,7 +16,7 @@ pub view Diary(on.close) {
 
   live other_tabs = shelf.watch(on.change: @entries = listed(shelf.recall_all()))
 
-  <dialog.Dialog class="diary" aria-label="Your diary" on.close={on.close()}>
+  <dialog.Dialog class="diary on-paper" aria-label="Your diary" on.close={on.close()}>
     <h2>"Your diary"</h2>
     if @entries.is_empty() {
       <p>"Your diary is empty. Tell a dream or start a week, and it will be here."</p>

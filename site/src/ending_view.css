@@ -1,17 +1,8 @@
-.ending {
-  display: grid;
-  grid-template-columns: 1fr 1fr;
-  gap: 0 1rem;
-  width: 100%;
-  max-width: 90rem;
-  margin: 0 auto;
-  padding: 0.75rem 1rem 3rem;
-}
+.ending { display: grid; grid-template-columns: 1fr 1fr; gap: 0 1rem }
 
-header { grid-column: 1 / -1; display: grid; justify-items: center; gap: 0.5rem; text-align: center }
+header { grid-column: 1 / -1 }
 header p { margin: 0 }
-h2 { margin: 0; font-size: clamp(1.7rem, 4vw, 2.5rem); font-weight: 500; outline: none }
-h3 { margin: 1rem 0 0.25rem; font-size: 1.3rem; font-style: italic; font-weight: 500; text-align: center }
+h3 { margin: 1rem 0 0.25rem }
 .when { color: var(--soft-ink); font-variant: small-caps; letter-spacing: 0.06em }
 .heart { font-size: 1.15rem; text-wrap: balance }
 

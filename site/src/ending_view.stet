@@ -26,7 +26,7 @@ pub view Comparison(telling: Telling, when: Text?, children: view()) {
   live counted = tally(telling)
   live unaided = best_telling(telling.dream).sentences.size
 
-  <div class="ending">
+  <div class="ending summary">
     <header>
       if when is some(day) { <p class="when">{day}</p> }
       <h2 tabindex="-1" autofocus>{headline(@counted)}</h2>

@@ -2,7 +2,7 @@
 import widgets/dialog
 
 pub view Help(on.close) {
-  <dialog.Dialog class="help" aria-label="How to play" on.close={on.close()}>
+  <dialog.Dialog class="help on-paper" aria-label="How to play" on.close={on.close()}>
     // Otherwise the focus would start at the button, and scroll to it.
     <h2 tabindex="-1" autofocus>"How to tell a dream"</h2>
     <ul>

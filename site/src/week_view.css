@@ -1,8 +1,4 @@
-.review { width: 100%; max-width: 90rem; margin: 0 auto; padding: 0.75rem 1rem 3rem }
-
-header { display: grid; justify-items: center; gap: 0.5rem; text-align: center }
-h2 { margin: 0; font-size: clamp(1.7rem, 4vw, 2.5rem); font-weight: 500; outline: none }
-h3 { margin: 0 0 0.25rem; font-size: 1.3rem; font-style: italic; font-weight: 500; text-align: center }
+h3 { margin: 0 0 0.25rem }
 .hearts { margin: 0; font-size: 1.15rem }
 
 .mornings {

@@ -10,7 +10,7 @@ import ./week { Week }
 import ./wording { list_of }
 
 pub view WeekReview(week: Week) {
-  <main class="review">
+  <main class="review summary">
     <header>
       <h2 tabindex="-1" autofocus>"That was week {week.number}."</h2>
       <p class="hearts">"You saved {hearts_saved(week).with_noun("heart", "hearts")}."</p>

@@ -1,4 +1,5 @@
-// Where each spot, and the name under it, goes on the page.
+// Where each spot, and the name under it, goes on the page. Every name has room in a web of at
+// least 345 by 270 pixels, and app.css sizes the web on a phone to leave that much.
 import random
 import vectors { vec2 }
 import ./spots { Spot, all_spots, cell_of }
@@ -30,7 +31,8 @@ pub fn share_of(dream_number: Int, spot: Spot) -> (F64, F64) {
 // `radius` is a fragment's, and `name_box` is the size of the room for the name under it.
 pub data Layout { centers: List<Point>, radius: F64, font_size: F64, name_box: Point }
 
-// In a tall box the web runs downward. style.css turns the fragments' buttons by the same rule.
+// In a tall box the web runs downward. dream_view.css turns the fragments' buttons by the same
+// rule.
 pub fn Layout.new(dream_number: Int, width: F64, height: F64) -> Layout {
   is_tall = height >= width
   centers = all_spots.map(spot => {

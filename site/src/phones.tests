@@ -75,7 +75,7 @@ fn drawn_moment(edit rng: random.Rng) -> Moment {
   (dream.number, moves, conversation.guess?.gap else conversation.choices()[0])
 }
 
-// The least of each way up, some common ones, and both sides of each of style.css's limits.
+// The least of each way up, some common ones, and both sides of each of app.css's limits.
 const phone_sizes: List<(Int, Int)> = [
   (360, 553), (375, 553), (360, 640), (360, 780), (390, 844),
   (667, 375), (832, 375), (833, 375), (844, 390), (667, 544), (667, 545),

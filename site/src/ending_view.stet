@@ -8,7 +8,7 @@ import ./ending_pictures { paint_dream_had, paint_dream_told }
 import ./presses
 import ./surface { next_surface }
 import ./telling { Telling }
-import ./verdict { challenge, credit_text, fate_text, headline, heart_text, met_before_echo }
+import ./verdict { challenge, credit_text, fate_text, headline, heart_text }
 import ./wording { dream_text, sentence_text }
 
 pub view Ending(telling: Telling) {
@@ -33,7 +33,7 @@ pub view Comparison(telling: Telling, when: Text?, children: view()) {
       <p class="heart">{heart_text(telling)}</p>
       <TallyList counted={@counted}/>
       <div class="again">
-        <p>{challenge(@counted, @unaided, is_met: met_before_echo(telling, @unaided))}</p>
+        <p>{challenge(telling, @unaided)}</p>
         children()
       </div>
     </header>

@@ -1,13 +1,13 @@
 // The words of the final comparison.
-import ./comparison { Detail, Fate, Tally, came_by_her_path, fate_of }
+import ./comparison { Detail, Fate, Tally, came_by_her_path, fate_of, tally }
 import ./dream { Echo }
 import ./telling { Telling }
 
-pub fn headline(tally: Tally) -> Str {
-  if tally.hers == 0 { return "Every word of it was yours." }
-  if tally.hers > tally.saved { return "It’s really her dream now." }
-  if tally.hers == tally.saved { return "You dreamt it between you." }
-  if tally.hers <= 2 {
+pub fn headline(counted: Tally) -> Str {
+  if counted.hers == 0 { return "Every word of it was yours." }
+  if counted.hers > counted.saved { return "It’s really her dream now." }
+  if counted.hers == counted.saved { return "You dreamt it between you." }
+  if counted.hers <= 2 {
     "It was very nearly your dream."
   } else {
     "It’s a better story than it was."
@@ -25,17 +25,28 @@ pub fn heart_text(telling: Telling) -> Text {
 }
 
 // `unaided` is the most that a search could save without her, which may not be the most possible.
-pub fn challenge(tally: Tally, unaided: Int, is_met: Bool = false) -> Text {
-  if is_met { return "It’s hard to get further without something of hers." }
-  if unaided > tally.saved or (unaided == tally.saved and tally.hers > 0) {
+pub fn challenge(telling: Telling, unaided: Int) -> Text {
+  if met_score_then_told_echo(telling, unaided) {
+    "It’s hard to get further without something of hers."
+  } else {
+    challenge_by_tally(tally(telling), unaided)
+  }
+}
+
+fn challenge_by_tally(counted: Tally, unaided: Int) -> Text {
+  if unaided > counted.saved or (unaided == counted.saved and counted.hers > 0) {
     return "There’s a way to save {unaided} without her help."
   }
 
-  if tally.hers == 0 { "That’s hard to beat." } else { "It’s hard to save that many without her." }
+  if counted.hers == 0 {
+    "That’s hard to beat."
+  } else {
+    "It’s hard to save that many without her."
+  }
 }
 
 // What came back can't be refused, so someone who has matched the score may still have to tell it.
-pub fn met_before_echo(telling: Telling, unaided: Int) -> Bool {
+fn met_score_then_told_echo(telling: Telling, unaided: Int) -> Bool {
   first_of_hers = telling.sentences.find_where(it => it.motif is :hers(_)) else return false
   first_of_hers >= unaided
     and telling.dream.echo_at(telling.sentences[first_of_hers].spot) is not none

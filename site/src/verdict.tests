@@ -1,4 +1,4 @@
-import ./comparison { details, tally }
+import ./comparison { details }
 import ./dream { Dream }
 import ./samples { bulb_guess, small_dream, small_dream_with, telling_with_a_gap }
 import ./telling { Guess, Invention }
@@ -18,10 +18,11 @@ test "the headline goes by how much of the telling was hers" {
 }
 
 test "a challenge is only set if the telling can be bettered" {
-  expect challenge(Tally { saved: 10, hers: 0, lost: 8 }, 10) == "That’s hard to beat."
-  expect challenge(Tally { saved: 10, hers: 1, lost: 8 }, 10)
+  expect challenge_by_tally(Tally { saved: 10, hers: 0, lost: 8 }, 10) == "That’s hard to beat."
+  expect challenge_by_tally(Tally { saved: 10, hers: 1, lost: 8 }, 10)
     .starts_with("There’s a way to save 10")
-  expect challenge(Tally { saved: 11, hers: 1, lost: 7 }, 10).starts_with("It’s hard to save")
+  expect challenge_by_tally(Tally { saved: 11, hers: 1, lost: 7 }, 10)
+    .starts_with("It’s hard to save")
 }
 
 test "a heart that she replaces is lost, and the verdict names what took its place" {
@@ -63,12 +64,12 @@ test "the challenge is met by someone who saves that many, and is then left with
   var patient = Telling(small_dream_with(:wheel, 2)), hasty = Telling(small_dream_with(:wheel, 2))
   for spot in [3, 7, 1, 8, 2] { expect patient.tell(spot) }
   for spot in [3, 7, 1, 2, 8] { expect hasty.tell(spot) }
-  expect [patient, hasty].map(it => challenge(tally(it), 5, is_met: met_before_echo(it, 5))) == [
+  expect [patient, hasty].map(it => challenge(it, 5)) == [
     "It’s hard to get further without something of hers.",
     "There’s a way to save 5 without her help.",
   ]
 
   // A guess could have been refused.
   var helped = telling_with_a_gap()
-  expect helped.accept(bulb_guess()) and not met_before_echo(helped, 3)
+  expect helped.accept(bulb_guess()) and not met_score_then_told_echo(helped, 3)
 }

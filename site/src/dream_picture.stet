@@ -13,7 +13,7 @@ import ./spots { Link, Spot, all_spots, are_linked }
 import ./surface { Pen, Surface, ease, mix }
 import ./telling { Guess, Telling, max_sentences }
 import ./traces { Trace }
-import ./web_picture { Thread, at_spot, paint_hint, paint_label, paint_link }
+import ./web_picture { Thread, at_spot, paint_outline, paint_label, paint_link }
 
 const seconds_to_change = 0.9
 
@@ -28,6 +28,12 @@ pub data Scene {
 }
 
 fn Scene.progress(self) -> F64 { ease(@age / seconds_to_change) }
+
+// A ring that stays in the web changes smoothly. One that's coming or going keeps its dashes.
+fn Scene.vividness_at(self, spot: Spot) -> F64 {
+  (before, now) = (F64(@before.traces[spot].vividness()), F64(@now.traces[spot].vividness()))
+  if before > 0.0 and now > 0.0 { mix(before, now, @progress()) } else { max(before, now) }
+}
 
 fn Scene.is_shutting_eyes(self) -> Bool {
   @now.has_shut_eyes and not @before.has_shut_eyes and @now.sentences == @before.sentences
@@ -46,19 +52,15 @@ pub fn paint_dream(surface: Surface, scene: Scene) {
   for link in now.links { paint_link(pen, layout, link, thread_for(now, link)) }
   if scene.guess is some(guess) { paint_guessed_paths(surface, layout, scene, guess) }
   for spot in all_spots {
-    dissolve(
-      pen,
-      scene,
-      spot,
-      (telling, vividness) => paint_trace(pen, layout, telling, spot, vividness),
-    )
+    vividness = scene.vividness_at(spot)
+    dissolve(pen, scene, spot, telling => paint_trace(pen, layout, telling, spot, vividness))
   }
 
   if scene.preview is some(preview) { paint_preview(pen, layout, now, preview) }
 
   // The names come after every fragment, so that no neighbor's halo washes one out.
   for spot in all_spots {
-    dissolve(pen, scene, spot, (telling, _) => paint_name(pen, layout, telling, spot))
+    dissolve(pen, scene, spot, telling => paint_name(pen, layout, telling, spot))
   }
 
   if scene.guess is some(guess) { paint_guessed_fragment(pen, layout, scene, guess) }
@@ -122,21 +124,19 @@ fn thread_for(telling: Telling, link: Link) -> Thread {
   }
 }
 
-// A fragment that stays in the web changes smoothly, and anything else dissolves into what follows.
-fn dissolve(pen: Pen, scene: Scene, spot: Spot, paint: fn(Telling, F64)) {
+// What stays at a spot is painted as it is now, and anything else dissolves into what follows.
+fn dissolve(pen: Pen, scene: Scene, spot: Spot, paint: fn(Telling)) {
   (before, now) = (scene.before.traces[spot], scene.now.traces[spot])
   progress = scene.progress()
-  if before == now or (before is :fading(_, _) and now is :fading(_, _)) {
-    return paint(scene.now, mix(F64(before.vividness()), F64(now.vividness()), progress))
-  }
+  if before == now or (before is :fading(_, _) and now is :fading(_, _)) { return paint(scene.now) }
 
   if progress < 1.0 {
     pen.global_alpha = 1.0 - progress
-    paint(scene.before, F64(before.vividness()))
+    paint(scene.before)
   }
 
   pen.global_alpha = progress
-  paint(scene.now, F64(now.vividness()))
+  paint(scene.now)
   pen.global_alpha = 1
 }
 
@@ -148,7 +148,7 @@ fn paint_trace(pen: Pen, layout: Layout, telling: Telling, spot: Spot, vividness
     }
     :gap(outline) => {
       at_spot(pen, layout, spot, () => paint_gap(pen))
-      paint_hint(pen, layout, spot, outline.hint)
+      paint_outline(pen, layout, spot, outline.label)
     }
     :told(motif) => at_spot(pen, layout, spot, () => paint_told(pen, motif))
   }

@@ -24,7 +24,7 @@ test "a ring has a dash for each point of vividness, and shows what a choice wou
   expect ring(tab, 14) == "###++.."
 }
 
-// How much of a line across the upper half of a fragment is pale. That's above a gap's hint.
+// How much of a line across the upper half of a fragment is pale. That's above a gap's outline.
 fn pale_points(tab: BrowserTab, spot: Spot) -> Int {
   layout = layout_in(tab)
   points = List.filled_by(40, i => vec2(0.03 * F64(i - 20), -0.35) * layout.radius)

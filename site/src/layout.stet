@@ -36,16 +36,18 @@ pub data Layout { centers: List<Point>, radius: F64, font_size: F64, name_box: P
 pub fn Layout.new(dream_number: Int, width: F64, height: F64) -> Layout {
   is_tall = height >= width
   centers = all_spots.map(spot => {
-    (along, across) = share_of(dream_number, spot)
+    (share_along, share_across) = share_of(dream_number, spot)
     if is_tall {
-      vec2(across * width, along * height)
+      vec2(share_across * width, share_along * height)
     } else {
-      vec2(along * width, across * height)
+      vec2(share_along * width, share_across * height)
     }
   })
 
   (long, short) = (max(width, height), min(width, height))
-  (along, across) = (step_along * long, (2.0 * step_across - nudge_across) * short)
+
+  // From one column to the next, and the least between two neighbors in a column.
+  (pixels_along, pixels_across) = (step_along * long, (2.0 * step_across - nudge_across) * short)
   largest = min(0.048 * long, 0.07 * short)
   font_size = (0.38 * largest).clamp(11.5, 18.0)
   name_height = 1.25 * font_size
@@ -53,13 +55,18 @@ pub fn Layout.new(dream_number: Int, width: F64, height: F64) -> Layout {
   // Names don't shrink far, so the fragments give way. In a tall web, a name lies between two rows
   // and beside other names. In a wide one it lies between two rings each way.
   diameter = if is_tall {
-    along - name_height
+    pixels_along - name_height
   } else {
-    min(across - name_height, 2.0 * along - name_gap - longest_word * font_size)
+    min(pixels_across - name_height, 2.0 * pixels_along - name_gap - longest_word * font_size)
   }
 
   radius = (diameter / (2.0 * rim)).clamp(0.85 * largest, largest)
-  between = if is_tall { across } else { 2.0 * min(along - rim * radius, margin_along * long) }
+  between = if is_tall {
+    pixels_across
+  } else {
+    2.0 * min(pixels_along - rim * radius, margin_along * long)
+  }
+
   Layout { centers, radius, font_size, name_box: vec2(between - name_gap, name_height) }
 }
 

@@ -4,7 +4,7 @@
 pub type Kind = place | character | thing
 
 // What's left of a fragment once it has faded. A guess fits a gap if it has the same outline.
-pub table Outline | kind: Kind | hint: Str   | description: Str {
+pub table Outline | kind: Kind | label: Str  | description: Str {
   high            | :place     | "high up"   | "somewhere high up"
   wet             | :place     | "water"     | "somewhere with water"
   indoors         | :place     | "indoors"   | "somewhere indoors"

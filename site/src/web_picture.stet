@@ -44,7 +44,9 @@ pub fn at_spot(pen: Pen, layout: Layout, spot: Spot, paint: fn()) {
   pen.restore()
 }
 
-// A label has a dark edge, so that it can be read where a thread runs behind it.
+// A label has a dark edge, so that it can be read where a thread runs behind it. `write` sets the
+// font and fills the letters. The edge then covers most of them, so they're filled again on top.
+// The first fill isn't wasted: it shows through the edge a little, and more as a label dissolves.
 pub fn paint_label(pen: Pen, layout: Layout, spot: Spot, text: Str, color: Str) {
   (at, room) = (layout.name_center(spot), layout.name_box.x)
   write(pen, text, at, room, "{layout.font_size}px", color)
@@ -54,8 +56,9 @@ pub fn paint_label(pen: Pen, layout: Layout, spot: Spot, text: Str, color: Str) 
   pen.fill_text(text, at.x, at.y, room)
 }
 
-// It keeps within the room of the ring that was there, so it's clear of the names too.
-pub fn paint_hint(pen: Pen, layout: Layout, spot: Spot, text: Str) {
+// A gap's outline, in a word or two. It keeps within the room of the ring that was there, so it's
+// clear of the names too.
+pub fn paint_outline(pen: Pen, layout: Layout, spot: Spot, text: Str) {
   font = "italic {0.92 * layout.font_size}px"
   write(pen, text, layout.centers[spot], 2.0 * layout.reach(), font, "#aab0e0")
 }

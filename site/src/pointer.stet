@@ -34,6 +34,8 @@ pub fn look_away_from(spot: Spot) {
 }
 
 pub fn tap(spot: Spot) {
+  claim breakfast.shown.entry == old breakfast.shown.entry
+
   attend_to(spot)
   @tapped = spot
 }
